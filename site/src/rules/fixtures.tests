@@ -1,0 +1,30 @@
+// A small club that the rules' tests share.
+import ./wishlist { Car, CarId, Part, PartId, Pieces, Repair, RepairId, Urgency, Wishlist }
+
+pub const chevy = CarId(1)
+pub const ford = CarId(2)
+
+pub const plugs = PartId(1)  // 10 for $30, 500 g.
+pub const pump = PartId(2)   // 1 for $50, 2 kg.
+
+pub const chevy_tune_up = RepairId(1)  // It takes 6 plugs, and can wait.
+pub const ford_tune_up = RepairId(2)   // It takes 8 plugs, and is needed soon.
+pub const ford_overhaul = RepairId(3)  // It takes 2 plugs and the pump, and is off the road.
+
+pub fn car_owned_by(owner: Str) -> Car { Car { owner, model: "Car", paint: :cherry, body: :sedan } }
+
+pub fn repair_of(car: CarId, urgency: Urgency, take needs: List<(PartId, Pieces)>) -> Repair {
+  Repair { car, title: "Repair", urgency, needs: Map.of_pairs(needs) }
+}
+
+pub fn small_wishlist() -> Wishlist {
+  var list = Wishlist()
+  list.put_car(chevy, car_owned_by("Ana"))
+  list.put_car(ford, car_owned_by("Raúl"))
+  list.put_part(plugs, Part { name: "Plugs", pack_size: 10, cents: 3000, grams: 500 })
+  list.put_part(pump, Part { name: "Pump", pack_size: 1, cents: 5000, grams: 2000 })
+  list.put_repair(chevy_tune_up, repair_of(chevy, :can_wait, [(plugs, 6)]))
+  list.put_repair(ford_tune_up, repair_of(ford, :soon, [(plugs, 8)]))
+  list.put_repair(ford_overhaul, repair_of(ford, :off_road, [(plugs, 2), (pump, 1)]))
+  list
+}

@@ -1,0 +1,127 @@
+// What the club is asking for: its cars, their repairs, and the parts that those take.
+import json { Json }
+import text_search
+import unicode
+
+pub type CarId = distinct Int
+pub type PartId = distinct Int
+pub type RepairId = distinct Int
+
+// These limits are far beyond any suitcase, and keep every total well inside an Int.
+pub type Cents = Int where 0 <= it <= 10_000_000
+pub type Grams = Int where 1 <= it <= 1_000_000, "Enter from 1 to 1,000,000 grams."
+pub type Pieces = Int where 1 <= it <= 9999, "Enter a whole number from 1 to 9,999."
+
+pub type Paint = turquoise | cherry | mango | flamingo | cobalt | palm | orchid | coffee
+pub type Body = sedan | convertible | pickup
+
+// The most urgent comes first.
+pub table Urgency | label: Str {
+  off_road        | "Off the road"
+  soon            | "Needed soon"
+  can_wait        | "Can wait"
+}
+
+// A member is whoever owns a car, and is known by their name.
+pub data Car { owner: Text, model: Text, paint: Paint, body: Body }
+
+// A part is sold by the pack, and `cents` and `grams` are those of a whole pack.
+pub data Part { name: Text, pack_size: Pieces, cents: Cents, grams: Grams, shop: Text = "" }
+
+pub data Repair { car: CarId, title: Text, urgency: Urgency, needs: Map<PartId, Pieces> }
+
+pub type Refusal = unknown_car | unknown_part | no_parts | part_in_use
+
+pub type Wishlist {
+  pub readonly cars: Map<CarId, Car>,
+  pub readonly parts: Map<PartId, Part>,
+  pub readonly repairs: Map<RepairId, Repair>,
+}
+  claim every _, repair in @repairs { @cars.has(repair.car) }
+  // A repair with no parts would count as complete in an empty suitcase.
+  claim every _, repair in @repairs { not repair.needs.is_empty() }
+  claim every _, repair in @repairs {
+    every part, _ in repair.needs { @parts.has(part) }
+  }
+
+pub Wishlist is Json
+
+pub fn Wishlist.new() -> Wishlist { Wishlist { cars: Map(), parts: Map(), repairs: Map() } }
+
+// People type the same name with and without its capitals and accents.
+pub fn is_same_name(a: Str, b: Str) -> Bool {
+  text_search.fold(unicode.trim(a)) == text_search.fold(unicode.trim(b))
+}
+
+// Each owner once, in the order that their cars were added.
+pub fn Wishlist.members(self) -> List<Text> { Set.of(@cars.map((_, car) => car.owner)).into_list() }
+
+pub fn Wishlist.car_of(self, repair: RepairId) -> read Car { @cars[@repairs[repair].car] }
+
+pub fn Wishlist.part_named(self, name: Str) -> PartId? {
+  @parts.keys().first_where(id => is_same_name(@parts[id].name, name))
+}
+
+// How many pieces of the part the repair takes.
+pub fn Wishlist.need(self, repair: RepairId, part: PartId) -> Int {
+  listed = @repairs.get(repair) else return 0
+  listed.needs.get(part) else 0
+}
+
+// How many pieces of the part these repairs take between them.
+pub fn Wishlist.total_need(self, repairs: [RepairId], part: PartId) -> Int {
+  claim result >= 0
+
+  repairs.sum(repair => @need(repair, part))
+}
+
+// How many packs of the part would be enough for every repair on the list.
+pub fn Wishlist.packs_wanted(self, part: PartId) -> Int {
+  listed = @parts.get(part) else return 0
+  @total_need(@repairs.keys(), part).ceil_div(listed.pack_size)
+}
+
+// Every repair, with the most urgent first. Of two that tie, the one listed earlier comes first.
+pub fn Wishlist.by_urgency(self) -> List<RepairId> {
+  claim is_permutation(result, @repairs.keys())
+
+  @repairs.keys().sorted_by(id => Int(@repairs[id].urgency))
+}
+
+// Adds the car, or replaces the one that has this id. A member's cars all keep one spelling of
+// their name, so that the member gets one bill.
+pub fn Wishlist.put_car(edit self, id: CarId, take car: Car) {
+  if @cars.get(id) is some(before) and is_same_name(before.owner, car.owner) {
+    for _, edit other in @cars {
+      if is_same_name(other.owner, car.owner) { other.owner = car.owner }
+    }
+  } else if @members().first_where(member => is_same_name(member, car.owner)) is some(member) {
+    car.owner = member
+  }
+
+  @cars[id] = car
+}
+
+pub fn Wishlist.put_part(edit self, id: PartId, take part: Part) { @parts[id] = part }
+
+pub fn Wishlist.put_repair(edit self, id: RepairId, take repair: Repair) {
+  if not @cars.has(repair.car) { fail Refusal.unknown_car }
+  if repair.needs.is_empty() { fail Refusal.no_parts }
+  if repair.needs.any((part, _) => not @parts.has(part)) { fail Refusal.unknown_part }
+  @repairs[id] = repair
+}
+
+// The car's repairs go with it.
+pub fn Wishlist.remove_car(edit self, id: CarId) {
+  @repairs.retain((_, repair) => repair.car != id)
+  @cars.retain((other, _) => other != id)
+}
+
+pub fn Wishlist.remove_part(edit self, id: PartId) {
+  if @repairs.any((_, repair) => repair.needs.has(id)) { fail Refusal.part_in_use }
+  @parts.retain((other, _) => other != id)
+}
+
+pub fn Wishlist.remove_repair(edit self, id: RepairId) {
+  @repairs.retain((other, _) => other != id)
+}
