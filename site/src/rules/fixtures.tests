@@ -1,4 +1,5 @@
 // A small club that the rules' tests share.
+import ./order { Order, Trip }
 import ./wishlist { Car, CarId, Part, PartId, Pieces, Repair, RepairId, Urgency, Wishlist }
 
 pub const chevy = CarId(1)
@@ -28,3 +29,15 @@ pub fn small_wishlist() -> Wishlist {
   list.put_repair(ford_overhaul, repair_of(ford, :off_road, [(plugs, 2), (pump, 1)]))
   list
 }
+
+// The case weighs 1 kg and may weigh 10 kg. The budget is $200, and the fee is $20.
+pub const small_trip = Trip {
+  club: "Club",
+  traveler: "Eva",
+  max_grams: 10_000,
+  case_grams: 1000,
+  budget: 20_000,
+  fee: 2000,
+}
+
+pub fn small_order() -> Order { Order(small_trip, small_wishlist()) }

@@ -75,10 +75,18 @@ pub fn Wishlist.total_need(self, repairs: [RepairId], part: PartId) -> Int {
   repairs.sum(repair => @need(repair, part))
 }
 
-// How many packs of the part would be enough for every repair on the list.
-pub fn Wishlist.packs_wanted(self, part: PartId) -> Int {
+// The fewest packs of the part that are enough for these repairs.
+pub fn Wishlist.packs_for(self, repairs: [RepairId], part: PartId) -> Int {
   listed = @parts.get(part) else return 0
-  @total_need(@repairs.keys(), part).ceil_div(listed.pack_size)
+  @total_need(repairs, part).ceil_div(listed.pack_size)
+}
+
+pub fn Wishlist.packs_wanted(self, part: PartId) -> Int { @packs_for(@repairs.keys(), part) }
+
+// Whether some repair would have a use for the last of this many packs.
+pub spec fn Wishlist.wants(self, packs: Int, part: PartId) -> Bool {
+  @parts.has(part)
+    and (packs - 1) * @parts[part].pack_size < @repairs.keys().sum(repair => @need(repair, part))
 }
 
 // Every repair, with the most urgent first. Of two that tie, the one listed earlier comes first.
