@@ -1,4 +1,5 @@
 // A small club that the rules' tests share.
+import random
 import ./order { Order, Trip }
 import ./wishlist { Car, CarId, Part, PartId, Pieces, Repair, RepairId, Urgency, Wishlist }
 
@@ -41,3 +42,28 @@ pub const small_trip = Trip {
 }
 
 pub fn small_order() -> Order { Order(small_trip, small_wishlist()) }
+
+// A club of three members and four cars whose repairs overlap, with a few packs already in the
+// case.
+pub fn random_order(seed: u32, repair_count: Int, part_count: Int = 6) -> Order {
+  var rng = random.new(seed), list = Wishlist()
+  for id in 0..4 { list.put_car(CarId(id), car_owned_by("Member {id % 3}")) }
+  for id in 0..part_count {
+    (pack_size, cents, grams) = (1 + rng.below(8), rng.below(5000), 1 + rng.below(2000))
+    list.put_part(PartId(id), Part { name: "Part {id}", pack_size, cents, grams })
+  }
+
+  for id in 0..repair_count {
+    needs = List<(PartId, Pieces)>.filled_by(
+      1 + rng.below(3),
+      _ => (PartId(rng.below(part_count)), 1 + rng.below(5)),
+    )
+    list.put_repair(RepairId(id), repair_of(CarId(rng.below(4)), Urgency.all[rng.below(3)], needs))
+  }
+
+  max_grams = 2000 + rng.below(1 + 1500 * repair_count)
+  budget = 1000 + rng.below(1 + 5000 * repair_count)
+  var order = Order(Trip { ..small_trip, max_grams, budget }, list)
+  for _ in 0..rng.below(4) { order.add_pack(PartId(rng.below(part_count))) }
+  order
+}

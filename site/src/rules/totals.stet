@@ -1,0 +1,45 @@
+// What the suitcase weighs and costs.
+import ./order { Order }
+
+pub fn parts_grams(order: Order) -> Int {
+  order.wishlist.parts.keys().sum(part => order.packs_of(part) * order.wishlist.parts[part].grams)
+}
+
+pub fn parts_cents(order: Order) -> Int {
+  order.wishlist.parts.keys().sum(part => order.packs_of(part) * order.wishlist.parts[part].cents)
+}
+
+pub fn is_empty(order: Order) -> Bool { parts_grams(order) == 0 }
+
+// An empty suitcase stays at home, so there's no fee for it.
+pub fn fee(order: Order) -> Int {
+  if is_empty(order) { 0 } else { order.trip.fee }
+}
+
+// What the airline's scale will show.
+pub fn grams(order: Order) -> Int { order.trip.case_grams + parts_grams(order) }
+
+pub fn spent(order: Order) -> Int { parts_cents(order) + fee(order) }
+
+pub fn fits(order: Order) -> Bool {
+  claim result == is_within_limits(order)
+
+  grams(order) <= order.trip.max_grams and spent(order) <= order.trip.budget
+}
+
+// The claims use these three in place of the functions above, so that a slip in one is caught.
+pub spec fn weight_packed(order: Order) -> Int {
+  parts = order.wishlist.parts
+  parts.keys().sum(part => (order.packs.get(part) else 0) * parts[part].grams)
+}
+
+pub spec fn money_spent(order: Order) -> Int {
+  parts = order.wishlist.parts
+  bought = parts.keys().sum(part => (order.packs.get(part) else 0) * parts[part].cents)
+  if weight_packed(order) == 0 { bought } else { bought + order.trip.fee }
+}
+
+pub spec fn is_within_limits(order: Order) -> Bool {
+  order.trip.case_grams + weight_packed(order) <= order.trip.max_grams
+    and money_spent(order) <= order.trip.budget
+}
