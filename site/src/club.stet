@@ -1,0 +1,42 @@
+// The order that's on the page. It's saved in the browser, and each change to it can be undone.
+import storage
+import extra/undo
+import ./example
+import ./rules/order { Order }
+import ./rules/wishlist { RepairId }
+
+var history = undo.History<Order>.new(max_steps: 100)
+
+// Once another tab has changed the order, an undo here would erase its work.
+live saved = storage.slot("order", example.example_order(), on.outside_change: @history.clear())
+
+pub live current = @saved.value
+pub live list = @current.wishlist
+pub live can_undo = @history.can_undo()
+pub live can_redo = @history.can_redo()
+
+fn change(make_change: pure fn(edit Order)) {
+  before = @saved.change(it => {
+    was = copy it
+    make_change(edit it)
+    was
+  })
+
+  if before != @current { @history.record(before) }
+}
+
+pub fn undo_change() {
+  @saved.read_again()
+  var restored = copy @current
+  if @history.undo(edit restored) { @saved.set(restored) }
+}
+
+pub fn redo_change() {
+  @saved.read_again()
+  var restored = copy @current
+  if @history.redo(edit restored) { @saved.set(restored) }
+}
+
+pub fn pack_for(repair: RepairId) { change(it => it.pack_for([repair])) }
+pub fn take_out(repair: RepairId) { change(it => it.take_out(repair)) }
+pub fn put_first(repair: RepairId) { change(it => it.put_first(repair)) }

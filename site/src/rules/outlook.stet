@@ -1,0 +1,49 @@
+// Where a repair stands, and what would happen if someone acted on it.
+import ./order { Order }
+import ./totals
+import ./wishlist { PartId, RepairId }
+
+// What a repair has of one part. If it's `short`, the `holders` are the members whose repairs were
+// promised the packed pieces.
+pub type Supply = promised | available | short(pieces: Int, holders: List<Text>)
+
+pub fn supply(order: Order, repair: RepairId, part: PartId) -> Supply {
+  if order.complete.has(repair) { return :promised }
+  missing = order.wishlist.need(repair, part) - order.spare_pieces(part)
+  if missing <= 0 { return :available }
+  owners = users(order, part).map(user => order.wishlist.car_of(user).owner)
+  :short(missing, Set.of(owners).into_list())
+}
+
+// The complete repairs that take this part.
+pub fn users(order: Order, part: PartId) -> List<RepairId> {
+  order.complete.filter(repair => order.wishlist.need(repair, part) > 0)
+}
+
+// What packing for a repair would add to the suitcase.
+pub data Quote { cents: Int, grams: Int, is_too_heavy: Bool, is_too_dear: Bool }
+
+pub fn quote(order: Order, repair: RepairId) -> Quote {
+  var after = copy order
+  after.pack_for([repair])
+  Quote {
+    cents: totals.parts_cents(after) - totals.parts_cents(order),
+    grams: totals.grams(after) - totals.grams(order),
+    is_too_heavy: totals.grams(after) > order.trip.max_grams,
+    is_too_dear: totals.spent(after) > order.trip.budget,
+  }
+}
+
+// Whether a waiting repair's pieces are all packed, so that only promises to others hold it up.
+pub fn can_go_first(order: Order, repair: RepairId) -> Bool {
+  order.wishlist.repairs[repair].needs.all((part, pieces) => pieces <= order.packed_pieces(part))
+}
+
+// Whether a complete repair has a pack that the others could do without.
+pub fn can_take_out(order: Order, repair: RepairId) -> Bool {
+  list = order.wishlist
+  others = order.complete.filter(it => it != repair)
+  list.repairs[repair].needs.any(
+    (part, _) => list.packs_for(others, part) < list.packs_for(order.complete, part)
+  )
+}

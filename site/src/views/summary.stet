@@ -1,0 +1,56 @@
+// The score, and how much of the weight and the money is used.
+import ../club
+import ../rules/totals
+import ../words { money, weight }
+
+pub view Summary() {
+  live order = club.current
+
+  <aside aria-label="The suitcase">
+    <p class="score" role="status">
+      <strong>"{@order.complete.size}"</strong>
+      " of {club.list.repairs.size.with_noun("repair", "repairs")} complete"
+    </p>
+    <Gauge
+      label="Weight"
+      parts={totals.parts_grams(@order)}
+      overhead={@order.trip.case_grams}
+      overhead_label="empty case"
+      limit={@order.trip.max_grams}
+      write={weight}
+    />
+    <Gauge
+      label="Money"
+      parts={totals.parts_cents(@order)}
+      overhead={totals.fee(@order)}
+      overhead_label="baggage fee"
+      limit={@order.trip.budget}
+      write={money}
+    />
+  </aside>
+}
+
+view Gauge(
+  label: Str,
+  parts: Int,
+  overhead: Int,
+  overhead_label: Str,
+  limit: Int,
+  write: fn(Int) -> Text,
+) {
+  live used = parts + overhead
+  live full = F64(max(max(@used, limit), 1))
+
+  <div class="gauge" class.over={@used > limit}>
+    <b>{label}</b>
+    <span class="used"><b>{write(@used)}</b>" of {write(limit)}"</span>
+    <div class="bar" aria-hidden="true">
+      <div class="overhead" style.width="{(100.0 * F64(overhead) / @full).round()}%"></div>
+      <div style.width="{(100.0 * F64(parts) / @full).round()}%"></div>
+    </div>
+    <small>"with the {write(overhead)} {overhead_label}"</small>
+    <small class="left">
+      if @used > limit { "{write(@used - limit)} over" } else { "{write(limit - @used)} left" }
+    </small>
+  </div>
+}

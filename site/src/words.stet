@@ -1,0 +1,19 @@
+// How amounts and lists are written on the page. Nothing is rounded, so the figures add up.
+
+type Dollars = Decimal(2)
+type Kilos = Decimal(3)
+
+pub fn money(cents: Int) -> Text { "${Dollars.units(cents).text().with_commas()}" }
+
+pub fn weight(grams: Int) -> Text {
+  if grams < 1000 { "{grams} g" } else { "{Kilos.units(grams).text().without_trailing_zeros()} kg" }
+}
+
+pub fn listed(names: [Text]) -> Text {
+  if names.size < 2 { return names.join("") }
+  "{names[..names.size - 1].join(", ")} and {names[names.size - 1]}"
+}
+
+expect money(123_405) == "$1,234.05"
+expect [weight(999), weight(20_000), weight(1050)] == ["999 g", "20 kg", "1.05 kg"]
+expect [listed(["Ana"]), listed(["Ana", "Eva", "Raúl"])] == ["Ana", "Ana, Eva and Raúl"]
