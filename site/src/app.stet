@@ -1,5 +1,6 @@
 // A classic car club's shared order of parts, which has to fit in one suitcase.
 import icons { Icon }
+import widgets/tooltips
 import ./club
 import ./views/repairs { Repairs }
 import ./views/summary { Summary }
@@ -11,6 +12,7 @@ view Page() {
       <div class="beside"><Summary/></div>
       <div class="work"><Repairs/></div>
     </main>
+    <tooltips.Tooltips/>
   </div>
 }
 

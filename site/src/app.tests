@@ -55,3 +55,15 @@ test "two tabs share the order, and neither can undo the other's work" {
   expect score(first) == "7 of 12 repairs complete"
   expect first.is_disabled("Undo")
 }
+
+test "the suitcase draws each part by its weight, and says who its pieces are for" {
+  tab = open_tab("/")
+  expect tab.count(css(".tile")) == 7
+  expect tab.count(
+    css(`[data-tip="Spark plugs, 1.25 kg: 6 for Yusniel, 8 for Raúl, 10 spare"] .paint-cherry`)
+  ) == 1
+
+  // The water pump is 3.9 kg of the 19.5 kg that there's room for.
+  (pump, lining) = (tab.bounding_box(css(".tile:first-child")), tab.bounding_box(css(".lining")))
+  expect (pump.width * pump.height / (lining.width * lining.height) - 0.2).abs() < 0.002
+}

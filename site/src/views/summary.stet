@@ -2,6 +2,7 @@
 import ../club
 import ../rules/totals
 import ../words { money, weight }
+import ./suitcase { Suitcase }
 
 pub view Summary() {
   live order = club.current
@@ -11,6 +12,7 @@ pub view Summary() {
       <strong>"{@order.complete.size}"</strong>
       " of {club.list.repairs.size.with_noun("repair", "repairs")} complete"
     </p>
+    <Suitcase/>
     <Gauge
       label="Weight"
       parts={totals.parts_grams(@order)}
