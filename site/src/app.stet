@@ -3,6 +3,7 @@ import icons { Icon }
 import widgets/tooltips
 import ./club
 import ./views/repairs { Repairs }
+import ./views/street { Street }
 import ./views/summary { Summary }
 
 view Page() {
@@ -44,5 +45,6 @@ view Masthead() {
         </button>
       </div>
     </div>
+    <Street/>
   </header>
 }

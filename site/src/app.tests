@@ -67,3 +67,18 @@ test "the suitcase draws each part by its weight, and says who its pieces are fo
   (pump, lining) = (tab.bounding_box(css(".tile:first-child")), tab.bounding_box(css(".lining")))
   expect (pump.width * pump.height / (lining.width * lining.height) - 0.2).abs() < 0.002
 }
+
+test "a car comes off its blocks once the repair that stopped it is complete" {
+  tab = open_tab("/")
+  expect tab.texts(css(".street li")) == [
+    "Yusniel 2/2",
+    "Caridad 1/2",
+    "Raúl 1/2 still off the road",
+    "Odalys 0/2 still off the road",
+    "Lázaro 0/2",
+    "Raúl 0/2",
+  ]
+  expect tab.count(css(".street li:has(.blocks)")) == 2
+  tab.click("Pack Replace the clutch for Odalys")
+  expect tab.texts(css(".street li:has(.blocks) b")) == ["Raúl"]
+}

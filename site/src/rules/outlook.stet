@@ -1,7 +1,7 @@
 // Where a repair stands, and what would happen if someone acted on it.
 import ./order { Order }
 import ./totals
-import ./wishlist { PartId, RepairId }
+import ./wishlist { CarId, PartId, RepairId }
 
 // What a repair has of one part. If it's `short`, the `holders` are the members whose repairs were
 // promised the packed pieces.
@@ -46,4 +46,10 @@ pub fn can_take_out(order: Order, repair: RepairId) -> Bool {
   list.repairs[repair].needs.any(
     (part, _) => list.packs_for(others, part) < list.packs_for(order.complete, part)
   )
+}
+
+pub fn stays_off_road(order: Order, car: CarId) -> Bool {
+  order.wishlist.repairs.any((id, repair) => {
+    repair.car == car and repair.urgency == :off_road and not order.complete.has(id)
+  })
 }

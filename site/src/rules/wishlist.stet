@@ -96,6 +96,10 @@ pub fn Wishlist.by_urgency(self) -> List<RepairId> {
   @repairs.keys().sorted_by(id => Int(@repairs[id].urgency))
 }
 
+pub fn Wishlist.repairs_of(self, car: CarId) -> List<RepairId> {
+  @by_urgency().filter(repair => @repairs[repair].car == car)
+}
+
 // Adds the car, or replaces the one that has this id. A member's cars all keep one spelling of
 // their name, so that the member gets one bill.
 pub fn Wishlist.put_car(edit self, id: CarId, take car: Car) {

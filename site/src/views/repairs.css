@@ -22,10 +22,11 @@
   background: color-mix(in srgb, var(--paint) 13%, var(--card));
 }
 
+.portrait { flex: none; width: 5.2rem; filter: drop-shadow(0 0 0.5px #0009) }
 hgroup { flex: 1; min-width: 0; gap: 0 }
 hgroup p { margin: 0 }
 h3 { font-size: 1.05rem }
-h4 { font: 600 1rem var(--font-sans) }
+h4 { margin: 0; font: 600 1rem var(--font-sans) }
 
 .repair {
   display: grid;

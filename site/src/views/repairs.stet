@@ -4,6 +4,7 @@ import ../club
 import ../rules/outlook { Supply }
 import ../rules/wishlist { Car, CarId, Repair, RepairId }
 import ../words { listed, money, weight }
+import ./car_picture { CarPicture }
 
 pub view Repairs() {
   <div class="cars">
@@ -12,10 +13,17 @@ pub view Repairs() {
 }
 
 view CarCard(id: CarId, car: Car) {
-  live repairs = club.list.by_urgency().filter(repair => club.list.repairs[repair].car == id)
+  live repairs = club.list.repairs_of(id)
 
   <article class="car paint-{car.paint.name}">
     <header>
+      <div class="portrait">
+        <CarPicture
+          paint={car.paint}
+          body={car.body}
+          is_on_blocks={outlook.stays_off_road(club.current, id)}
+        />
+      </div>
       <hgroup><h3>{car.model}</h3><p>{car.owner}</p></hgroup>
     </header>
     for repair in @repairs key repair {

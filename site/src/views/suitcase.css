@@ -78,7 +78,8 @@ figcaption {
 .tile span {
   position: absolute;
   inset: 0;
-  display: none;
+  display: grid;
+  opacity: 0;
   place-items: center;
   padding: 0.2rem;
   color: #1c1510;
@@ -89,7 +90,7 @@ figcaption {
 }
 
 @container (width >= 3rem) and (height >= 2rem) {
-  .tile span { display: grid }
+  .tile span { opacity: 1 }
 }
 
 @media (prefers-reduced-motion: no-preference) {
