@@ -4,6 +4,7 @@ import widgets/tooltips
 import ./club
 import ./views/repairs { Repairs }
 import ./views/street { Street }
+import ./views/suggestions { Suggestions }
 import ./views/summary { Summary }
 
 view Page() {
@@ -11,7 +12,10 @@ view Page() {
     <Masthead/>
     <main>
       <div class="beside"><Summary/></div>
-      <div class="work"><Repairs/></div>
+      <div class="work">
+        if not club.list.repairs.is_empty() { <Suggestions/> }
+        <Repairs/>
+      </div>
     </main>
     <tooltips.Tooltips/>
   </div>

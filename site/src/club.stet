@@ -3,6 +3,7 @@ import storage
 import extra/undo
 import ./example
 import ./rules/order { Order }
+import ./rules/suggest { Suggestion }
 import ./rules/wishlist { RepairId }
 
 var history = undo.History<Order>.new(max_steps: 100)
@@ -40,3 +41,9 @@ pub fn redo_change() {
 pub fn pack_for(repair: RepairId) { change(it => it.pack_for([repair])) }
 pub fn take_out(repair: RepairId) { change(it => it.take_out(repair)) }
 pub fn put_first(repair: RepairId) { change(it => it.put_first(repair)) }
+
+// A suggestion is only good for the order that it was made for, which another tab may have changed.
+pub fn accept(suggestion: Suggestion) {
+  seen = copy @current
+  change(it => if it == seen { it = suggestion.after })
+}

@@ -9,6 +9,10 @@ pub fn weight(grams: Int) -> Text {
   if grams < 1000 { "{grams} g" } else { "{Kilos.units(grams).text().without_trailing_zeros()} kg" }
 }
 
+pub fn packs(count: Int, pack_size: Int) -> Text {
+  if pack_size == 1 { "{count}" } else { "{count.with_noun("pack", "packs")} of {pack_size}" }
+}
+
 pub fn listed(names: [Text]) -> Text {
   if names.size < 2 { return names.join("") }
   "{names[..names.size - 1].join(", ")} and {names[names.size - 1]}"

@@ -53,3 +53,14 @@ pub fn stays_off_road(order: Order, car: CarId) -> Bool {
     repair.car == car and repair.urgency == :off_road and not order.complete.has(id)
   })
 }
+
+// The repairs that are complete in `after` but not in `before`, most urgent first.
+pub fn gained(before: Order, after: Order) -> List<RepairId> {
+  before.waiting().filter(repair => after.complete.has(repair))
+}
+
+// How many cars draw on this part's multipacks. A part that's sold singly isn't shared.
+pub fn cars_sharing(order: Order, part: PartId) -> Int {
+  if order.wishlist.parts[part].pack_size == 1 { return 0 }
+  Set.of(users(order, part).map(repair => order.wishlist.repairs[repair].car)).size
+}
