@@ -1,23 +1,52 @@
 // A classic car club's shared order of parts, which has to fit in one suitcase.
 import icons { Icon }
+import widgets/tabs
 import widgets/tooltips
 import ./club
+import ./views/parts { Parts }
 import ./views/repairs { Repairs }
 import ./views/street { Street }
 import ./views/suggestions { Suggestions }
 import ./views/summary { Summary }
+
+table Screen | label: Str {
+  repairs    | "Repairs"
+  parts      | "Parts"
+}
+
+var screen = Screen.repairs
 
 view Page() {
   <div class="page">
     <Masthead/>
     <main>
       <div class="beside"><Summary/></div>
-      <div class="work">
-        if not club.list.repairs.is_empty() { <Suggestions/> }
-        <Repairs/>
-      </div>
+      <Screens/>
     </main>
     <tooltips.Tooltips/>
+  </div>
+}
+
+view Screens() {
+  <div class="work">
+    <tabs.Tabs
+      id="screens"
+      aria-label="Screens"
+      items={Screen.all}
+      selected={@screen}
+      on.select={@screen = value}
+    >
+      view label(tab) { {tab.label} }
+    </tabs.Tabs>
+    <tabs.Panel id="screens" class="panel">
+      match @screen {
+        :repairs => {
+          if not club.list.repairs.is_empty() { <Suggestions/> }
+          <Repairs/>
+        }
+        :parts => <Parts/>
+      }
+    </tabs.Panel>
   </div>
 }
 

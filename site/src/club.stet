@@ -4,7 +4,7 @@ import extra/undo
 import ./example
 import ./rules/order { Order }
 import ./rules/suggest { Suggestion }
-import ./rules/wishlist { RepairId }
+import ./rules/wishlist { PartId, RepairId }
 
 var history = undo.History<Order>.new(max_steps: 100)
 
@@ -38,6 +38,9 @@ pub fn redo_change() {
   if @history.redo(edit restored) { @saved.set(restored) }
 }
 
+pub fn add_pack(part: PartId) { change(it => it.add_pack(part)) }
+pub fn remove_pack(part: PartId) { change(it => it.remove_pack(part)) }
+pub fn take_out_unused() { change(it => it.take_out_unused()) }
 pub fn pack_for(repair: RepairId) { change(it => it.pack_for([repair])) }
 pub fn take_out(repair: RepairId) { change(it => it.take_out(repair)) }
 pub fn put_first(repair: RepairId) { change(it => it.put_first(repair)) }

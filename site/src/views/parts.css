@@ -1,0 +1,1 @@
+.stepper { display: inline-flex; align-items: center; gap: 0.5rem; vertical-align: middle }
