@@ -20,3 +20,20 @@ h1, h2, h3, h4, p, li { overflow-wrap: anywhere }
 .paint-palm { --paint: #76b852 }
 .paint-orchid { --paint: #b088e0 }
 .paint-coffee { --paint: #bd9068 }
+
+/* Amounts in a column, with their total at the foot. */
+.sums { display: flex; flex-direction: column; gap: 0.2rem; margin-block: 0 }
+.sums > div { display: flex; justify-content: space-between; gap: 1rem }
+.sums :is(dt, dd) { margin: 0; color: inherit; font: inherit; font-variant-numeric: tabular-nums }
+.sums dt { overflow-wrap: anywhere }
+.sums dd { flex: none }
+.sums .total { margin-top: auto; padding-top: 0.3rem; border-top: 1px solid; font-weight: 700 }
+
+@media screen {
+  .print-only { display: none }
+}
+
+@media print {
+  :root { --background: white; --font-size: 13px }
+  .screen-only { display: none !important }
+}

@@ -3,6 +3,7 @@ import icons { Icon }
 import widgets/tabs
 import widgets/tooltips
 import ./club
+import ./views/papers { Papers }
 import ./views/parts { Parts }
 import ./views/repairs { Repairs }
 import ./views/street { Street }
@@ -12,6 +13,7 @@ import ./views/summary { Summary }
 table Screen | label: Str {
   repairs    | "Repairs"
   parts      | "Parts"
+  papers     | "Buy and pay"
 }
 
 var screen = Screen.repairs
@@ -19,10 +21,12 @@ var screen = Screen.repairs
 view Page() {
   <div class="page">
     <Masthead/>
-    <main>
+    <main class="screen-only">
       <div class="beside"><Summary/></div>
       <Screens/>
     </main>
+    // The browser's own Print gives the papers too, whichever screen is open.
+    <div class="print-only"><Papers/></div>
     <tooltips.Tooltips/>
   </div>
 }
@@ -45,6 +49,7 @@ view Screens() {
           <Repairs/>
         }
         :parts => <Parts/>
+        :papers => <Papers/>
       }
     </tabs.Panel>
   </div>
@@ -53,7 +58,7 @@ view Screens() {
 view Masthead() {
   live trip = club.current.trip
 
-  <header class="masthead">
+  <header class="masthead screen-only">
     <div class="titles">
       <hgroup>
         <h1>"Car Parts by Suitcase"</h1>

@@ -1,0 +1,54 @@
+import test_tabs { css, open_tab, role }
+
+with test_tabs
+
+test "the buying list has what's packed, shop by shop" {
+  tab = open_tab("/")
+  tab.click("Pack Yearly service for Raúl")
+  tab.click(role(:tab, "Buy and pay"))
+  expect tab.texts(css("tbody tr:has(.to-buy)")) == [
+    "Brake master cylinder for Yusniel 1 Classic parts by mail 2.1 kg $64.50",
+    "Water pump for Caridad 1 Classic parts by mail 3.9 kg $98.00",
+    "Wheel cylinder kits for Yusniel 1 pack of 8 Classic parts by mail 400 g $36.00",
+    "Hose clamps for Caridad and Raúl 2 packs of 10 Hardware store 400 g $17.98",
+    "Fan belts for Caridad 1 pack of 2 Hialeah Auto Supply 360 g $18.90",
+    "Fuel filters for Raúl 1 pack of 5 Hialeah Auto Supply 250 g $12.75",
+    "Ignition points for Yusniel and Raúl 1 pack of 3 Hialeah Auto Supply 150 g $25.50",
+    "Spark plugs for Yusniel and Raúl 1 pack of 24 Hialeah Auto Supply 1.25 kg $52.80",
+  ]
+  expect tab.texts(css(".spending div"))
+    == ["Parts, weighing 8.81 kg $326.43", "Baggage fee $65.00", "Total spent $391.43"]
+}
+
+test "each member's slip has their share of the packs and the fee" {
+  tab = open_tab("/")
+  tab.click(role(:tab, "Buy and pay"))
+
+  // Raúl takes 8 of the 14 plugs that are used and half the points, which is 789 g of 8,360 g.
+  expect tab.texts(css(".slip", showing: "Raúl")) == [
+    "Raúl 8 × Spark plugs $30.17 1 × Ignition points $12.75 Baggage fee for 789 g $6.13 To pay $49.05",
+  ]
+  expect tab.texts(css(".slip .total dd")) == ["$160.07", "$160.57", "$49.05", "$0.00", "$0.00"]
+  expect tab.texts(css(".tally")) == ["The portions add up to $369.69."]
+}
+
+test "a part for an unfinished repair is charged to whoever asked for it" {
+  tab = open_tab("/")
+  tab.click(role(:tab, "Parts"))
+  tab.click("Add a pack of Carburetor rebuild kit")
+  tab.click(role(:tab, "Buy and pay"))
+  expect tab.texts(css(".slip", showing: "Lázaro")) == [
+    "Lázaro Carburetor rebuild kit, for an unfinished repair $44.50 Baggage fee for 300 g $2.25 To pay $46.75",
+  ]
+}
+
+test "printing from any screen gives just the papers, which warn of a broken limit" {
+  tab = open_tab("/")
+  tab.click("Pack Replace the clutch for Odalys")
+  tab.click("Pack Charge the battery for Lázaro")
+  expect not tab.is_visible("Buying list for Marisol") and tab.is_visible("What to pack next")
+  tab.set_printing(true)
+  expect tab.is_visible("Buying list for Marisol") and not tab.is_visible("What to pack next")
+  expect tab.count(css(".to-buy")) == 9 and tab.count(css(".slip")) == 5
+  expect tab.is_visible("This order is over its weight or money limit.")
+}
