@@ -12,6 +12,16 @@
 
 h1, h2, h3, h4, p, li { overflow-wrap: anywhere }
 
+.page-width { max-width: 80rem; margin-inline: auto; padding-inline: clamp(0.75rem, 3vw, 2rem) }
+
+/* Fields that sit side by side. */
+.fields {
+  display: grid;
+  grid-template-columns: repeat(auto-fit, minmax(7rem, 1fr));
+  align-items: end;
+  gap: 0.75rem;
+}
+
 .paint-turquoise { --paint: #35c2bd }
 .paint-cherry { --paint: #ec5a50 }
 .paint-mango { --paint: #f7b733 }

@@ -1,12 +1,11 @@
 // A classic car club's shared order of parts, which has to fit in one suitcase.
-import icons { Icon }
 import widgets/tabs
 import widgets/tooltips
 import ./club
+import ./views/masthead { Masthead }
 import ./views/papers { Papers }
 import ./views/parts { Parts }
 import ./views/repairs { Repairs }
-import ./views/street { Street }
 import ./views/suggestions { Suggestions }
 import ./views/summary { Summary }
 
@@ -21,7 +20,7 @@ var screen = Screen.repairs
 view Page() {
   <div class="page">
     <Masthead/>
-    <main class="screen-only">
+    <main class="page-width screen-only">
       <div class="beside"><Summary/></div>
       <Screens/>
     </main>
@@ -53,36 +52,4 @@ view Screens() {
       }
     </tabs.Panel>
   </div>
-}
-
-view Masthead() {
-  live trip = club.current.trip
-
-  <header class="masthead screen-only">
-    <div class="titles">
-      <hgroup>
-        <h1>"Car Parts by Suitcase"</h1>
-        <p><b>{@trip.club}</b>" · {@trip.traveler} is flying in with one spare suitcase."</p>
-      </hgroup>
-      <div class="tools">
-        <button
-          class="icon"
-          aria-label="Undo"
-          disabled={not club.can_undo}
-          on.click={club.undo_change()}
-        >
-          <Icon name={icons.undo_2}/>
-        </button>
-        <button
-          class="icon"
-          aria-label="Redo"
-          disabled={not club.can_redo}
-          on.click={club.redo_change()}
-        >
-          <Icon name={icons.redo_2}/>
-        </button>
-      </div>
-    </div>
-    <Street/>
-  </header>
 }

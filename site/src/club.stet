@@ -2,7 +2,7 @@
 import storage
 import extra/undo
 import ./example
-import ./rules/order { Order }
+import ./rules/order { Order, Trip }
 import ./rules/suggest { Suggestion }
 import ./rules/wishlist { PartId, RepairId }
 
@@ -38,6 +38,7 @@ pub fn redo_change() {
   if @history.redo(edit restored) { @saved.set(restored) }
 }
 
+pub fn set_trip(trip: Trip) { change(it => it.trip = trip) }
 pub fn add_pack(part: PartId) { change(it => it.add_pack(part)) }
 pub fn remove_pack(part: PartId) { change(it => it.remove_pack(part)) }
 pub fn take_out_unused() { change(it => it.take_out_unused()) }
