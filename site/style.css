@@ -22,6 +22,9 @@ h1, h2, h3, h4, p, li { overflow-wrap: anywhere }
   gap: 0.75rem;
 }
 
+/* Radio buttons in a row. */
+.choices { display: flex; flex-flow: row wrap; gap: 0.6rem 1rem; margin: 0; padding: 0; border: 0 }
+
 .paint-turquoise { --paint: #35c2bd }
 .paint-cherry { --paint: #ec5a50 }
 .paint-mango { --paint: #f7b733 }

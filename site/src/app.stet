@@ -1,5 +1,6 @@
 // A classic car club's shared order of parts, which has to fit in one suitcase.
 import widgets/tabs
+import widgets/toasts
 import widgets/tooltips
 import ./club
 import ./views/masthead { Masthead }
@@ -26,6 +27,7 @@ view Page() {
     </main>
     // The browser's own Print gives the papers too, whichever screen is open.
     <div class="print-only"><Papers/></div>
+    <toasts.ToastList/>
     <tooltips.Tooltips/>
   </div>
 }

@@ -1,10 +1,11 @@
 // The order that's on the page. It's saved in the browser, and each change to it can be undone.
 import storage
 import extra/undo
+import widgets/toasts
 import ./example
 import ./rules/order { Order, Trip }
 import ./rules/suggest { Suggestion }
-import ./rules/wishlist { PartId, RepairId }
+import ./rules/wishlist { Car, CarId, PartId, RepairId, Wishlist }
 
 var history = undo.History<Order>.new(max_steps: 100)
 
@@ -16,7 +17,8 @@ pub live list = @current.wishlist
 pub live can_undo = @history.can_undo()
 pub live can_redo = @history.can_redo()
 
-fn change(make_change: pure fn(edit Order)) {
+fn change<E>(make_change: pure fn(edit Order) fails E) fails E {
+  offer_undo.stop()
   before = @saved.change(it => {
     was = copy it
     make_change(edit it)
@@ -26,7 +28,27 @@ fn change(make_change: pure fn(edit Order)) {
   if before != @current { @history.record(before) }
 }
 
+fn change_list<E>(make_change: pure fn(edit Wishlist) fails E) fails E {
+  change(it => {
+    var revised = copy it.wishlist
+    make_change(edit revised)
+    it.revise(revised)
+  })
+}
+
+// Whatever changes the order next stops this, since its Undo would then reverse the wrong thing.
+action offer_undo(news: Text) {
+  restart if running
+
+  if await toasts.show_with_button(news, "Undo") { step_back() }
+}
+
 pub fn undo_change() {
+  offer_undo.stop()
+  step_back()
+}
+
+fn step_back() {
   @saved.read_again()
   var restored = copy @current
   if @history.undo(edit restored) { @saved.set(restored) }
@@ -50,4 +72,14 @@ pub fn put_first(repair: RepairId) { change(it => it.put_first(repair)) }
 pub fn accept(suggestion: Suggestion) {
   seen = copy @current
   change(it => if it == seen { it = suggestion.after })
+}
+
+// Ids are random, so that two tabs don't give the same one to different things.
+pub fn new_id() -> Int { Random.below(1 << 40) }
+
+pub fn put_car(id: CarId, car: Car) { change_list(it => it.put_car(id, car)) }
+
+pub fn remove_car(id: CarId) {
+  change_list(it => it.remove_car(id))
+  offer_undo("The car and its repairs were removed.")
 }

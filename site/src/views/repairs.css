@@ -4,6 +4,8 @@
   gap: 1rem;
 }
 
+.add-car { justify-self: center }
+
 .car {
   display: flex;
   flex-direction: column;

@@ -1,18 +1,34 @@
 // Each car with its repairs, and how near each one is to being complete.
 import icons { Icon }
 import ../club
+import ../forms/car_form { CarForm }
 import ../rules/outlook { Supply }
 import ../rules/wishlist { Car, CarId, Repair, RepairId }
 import ../words { listed, money, weight }
 import ./car_picture { CarPicture }
 
 pub view Repairs() {
+  var is_adding = false
+
+  if club.list.cars.is_empty() {
+    <div class="empty">
+      <Icon name={icons.car}/>
+      <h2>"No cars yet"</h2>
+      <p>"Add a member's car, and then list the repairs that it needs."</p>
+    </div>
+  }
   <div class="cars">
     for id, car in club.list.cars key id { <CarCard id={id} car={car}/> }
   </div>
+  <button class="add-car" class.primary={club.list.cars.is_empty()} on.click={@is_adding = true}>
+    <Icon name={icons.plus}/>"Add a car"
+  </button>
+  if @is_adding { <CarForm on.close={@is_adding = false}/> }
 }
 
 view CarCard(id: CarId, car: Car) {
+  var is_editing = false
+  live name = "{car.owner}'s {car.model}"
   live repairs = club.list.repairs_of(id)
 
   <article class="car paint-{car.paint.name}">
@@ -25,11 +41,15 @@ view CarCard(id: CarId, car: Car) {
         />
       </div>
       <hgroup><h3>{car.model}</h3><p>{car.owner}</p></hgroup>
+      <button class="ghost icon" aria-label="Edit {@name}" on.click={@is_editing = true}>
+        <Icon name={icons.pencil}/>
+      </button>
     </header>
     for repair in @repairs key repair {
       <RepairRow id={repair} repair={club.list.repairs[repair]} owner={car.owner}/>
     }
   </article>
+  if @is_editing { <CarForm id={id} on.close={@is_editing = false}/> }
 }
 
 view RepairRow(id: RepairId, repair: Repair, owner: Str) {

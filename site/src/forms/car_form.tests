@@ -1,0 +1,43 @@
+import test_tabs { css, open_tab, role }
+import ../reading { gauges, score }
+
+with test_tabs
+
+test "a member's second car joins the street, and shares their slip" {
+  tab = open_tab("/")
+  tab.click("Add a car")
+  tab.type("Member", " lazaro")
+  tab.type("Year and model", "1950 Studebaker")
+  tab.click("coffee")
+  tab.click("Save")
+  expect tab.texts(css(".street li:has(.paint-coffee)")) == ["Lázaro 0/0"]
+  tab.click(role(:tab, "Buy and pay"))
+  expect tab.texts(css(".slip h3")) == ["Yusniel", "Caridad", "Raúl", "Odalys", "Lázaro"]
+}
+
+test "an edit that's abandoned is forgotten" {
+  tab = open_tab("/")
+  tab.click("Edit Caridad's 1956 Ford Sunliner")
+  tab.type("Year and model", "Lada")
+  tab.press("escape")
+  tab.click("Edit Caridad's 1956 Ford Sunliner")
+  expect tab.value("Year and model") == "1956 Ford Sunliner"
+}
+
+test "removing a car unpacks what only it wanted, and the toast brings it all back" {
+  tab = open_tab("/")
+  tab.click("Edit Caridad's 1956 Ford Sunliner")
+  tab.click("Remove car")
+  expect score(tab) == "3 of 10 repairs complete"
+  expect gauges(tab) == ["7.96 kg of 23 kg", "$271.69 of $650.00"]
+  tab.click(css(".toast button", text: "Undo"))
+  expect score(tab) == "4 of 12 repairs complete"
+}
+
+test "the toast goes at the next change, so it can't undo the wrong one" {
+  tab = open_tab("/")
+  tab.click("Edit Caridad's 1956 Ford Sunliner")
+  tab.click("Remove car")
+  tab.click("Pack Replace the clutch for Odalys")
+  expect tab.count(css(".toast button", text: "Undo")) == 0
+}
