@@ -5,7 +5,7 @@ import widgets/toasts
 import ./example
 import ./rules/order { Order, Trip }
 import ./rules/suggest { Suggestion }
-import ./rules/wishlist { Car, CarId, PartId, RepairId, Wishlist }
+import ./rules/wishlist { Car, CarId, Part, PartId, RepairId, Wishlist }
 
 var history = undo.History<Order>.new(max_steps: 100)
 
@@ -82,4 +82,14 @@ pub fn put_car(id: CarId, car: Car) { change_list(it => it.put_car(id, car)) }
 pub fn remove_car(id: CarId) {
   change_list(it => it.remove_car(id))
   offer_undo("The car and its repairs were removed.")
+}
+
+pub fn put_part(id: PartId, part: Part) { change_list(it => it.put_part(id, part)) }
+
+pub fn remove_part(id: PartId) {
+  change_list(it => it.remove_part(id)) catch _ {
+    return toasts.show("A repair still takes that part.", kind: :error)
+  }
+
+  offer_undo("The part was removed.")
 }

@@ -3,6 +3,7 @@ import fields
 import icons { Icon }
 import extra/data_table { column }
 import ../club
+import ../forms/part_form { PartForm }
 import ../rules/wishlist { Part, PartId }
 import ../words { money, weight }
 
@@ -33,6 +34,7 @@ fn row_of(id: PartId, part: Part) -> Row {
 }
 
 pub view Parts() {
+  var editing: PartId? = none
   live rows = club.list.parts.map((id, part) => row_of(id, part))
   live columns = [
     column("name", "Part", cell_class: "wrap"),
@@ -41,6 +43,7 @@ pub view Parts() {
     column("wanted", "Wanted", searchable: false),
     column("spare", "Spare", searchable: false),
     column("packs", "Packs in case", searchable: false),
+    data_table.actions_column("Edit"),
   ]
   live table = data_table.table(@rows, row => "{row.id}", @columns, default_sort: "name")
   live has_unused = club.current.packs.any(
@@ -69,6 +72,13 @@ pub view Parts() {
           "cents" => "{money(row.cents)}"
           "grams" => "{weight(row.grams)}"
           "packs" => <Stepper part={PartId(row.id)} name={row.name} packs={row.packs}/>
+          "actions" => <button
+            class="ghost icon small"
+            aria-label="Edit {row.name}"
+            on.click={@editing = PartId(row.id)}
+          >
+            <Icon name={icons.pencil}/>
+          </button>
           else => "{@table.cell_text(row, field)}"
         }
       }
@@ -76,6 +86,9 @@ pub view Parts() {
     if @table.page_count > 1 { <data_table.Footer table={@table}/> }
     <small class="muted">"Prices and weights are for a pack. Wanted and Spare count pieces."</small>
   </div>
+  if @editing is some(id) and club.list.parts.has(id) {
+    <PartForm id={id} on.close={@editing = none}/>
+  }
 }
 
 view Stepper(part: PartId, name: Str, packs: Int) {

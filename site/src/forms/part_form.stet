@@ -1,0 +1,77 @@
+// Changes a part's name, price or weight, for every repair that takes it.
+import ../club
+import ../rules/wishlist { Grams, Part, PartId, Pieces }
+import ./frame { Dollars, FormDialog, NameField, Price, PriceField }
+
+// A part as it's being typed.
+pub data PartDraft {
+  name: Text = "",
+  price: Price? = none,
+  grams: Grams? = none,
+  pack_size: Pieces? = 1,
+  shop: Text = "",
+}
+
+pub fn PartDraft.of(part: Part) -> PartDraft {
+  PartDraft {
+    name: part.name,
+    price: Dollars.units(part.cents),
+    grams: part.grams,
+    pack_size: part.pack_size,
+    shop: part.shop,
+  }
+}
+
+pub fn PartDraft.finished(self) -> Part? {
+  Part {
+    name: @name.trim(),
+    cents: (try @price).units,
+    grams: try @grams,
+    pack_size: try @pack_size,
+    shop: @shop.trim(),
+  }
+}
+
+pub view PartFields(edit draft: PartDraft) {
+  <div class="fields">
+    <label>
+      "Pieces in a pack" <input required inputmode="numeric" value={edit @draft.pack_size}/>
+    </label>
+    <PriceField label="Pack price ($)" price={edit @draft.price}/>
+    <label>"Pack weight (g)" <input required inputmode="numeric" value={edit @draft.grams}/></label>
+    <label>"Shop (optional)" <input maxlength="60" value={edit @draft.shop}/></label>
+  </div>
+}
+
+pub view PartForm(id: PartId, on.close) {
+  var draft = PartDraft.of(club.list.parts[id])
+  live is_name_taken = club.list.part_named(@draft.name) is some(other) and other != id
+
+  fn save() {
+    if @is_name_taken { return }
+    club.put_part(id, @draft.finished() else return)
+    on.close()
+  }
+
+  fn remove() {
+    on.close()
+    club.remove_part(id)
+  }
+
+  <FormDialog
+    title="Edit the part"
+    remove_label={if club.list.packs_wanted(id) == 0 { "Remove part" } else { none }}
+    on.save={save()}
+    on.remove={remove()}
+    on.close={on.close()}
+  >
+    <NameField label="Name" text={edit @draft.name}/>
+    if @is_name_taken {
+      <p class="alert danger" role="alert">"Another part has that name."</p>
+    }
+    <PartFields draft={edit @draft}/>
+    <small class="muted">
+      "Put any tax and delivery in the price, so that the members share those too."
+    </small>
+  </FormDialog>
+}

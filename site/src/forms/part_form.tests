@@ -1,0 +1,40 @@
+import test_tabs { BrowserTab, css, open_tab, role }
+import ../reading { gauges, score }
+
+with test_tabs
+
+fn edit_part(tab: BrowserTab, name: Str) {
+  tab.click(role(:tab, "Parts"))
+  tab.click("Edit {name}")
+}
+
+test "a smaller, cheaper pack changes the totals, and no longer does for two cars" {
+  tab = open_tab("/")
+  edit_part(tab, "Spark plugs")
+  tab.type("Pieces in a pack", "8")
+  tab.type("Pack price ($)", "20")
+  tab.type("Pack weight (g)", "450")
+  tab.click("Save")
+  expect gauges(tab) == ["11.06 kg of 23 kg", "$336.89 of $650.00"]
+  expect score(tab) == "3 of 12 repairs complete"
+}
+
+test "a part can't take another's name" {
+  tab = open_tab("/")
+  edit_part(tab, "Fuel pump")
+  tab.type("Name", "water pump ")
+  tab.click("Save")
+  expect tab.is_visible("Another part has that name.")
+}
+
+test "a part can be removed only once no repair takes it" {
+  tab = open_tab("/")
+  tab.click("Edit Odalys's 1954 Chevrolet 3100")
+  tab.click("Remove car")
+  edit_part(tab, "Sealed-beam headlamps")
+  expect not tab.is_visible("Remove part")
+  tab.click("Cancel")
+  edit_part(tab, "Clutch kit")
+  tab.click("Remove part")
+  expect tab.count(css(".stepper")) == 13
+}
