@@ -18,7 +18,7 @@ h1, h2, h3, h4, p, li { overflow-wrap: anywhere }
 .fields {
   display: grid;
   grid-template-columns: repeat(auto-fit, minmax(7rem, 1fr));
-  align-items: end;
+  align-items: start;
   gap: 0.75rem;
 }
 

@@ -5,7 +5,7 @@ import widgets/toasts
 import ./example
 import ./rules/order { Order, Trip }
 import ./rules/suggest { Suggestion }
-import ./rules/wishlist { Car, CarId, Part, PartId, RepairId, Wishlist }
+import ./rules/wishlist { Car, CarId, Part, PartId, Repair, RepairId, Wishlist }
 
 var history = undo.History<Order>.new(max_steps: 100)
 
@@ -92,4 +92,16 @@ pub fn remove_part(id: PartId) {
   }
 
   offer_undo("The part was removed.")
+}
+
+pub fn put_repair(id: RepairId, repair: Repair, new_parts: Map<PartId, Part>) {
+  change_list(it => {
+    for part_id, part in new_parts { it.put_part(part_id, part) }
+    it.put_repair(id, repair)
+  })
+}
+
+pub fn remove_repair(id: RepairId) {
+  change_list(it => it.remove_repair(id))
+  offer_undo("The repair was removed.")
 }

@@ -5,6 +5,7 @@
 }
 
 .add-car { justify-self: center }
+.add-repair { margin-top: auto; border-radius: 0; color: var(--primary-text); outline-offset: -3px }
 
 .car {
   display: flex;
@@ -43,6 +44,7 @@ h4 { margin: 0; font: 600 1rem var(--font-sans) }
 .repair > header, .repair > footer { display: flex; align-items: center; gap: 0.5rem }
 .repair > footer { flex-wrap: wrap; min-height: 2rem }
 .repair h4, .repair > footer > :first-child { margin-inline-end: auto }
+.repair > header button { margin-inline: -0.25rem -0.35rem }
 .badge { flex: none }
 small { color: var(--muted-foreground) }
 

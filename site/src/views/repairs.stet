@@ -2,6 +2,7 @@
 import icons { Icon }
 import ../club
 import ../forms/car_form { CarForm }
+import ../forms/repair_form { RepairForm }
 import ../rules/outlook { Supply }
 import ../rules/wishlist { Car, CarId, Repair, RepairId }
 import ../words { listed, money, weight }
@@ -28,6 +29,7 @@ pub view Repairs() {
 
 view CarCard(id: CarId, car: Car) {
   var is_editing = false
+  var is_adding = false
   live name = "{car.owner}'s {car.model}"
   live repairs = club.list.repairs_of(id)
 
@@ -48,11 +50,20 @@ view CarCard(id: CarId, car: Car) {
     for repair in @repairs key repair {
       <RepairRow id={repair} repair={club.list.repairs[repair]} owner={car.owner}/>
     }
+    <button
+      class="ghost add-repair"
+      aria-label="Add a repair to {@name}"
+      on.click={@is_adding = true}
+    >
+      <Icon name={icons.plus}/>"Add a repair"
+    </button>
   </article>
+  if @is_adding { <RepairForm car={id} on.close={@is_adding = false}/> }
   if @is_editing { <CarForm id={id} on.close={@is_editing = false}/> }
 }
 
 view RepairRow(id: RepairId, repair: Repair, owner: Str) {
+  var is_editing = false
   live is_complete = club.current.complete.has(id)
   live name = "{repair.title} for {owner}"
 
@@ -66,6 +77,9 @@ view RepairRow(id: RepairId, repair: Repair, owner: Str) {
       >
         {repair.urgency.label}
       </span>
+      <button class="ghost icon small" aria-label="Edit {@name}" on.click={@is_editing = true}>
+        <Icon name={icons.pencil}/>
+      </button>
     </header>
     <ul>
       for part, pieces in repair.needs key part {
@@ -83,6 +97,9 @@ view RepairRow(id: RepairId, repair: Repair, owner: Str) {
       }
     </footer>
   </div>
+  if @is_editing {
+    <RepairForm car={repair.car} id={id} on.close={@is_editing = false}/>
+  }
 }
 
 view NeedRow(label: Str, supply: Supply) {

@@ -1,0 +1,74 @@
+import test_tabs { BrowserTab, css, open_tab, role }
+import ../reading { complete, gauges, score }
+
+with test_tabs
+
+fn begin_repair() -> BrowserTab {
+  tab = open_tab("/")
+  tab.click("Add a repair to Odalys's 1954 Chevrolet 3100")
+  tab.type("What needs doing", "Rewire")
+  tab
+}
+
+test "a repair can take a listed part and a new one" {
+  tab = begin_repair()
+  tab.click(role(:radio, "Can wait"))
+  tab.type("Part 1", "plug")
+  tab.click(role(:option, "Spark plugs"))
+  expect tab.is_visible("Already listed at $52.80 and 1.25 kg for 1 pack of 24.")
+  tab.click("Add a part")
+  tab.type("Part 2", "Leads")
+  tab.type("Pieces of part 2", "7")
+  tab.type("Pieces in a pack", "4")
+  tab.type("Pack price ($)", "10.05")
+  tab.type("Pack weight (g)", "120")
+  tab.click("Save")
+  expect tab.texts(css(".car:nth-of-type(4) .badge")) == ["Off the road", "Needed soon", "Can wait"]
+  tab.click("Pack Rewire for Odalys")
+  expect score(tab) == "5 of 13 repairs complete"
+  expect gauges(tab) == ["12.1 kg of 23 kg", "$389.79 of $650.00"]
+}
+
+test "a repair that spare pieces cover is complete at once, and a blank line is ignored" {
+  tab = begin_repair()
+  tab.click("Add a part")
+  tab.type("Part 1", "SPARK PLUGS")
+  tab.type("Pieces of part 1", "10")
+  tab.click("Save")
+  expect complete(tab).has("Rewire")
+}
+
+test "a repair isn't saved with no parts, a part twice, or a new part that has no price" {
+  tab = begin_repair()
+  tab.click("Save")
+  expect tab.is_visible("List at least one part.")
+  tab.click("Add a part")
+  tab.type("Part 2", "fan belts")
+  tab.type("Part 1", "Fan belts")
+  tab.press_in("What needs doing", "enter")
+  expect tab.is_visible("“Fan belts” is listed twice.")
+  tab.type("Part 2", "Leads")
+  tab.click("Save")
+  tab.click("Cancel")
+  expect tab.is_disabled("Undo")
+}
+
+test "a complete repair that comes to need more is no longer complete" {
+  tab = open_tab("/")
+  tab.click("Edit Cure the misfire for Raúl")
+  expect (tab.value("Part 2"), tab.value("Pieces of part 2")) == ("Ignition points", "1")
+  tab.type("Pieces of part 2", "3")
+  tab.click("Remove part 1")
+  tab.click("Save")
+  expect complete(tab) == ["Rebuild the brakes", "Tune-up", "Stop the overheating"]
+  expect tab.is_visible("1 short, after what's promised to Yusniel")
+}
+
+test "removing a repair closes its form in another tab too" {
+  (first, second) = (open_tab("/"), open_tab("/"))
+  second.click("Edit Tune-up for Yusniel")
+  first.click("Edit Tune-up for Yusniel")
+  first.click("Remove repair")
+  expect not second.is_visible(role(:dialog))
+  expect score(second) == "3 of 11 repairs complete"
+}
