@@ -1,4 +1,5 @@
 // A classic car club's shared order of parts, which has to fit in one suitcase.
+import widgets/dialog
 import widgets/tabs
 import widgets/toasts
 import widgets/tooltips
@@ -27,6 +28,7 @@ view Page() {
     </main>
     // The browser's own Print gives the papers too, whichever screen is open.
     <div class="print-only"><Papers/></div>
+    <dialog.ConfirmDialog/>
     <toasts.ToastList/>
     <tooltips.Tooltips/>
   </div>

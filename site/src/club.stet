@@ -14,6 +14,7 @@ live saved = storage.slot("order", example.example_order(), on.outside_change: @
 
 pub live current = @saved.value
 pub live list = @current.wishlist
+pub live has_saved = @saved.found is not none
 pub live can_undo = @history.can_undo()
 pub live can_redo = @history.can_redo()
 
@@ -104,4 +105,9 @@ pub fn put_repair(id: RepairId, repair: Repair, new_parts: Map<PartId, Part>) {
 pub fn remove_repair(id: RepairId) {
   change_list(it => it.remove_repair(id))
   offer_undo("The repair was removed.")
+}
+
+pub fn start_over(fresh: Order, news: Str) {
+  change(it => it = fresh)
+  offer_undo(news)
 }

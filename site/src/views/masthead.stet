@@ -2,10 +2,12 @@
 import icons { Icon }
 import ../club
 import ../forms/trip_form { TripForm }
+import ./share_dialog { ShareDialog }
 import ./street { Street }
 
 pub view Masthead() {
   var is_editing = false
+  var is_sharing = false
   live trip = club.current.trip
 
   <header class="masthead screen-only">
@@ -32,10 +34,12 @@ pub view Masthead() {
           <Icon name={icons.redo_2}/>
         </button>
         <button on.click={@is_editing = true}><Icon name={icons.plane}/>"Trip and limits"</button>
+        <button on.click={@is_sharing = true}><Icon name={icons.share_2}/>"Share"</button>
       </div>
     </div>
     <Street/>
   </header>
+  if @is_sharing { <ShareDialog on.close={@is_sharing = false}/> }
   if @is_editing {
     <TripForm
       title="The trip"

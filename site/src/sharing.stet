@@ -1,0 +1,80 @@
+// Passes an order from one member to another, as a link or a file. There's no server, so a link
+// holds the whole order, compressed, after its #.
+import browser
+import codec
+import json
+import router
+import widgets/dialog
+import widgets/toasts
+import ./club
+import ./rules/order { Order }
+
+const marker = "order="
+
+pub fn link_to(shared: Order) -> Text {
+  stream =
+    Blob([Uint8Array(json.encode(shared).bytes)]).stream().pipe_through(CompressionStream(:gzip))
+  packed = (await Response(stream).array_buffer()).list()
+  "{window.origin}{window.location.pathname}#{marker}{codec.base64_url(packed)}"
+}
+
+fn read_link(code: Str) -> Order? {
+  packed = try codec.from_base64(code)
+  bytes = {
+    stream = Blob([Uint8Array(packed)]).stream().pipe_through(DecompressionStream(:gzip))
+    (await Response(stream).array_buffer()).list()
+  } catch _ {
+    return none
+  }
+
+  json.try_decode<Order>(try bytes.utf8())
+}
+
+task open_link {
+  restart on router.fragment()
+
+  fragment = router.fragment()
+  code = fragment.strip_prefix(marker) else return
+  if await read_link(code) is some(received) {
+    await offer(received)
+  } else {
+    toasts.show(
+      "That link is damaged or cut short. Ask for it again, or for a file.",
+      kind: :error,
+      duration: 0s,
+    )
+  }
+
+  // Otherwise a reload would offer the link's order again, in place of any changes since.
+  router.replace("?")
+}
+
+pub fn download() {
+  Files.download(File([json.encode(club.current)], "suitcase-order.json"))
+}
+
+pub action open_file(file: File) {
+  queue if running
+
+  if json.try_decode<Order>((await Files.read_text(file)) else "") is some(received) {
+    await offer(received)
+  } else {
+    toasts.show("That file isn't an order from this page.", kind: :error)
+  }
+}
+
+// Asks first if there's any work here to lose.
+fn offer(received: Order) {
+  if received == club.current { return toasts.show("You already have that order.") }
+  repairs = received.wishlist.repairs.size.with_noun("repair", "repairs")
+  is_wanted = not club.has_saved
+    or await dialog.confirm(
+      "Open the order from {received.trip.club}?",
+      detail: "It lists {repairs}, and replaces the order in this browser.",
+      accept: "Replace mine",
+      decline: "Keep mine",
+    )
+  if is_wanted {
+    club.start_over(received, "Opened the order from {received.trip.club}.")
+  }
+}

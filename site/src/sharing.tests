@@ -1,0 +1,65 @@
+import test_tabs { BrowserTab, becomes_true, css, open_tab }
+import ./reading { score }
+
+with test_tabs
+
+// A member packs the clutch, and opens the Share dialog.
+fn sender() -> BrowserTab {
+  tab = open_tab("/", browser: "sender")
+  tab.click("Pack Replace the clutch for Odalys")
+  tab.click("Share")
+  expect becomes_true(5s, () => tab.is_enabled("Copy the link"))
+  tab
+}
+
+fn sent_link() -> Text {
+  tab = sender()
+  tab.click("Copy the link")
+  link = tab.copied() else panic("it was copied")
+  "/#{link.cut('#').1 else ""}"
+}
+
+test "a link carries the order to another browser, and isn't opened again by a reload" {
+  set_time_limit(2m)
+  tab = open_tab(sent_link())
+  expect becomes_true(5s, () => score(tab) == "5 of 12 repairs complete")
+  tab.click("Pack New headlamps for Caridad")
+  tab.reload()
+  expect score(tab) == "7 of 12 repairs complete" and not tab.address().contains(marker)
+}
+
+test "a link replaces someone's own work only if they agree" {
+  set_time_limit(2m)
+  (answer, complete) = each(("Keep mine", 6), ("Replace mine", 5))
+  tab = open_tab("/")
+  tab.click("Pack New headlamps for Caridad")
+  tab.visit(sent_link())
+  expect becomes_true(5s, () => tab.is_visible(answer))
+  tab.click(answer)
+  expect score(tab) == "{complete} of 12 repairs complete"
+}
+
+test "a link that's cut short changes nothing" {
+  set_time_limit(2m)
+  tab = open_tab(sent_link().first_bytes(200))
+  expect becomes_true(
+    5s,
+    () => tab.is_visible("That link is damaged or cut short. Ask for it again, or for a file."),
+  )
+  expect score(tab) == "4 of 12 repairs complete"
+}
+
+test "a file carries the order too, and the wrong file is turned away" {
+  set_time_limit(2m)
+  from = sender()
+  from.click("Save as a file")
+  tab = open_tab("/")
+  tab.add_file("wrong.json", "application/json", "[]")
+  tab.add_file("order.json", "application/json", from.downloads()[0].body)
+  tab.click("Share")
+  tab.type(css("input[type=file]"), "wrong.json")
+  expect tab.is_visible("That file isn't an order from this page.")
+  tab.click("Share")
+  tab.type(css("input[type=file]"), "order.json")
+  expect score(tab) == "5 of 12 repairs complete"
+}
