@@ -1,5 +1,6 @@
 // A classic car club's shared order of parts, which has to fit in one suitcase.
 import widgets/dialog
+import widgets/shortcuts
 import widgets/tabs
 import widgets/toasts
 import widgets/tooltips
@@ -8,6 +9,7 @@ import ./views/masthead { Masthead }
 import ./views/papers { Papers }
 import ./views/parts { Parts }
 import ./views/repairs { Repairs }
+import ./views/starting { Welcome }
 import ./views/suggestions { Suggestions }
 import ./views/summary { Summary }
 
@@ -19,8 +21,21 @@ table Screen | label: Str {
 
 var screen = Screen.repairs
 
+type Shortcut = undo | redo
+
 view Page() {
-  <div class="page">
+  var keys = shortcuts.Listener()
+  live commands = [
+    shortcuts.Command { id: Shortcut.undo, label: "Undo", keys: "mod+z" },
+    shortcuts.Command { id: Shortcut.redo, label: "Redo", keys: "mod+shift+z" },
+  ]
+
+  <div
+    on.keydown={match @keys.press(event, @commands) else return {
+      :undo => club.undo_change()
+      :redo => club.redo_change()
+    }}
+  >
     <Masthead/>
     <main class="page-width screen-only">
       <div class="beside"><Summary/></div>
@@ -36,15 +51,18 @@ view Page() {
 
 view Screens() {
   <div class="work">
-    <tabs.Tabs
-      id="screens"
-      aria-label="Screens"
-      items={Screen.all}
-      selected={@screen}
-      on.select={@screen = value}
-    >
-      view label(tab) { {tab.label} }
-    </tabs.Tabs>
+    <div class="top">
+      <tabs.Tabs
+        id="screens"
+        aria-label="Screens"
+        items={Screen.all}
+        selected={@screen}
+        on.select={@screen = value}
+      >
+        view label(tab) { {tab.label} }
+      </tabs.Tabs>
+      <Welcome/>
+    </div>
     <tabs.Panel id="screens" class="panel">
       match @screen {
         :repairs => {

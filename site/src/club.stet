@@ -15,6 +15,7 @@ live saved = storage.slot("order", example.example_order(), on.outside_change: @
 pub live current = @saved.value
 pub live list = @current.wishlist
 pub live has_saved = @saved.found is not none
+pub live is_unreadable = @saved.is_unreadable
 pub live can_undo = @history.can_undo()
 pub live can_redo = @history.can_redo()
 
@@ -65,6 +66,7 @@ pub fn set_trip(trip: Trip) { change(it => it.trip = trip) }
 pub fn add_pack(part: PartId) { change(it => it.add_pack(part)) }
 pub fn remove_pack(part: PartId) { change(it => it.remove_pack(part)) }
 pub fn take_out_unused() { change(it => it.take_out_unused()) }
+pub fn empty_suitcase() { change(it => it = Order(it.trip, it.wishlist)) }
 pub fn pack_for(repair: RepairId) { change(it => it.pack_for([repair])) }
 pub fn take_out(repair: RepairId) { change(it => it.take_out(repair)) }
 pub fn put_first(repair: RepairId) { change(it => it.put_first(repair)) }

@@ -29,7 +29,7 @@ table Item | label: Str | pack_size: Pieces | cents: wishlist.Cents | grams: wis
   carburetor | "Carburetor rebuild kit" | 1  | 4450   | 300  | "Classic parts by mail"
 }
 
-const trip = Trip {
+pub const trip = Trip {
   club: "Amigos del Almendrón",
   traveler: "Marisol",
   max_grams: 23_000,

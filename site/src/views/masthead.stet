@@ -3,6 +3,7 @@ import icons { Icon }
 import ../club
 import ../forms/trip_form { TripForm }
 import ./share_dialog { ShareDialog }
+import ./starting { MoreMenu, NewOrderForm }
 import ./street { Street }
 
 pub view Masthead() {
@@ -35,10 +36,12 @@ pub view Masthead() {
         </button>
         <button on.click={@is_editing = true}><Icon name={icons.plane}/>"Trip and limits"</button>
         <button on.click={@is_sharing = true}><Icon name={icons.share_2}/>"Share"</button>
+        <MoreMenu/>
       </div>
     </div>
     <Street/>
   </header>
+  <NewOrderForm/>
   if @is_sharing { <ShareDialog on.close={@is_sharing = false}/> }
   if @is_editing {
     <TripForm

@@ -1,0 +1,47 @@
+// The ways to begin again, with an empty suitcase or a new order.
+import icons { Icon }
+import widgets/menus { Menu, MenuItem }
+import ../club
+import ../example
+import ../forms/trip_form { TripForm }
+import ../rules/order { Order, Trip }
+import ../rules/totals
+import ../rules/wishlist { Wishlist }
+
+var is_starting = false
+
+pub view MoreMenu() {
+  <Menu class="icon" aria-label="More">
+    view label() { <Icon name={icons.ellipsis}/> }
+    <MenuItem disabled={totals.is_empty(club.current)} on.click={club.empty_suitcase()}>
+      "Empty the suitcase"
+    </MenuItem>
+    <MenuItem on.click={@is_starting = true}>"Start a new order"</MenuItem>
+  </Menu>
+}
+
+// Says where the order on the page came from, if it isn't the club's own.
+pub view Welcome() {
+  if club.is_unreadable {
+    <p class="alert warning" role="alert">
+      "The order that was saved in this browser couldn't be read, so this is the example."
+    </p>
+  }
+  if club.current.trip.club == example.trip.club {
+    <p class="muted">
+      "This club is made up, for you to try. "
+      <button class="link" on.click={@is_starting = true}>"Start your own order"</button>
+    </p>
+  }
+}
+
+pub view NewOrderForm() {
+  if @is_starting {
+    <TripForm
+      title="A new order, in place of this one"
+      trip={Trip { ..example.trip, club: "", traveler: "" }}
+      on.save={club.start_over(Order(value, Wishlist()), "Started a new order.")}
+      on.close={@is_starting = false}
+    />
+  }
+}

@@ -1,0 +1,48 @@
+import test_tabs { css, open_tab, role }
+import ../reading { gauges, score }
+
+with test_tabs
+
+test "a club goes from an empty order to its bill" {
+  tab = open_tab("/")
+  tab.click("Start your own order")
+  tab.type("Club", "Los Clásicos")
+  tab.type("Who's flying", "Eva")
+  tab.click("Save")
+  expect tab.is_visible("No cars yet") and not tab.is_visible("Start your own order")
+  expect score(tab) == "0 of 0 repairs complete"
+
+  tab.click("Add a car")
+  tab.type("Member", "Ana")
+  tab.type("Year and model", "Dodge")
+  tab.click("Save")
+  tab.click("Add a repair to Ana's Dodge")
+  tab.type("What needs doing", "Horn")
+  tab.type("Part 1", "Relay")
+  tab.type("Pack price ($)", "7.5")
+  tab.type("Pack weight (g)", "40")
+  tab.click("Save")
+  tab.click("Pack these")
+  expect tab.is_visible("Every repair is complete. ¡Buen viaje!")
+  tab.click(role(:tab, "Buy and pay"))
+  expect tab.texts(css(".slip"))
+    == ["Ana 1 × Relay $7.50 Baggage fee for 40 g $65.00 To pay $72.50"]
+}
+
+test "emptying the suitcase keeps the repairs and drops the fee, and the keys undo it" {
+  tab = open_tab("/")
+  tab.click("More")
+  tab.click("Empty the suitcase")
+  expect gauges(tab) == ["3.5 kg of 23 kg", "$0.00 of $650.00"]
+  tab.press("ctrl+z")
+  expect score(tab) == "4 of 12 repairs complete"
+  tab.press("ctrl+shift+z")
+  expect score(tab) == "0 of 12 repairs complete"
+}
+
+test "the page says so if what was saved can't be read" {
+  tab = open_tab("/")
+  tab.store(:local, "order", "[]")
+  tab.reload()
+  expect tab.has_text(css(".alert.warning"), "couldn't be read")
+}
