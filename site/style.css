@@ -3,6 +3,7 @@
 @palette { color: #0b7477; gray: warm }
 
 :root {
+  scroll-padding-bottom: 3.5rem;
   --font-size: 15px;
   --font-heading: "Iowan Old Style", "Palatino Linotype", Palatino, "Liberation Serif", serif;
   --background: light-dark(#fdf8ee, #14110f);
@@ -11,6 +12,8 @@
 }
 
 h1, h2, h3, h4, p, li { overflow-wrap: anywhere }
+
+dialog h2 { font: 700 1.5rem var(--font-heading) }
 
 .page-width { max-width: 80rem; margin-inline: auto; padding-inline: clamp(0.75rem, 3vw, 2rem) }
 

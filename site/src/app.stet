@@ -11,7 +11,7 @@ import ./views/parts { Parts }
 import ./views/repairs { Repairs }
 import ./views/starting { Welcome }
 import ./views/suggestions { Suggestions }
-import ./views/summary { Summary }
+import ./views/summary { Summary, Ticker }
 
 table Screen | label: Str {
   repairs    | "Repairs"
@@ -41,6 +41,7 @@ view Page() {
       <div class="beside"><Summary/></div>
       <Screens/>
     </main>
+    <Ticker/>
     // The browser's own Print gives the papers too, whichever screen is open.
     <div class="print-only"><Papers/></div>
     <dialog.ConfirmDialog/>

@@ -1,4 +1,4 @@
-import test_tabs { css, open_tab }
+import test_tabs { css, open_tab, role }
 import ./reading { complete, gauges, score }
 
 with test_tabs
@@ -81,4 +81,26 @@ test "a car comes off its blocks once the repair that stopped it is complete" {
   expect tab.count(css(".street li:has(.blocks)")) == 2
   tab.click("Pack Replace the clutch for Odalys")
   expect tab.texts(css(".street li:has(.blocks) b")) == ["Raúl"]
+}
+
+test "every screen fits a small phone, which keeps the totals in sight" {
+  tab = open_tab("/")
+  tab.resize(340, 700)
+  for choice in Screen.all {
+    tab.click(role(:tab, choice.label))
+    expect not tab.overflows_horizontally(css("html"))
+  }
+
+  expect tab.texts(css(".ticker")) == ["4 of 12 complete 11.86 kg $369.69"]
+}
+
+test "a double click on Pack doesn't take the repair out again" {
+  tab = open_tab("/")
+  tab.double_click("Pack Charge the battery for Lázaro")
+  expect score(tab) == "5 of 12 repairs complete"
+}
+
+test "random use doesn't break the page" {
+  set_time_limit(2m)
+  open_tab("/").run_random_steps(150)
 }

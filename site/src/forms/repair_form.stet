@@ -61,6 +61,7 @@ pub view RepairForm(car: CarId, id: RepairId? = none, on.close) {
       }
     </fieldset>
     for i, line in @lines {
+      // allow(old-index): the number is only shown, and a line is removed by its id.
       <LineFields
         line={edit @lines[i]}
         number={i + 1}

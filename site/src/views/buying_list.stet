@@ -45,7 +45,7 @@ pub view BuyingList(portions: [Portion]) {
     column("amount", "Buy", sortable: false),
     column("shop", "Shop", sortable: false, cell_class: "wrap"),
     column("grams", "Weight", sortable: false),
-    column("cents", "Cost", sortable: false),
+    column("cents", "Cost", sortable: false, cell_class: "card-top"),
   ]
 
   // One page holds every row, so that all of them are printed.

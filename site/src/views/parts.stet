@@ -40,8 +40,8 @@ pub view Parts() {
     column("name", "Part", cell_class: "wrap"),
     column("cents", "Price", searchable: false),
     column("grams", "Weight", searchable: false),
-    column("wanted", "Wanted", searchable: false),
-    column("spare", "Spare", searchable: false),
+    column("wanted", "Wanted", cell_class: "wide-only", searchable: false),
+    column("spare", "Spare", cell_class: "wide-only", searchable: false),
     column("packs", "Packs in case", searchable: false),
     data_table.actions_column("Edit"),
   ]
@@ -84,7 +84,10 @@ pub view Parts() {
       }
     </data_table.Table>
     if @table.page_count > 1 { <data_table.Footer table={@table}/> }
-    <small class="muted">"Prices and weights are for a pack. Wanted and Spare count pieces."</small>
+    <small class="muted">
+      "Prices and weights are for a pack."
+      <span class="wide-only">" Wanted and Spare count pieces."</span>
+    </small>
   </div>
   if @editing is some(id) and club.list.parts.has(id) {
     <PartForm id={id} on.close={@editing = none}/>

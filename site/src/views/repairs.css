@@ -4,6 +4,7 @@
   gap: 1rem;
 }
 
+.empty { padding-bottom: 0 }
 .add-car { justify-self: center }
 .add-repair { margin-top: auto; border-radius: 0; color: var(--primary-text); outline-offset: -3px }
 

@@ -23,6 +23,7 @@ footer p { flex: 1 1 16rem }
   background: color-mix(in srgb, var(--paint) 28%, var(--card));
 }
 
+.gains small { margin-inline-start: 0.2rem; font-weight: 700 }
 .packs { columns: 19rem; font-size: 0.93rem }
 .packs small { color: var(--done); font-weight: 600 }
 .fresh { padding-top: 0.7rem; border-top: 1px dashed light-dark(#d4b05a, #6b5729) }

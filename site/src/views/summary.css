@@ -1,4 +1,4 @@
-aside { display: grid; gap: 1rem }
+aside { display: grid; gap: 1rem; max-width: 26rem; margin-inline: auto }
 
 .score { margin: 0; font: 1.3rem/1 var(--font-heading); text-align: center }
 .score strong { color: var(--primary-text); font-size: 3rem }
@@ -27,3 +27,20 @@ aside { display: grid; gap: 1rem }
 
 .bar div { background: var(--fill); transition: width 0.4s }
 .bar .overhead { opacity: 0.5 }
+
+.ticker {
+  position: fixed;
+  inset: auto 0 0;
+  z-index: 5;
+  display: flex;
+  justify-content: space-around;
+  max-width: none;
+  margin: 0;
+  padding: 0.6rem;
+  border-top: 1px solid var(--border);
+  background: var(--card);
+}
+
+@media (width >= 60rem) {
+  .ticker { display: none }
+}

@@ -32,6 +32,19 @@ pub view Summary() {
   </aside>
 }
 
+// On a phone the suitcase scrolls out of sight, so this keeps its totals at the foot of the screen.
+pub view Ticker() {
+  live order = club.current
+  live grams = totals.grams(@order)
+  live spent = totals.spent(@order)
+
+  <p class="ticker screen-only" aria-hidden="true">
+    <b>"{@order.complete.size} of {club.list.repairs.size} complete"</b>
+    <span class.danger={@grams > @order.trip.max_grams}>{weight(@grams)}</span>
+    <span class.danger={@spent > @order.trip.budget}>{money(@spent)}</span>
+  </p>
+}
+
 view Gauge(
   label: Str,
   parts: Int,
