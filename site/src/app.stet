@@ -1,4 +1,5 @@
 // A classic car club's shared order of parts, which has to fit in one suitcase.
+import site
 import widgets/dialog
 import widgets/shortcuts
 import widgets/tabs
@@ -12,6 +13,9 @@ import ./views/repairs { Repairs }
 import ./views/starting { Welcome }
 import ./views/suggestions { Suggestions }
 import ./views/summary { Summary, Ticker }
+
+// A connection can't be counted on in Havana, so after one visit the page opens without one.
+const config = site.Config { base: "./", offline: site.Offline { files: ["icon.svg"] } }
 
 table Screen | label: Str {
   repairs    | "Repairs"
