@@ -52,4 +52,5 @@ dialog h2 { font: 700 1.5rem var(--font-heading) }
 @media print {
   :root { --background: white; --font-size: 13px }
   .screen-only { display: none !important }
+  .print-only { padding-inline: 0.75rem }
 }

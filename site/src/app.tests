@@ -35,6 +35,9 @@ test "reassigning pieces completes one repair at another's cost" {
   tab = open_tab("/")
   tab.click("Pack Fix the fuel supply for Raúl")
   tab.click("Reassign pieces to Yearly service for Raúl")
+  expect tab.is_visible(
+    "No longer complete: Raúl's “Fix the fuel supply” and Caridad's “Stop the overheating”."
+  )
   expect complete(tab) == ["Rebuild the brakes", "Tune-up", "Cure the misfire", "Yearly service"]
 }
 

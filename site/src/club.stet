@@ -4,6 +4,8 @@ import extra/undo
 import widgets/toasts
 import ./example
 import ./rules/order { Order, Trip }
+import ./rules/outlook
+import ./words
 import ./rules/suggest { Suggestion }
 import ./rules/wishlist { Car, CarId, Part, PartId, Repair, RepairId, Wishlist }
 
@@ -28,6 +30,18 @@ fn change<E>(make_change: pure fn(edit Order) fails E) fails E {
   })
 
   if before != @current { @history.record(before) }
+}
+
+// For a change whose effect on the repairs may be out of sight, or may fall on someone else.
+fn change_and_tell(make_change: pure fn(edit Order)) {
+  before = copy @current
+  change(it => make_change(edit it))
+  tell("Now complete", outlook.gained(before, @current))
+  tell("No longer complete", outlook.gained(@current, before))
+}
+
+fn tell(news: Str, repairs: [RepairId]) {
+  if not repairs.is_empty() { toasts.show("{news}: {words.repairs(@list, repairs)}.") }
 }
 
 fn change_list<E>(make_change: pure fn(edit Wishlist) fails E) fails E {
@@ -63,13 +77,13 @@ pub fn redo_change() {
 }
 
 pub fn set_trip(trip: Trip) { change(it => it.trip = trip) }
-pub fn add_pack(part: PartId) { change(it => it.add_pack(part)) }
-pub fn remove_pack(part: PartId) { change(it => it.remove_pack(part)) }
+pub fn add_pack(part: PartId) { change_and_tell(it => it.add_pack(part)) }
+pub fn remove_pack(part: PartId) { change_and_tell(it => it.remove_pack(part)) }
 pub fn take_out_unused() { change(it => it.take_out_unused()) }
 pub fn empty_suitcase() { change(it => it = Order(it.trip, it.wishlist)) }
 pub fn pack_for(repair: RepairId) { change(it => it.pack_for([repair])) }
 pub fn take_out(repair: RepairId) { change(it => it.take_out(repair)) }
-pub fn put_first(repair: RepairId) { change(it => it.put_first(repair)) }
+pub fn put_first(repair: RepairId) { change_and_tell(it => it.put_first(repair)) }
 
 // A suggestion is only good for the order that it was made for, which another tab may have changed.
 pub fn accept(suggestion: Suggestion) {

@@ -1,4 +1,5 @@
 // How amounts and lists are written on the page. Nothing is rounded, so the figures add up.
+import ./rules/wishlist { RepairId, Wishlist }
 
 type Dollars = Decimal(2)
 type Kilos = Decimal(3)
@@ -16,6 +17,10 @@ pub fn packs(count: Int, pack_size: Int) -> Text {
 pub fn listed(names: [Text]) -> Text {
   if names.size < 2 { return names.join("") }
   "{names[..names.size - 1].join(", ")} and {names[names.size - 1]}"
+}
+
+pub fn repairs(list: Wishlist, ids: [RepairId]) -> Text {
+  listed(ids.map(id => "{list.car_of(id).owner}'s “{list.repairs[id].title}”"))
 }
 
 expect money(123_405) == "$1,234.05"

@@ -19,7 +19,12 @@ pub data Portion { member: Text, charges: List<Charge> = [], fee: Int = 0 }
 
 pub fn Portion.parts_cents(self) -> Int { @charges.sum(charge => charge.cents) }
 pub fn Portion.grams(self) -> Int { @charges.sum(charge => charge.grams) }
-pub fn Portion.total(self) -> Int { @parts_cents() + @fee }
+
+pub fn Portion.total(self) -> Int {
+  claim result == @charges.sum(charge => charge.cents) + @fee
+
+  @parts_cents() + @fee
+}
 
 // The packs that complete repairs draw on are divided by the pieces that each member takes, spares
 // and all. Any further packs are divided among those who are still waiting for that part. The

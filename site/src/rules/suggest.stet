@@ -5,7 +5,7 @@ import ./search { Job, Load, Need, Stock }
 import ./totals
 import ./wishlist { RepairId, Wishlist }
 
-// This keeps the page quick, and is enough to finish the search for a club of ordinary size.
+// This keeps the page quick, and is enough to finish the search for some twenty waiting repairs.
 const max_steps = 30_000
 
 pub table Goal | label: Str {

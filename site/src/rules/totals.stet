@@ -2,6 +2,8 @@
 import ./order { Order }
 
 pub fn parts_grams(order: Order) -> Int {
+  claim result == weight_packed(order)
+
   order.wishlist.parts.keys().sum(part => order.packs_of(part) * order.wishlist.parts[part].grams)
 }
 
@@ -17,9 +19,17 @@ pub fn fee(order: Order) -> Int {
 }
 
 // What the airline's scale will show.
-pub fn grams(order: Order) -> Int { order.trip.case_grams + parts_grams(order) }
+pub fn grams(order: Order) -> Int {
+  claim result == order.trip.case_grams + weight_packed(order)
 
-pub fn spent(order: Order) -> Int { parts_cents(order) + fee(order) }
+  order.trip.case_grams + parts_grams(order)
+}
+
+pub fn spent(order: Order) -> Int {
+  claim result == money_spent(order)
+
+  parts_cents(order) + fee(order)
+}
 
 pub fn fits(order: Order) -> Bool {
   claim result == is_within_limits(order)

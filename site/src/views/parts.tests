@@ -11,7 +11,9 @@ test "a repair is complete only once the last of its parts goes in" {
   expect tab.is_disabled("Add a pack of Fuel pump")
   tab.click("Add a pack of Fuel filters")
   expect score(tab) == "5 of 12 repairs complete"
+  expect tab.is_visible("Now complete: Raúl's “Fix the fuel supply”.")
   tab.click("Take out a pack of Spark plugs")
+  expect tab.is_visible("No longer complete: Raúl's “Cure the misfire” and Yusniel's “Tune-up”.")
   expect score(tab) == "3 of 12 repairs complete"
 }
 

@@ -6,7 +6,7 @@ import ../rules/outlook
 import ../rules/suggest { Goal, Suggestion }
 import ../rules/totals
 import ../rules/wishlist { PartId, RepairId }
-import ../words { listed, money, weight }
+import ../words { money, weight }
 
 var goal = Goal.most_repairs
 
@@ -76,9 +76,7 @@ view Sharers(after: Order, part: PartId) {
 }
 
 view FreshStart(found: Suggestion) {
-  live dropped = outlook.gained(found.after, club.current).map(repair => {
-    "{club.list.car_of(repair).owner}'s “{club.list.repairs[repair].title}”"
-  })
+  live dropped = outlook.gained(found.after, club.current)
 
   live urgent = found.after.complete.count(repair => club.list.repairs[repair].urgency == :off_road)
 
@@ -86,7 +84,7 @@ view FreshStart(found: Suggestion) {
     <p>
       <b>"Repacking from empty completes {found.after.complete.size} in all,"</b>
       " {@urgent} marked off the road, at {totals_of(found.after)}."
-      if not @dropped.is_empty() { " It leaves out {listed(@dropped)}." }
+      if not @dropped.is_empty() { " It leaves out {words.repairs(club.list, @dropped)}." }
     </p>
     <button on.click={club.accept(found)}>"Repack"</button>
   </footer>
