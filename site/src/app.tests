@@ -71,6 +71,17 @@ test "the suitcase draws each part by its weight, and says who its pieces are fo
   expect (pump.width * pump.height / (lining.width * lining.height) - 0.2).abs() < 0.002
 }
 
+test "the bars and the stripes are as wide as their shares" {
+  tab = open_tab("/")
+  (part, whole, share) = each(
+    (".gauge:last-child .overhead", ".gauge:last-child .bar", 65.0 / 650.0),
+    (".gauge:last-child .overhead + div", ".gauge:last-child .bar", 304.69 / 650.0),
+    (".tile[data-tip^=Spark] .spare", ".tile[data-tip^=Spark]", 10.0 / 24.0),
+  )
+  drawn = tab.bounding_box(css(part)).width / tab.bounding_box(css(whole)).width
+  expect (drawn - share).abs() < 0.01
+}
+
 test "a car comes off its blocks once the repair that stopped it is complete" {
   tab = open_tab("/")
   expect tab.texts(css(".street li")) == [

@@ -1,4 +1,8 @@
+import json
 import test_tabs { css, open_tab, role }
+import ../rules/fixtures { chevy, repair_of, small_trip, small_wishlist }
+import ../rules/order { Order }
+import ../rules/wishlist { Part, PartId, RepairId }
 
 with test_tabs
 
@@ -51,4 +55,20 @@ test "printing from any screen gives just the papers, which warn of a broken lim
   expect tab.is_visible("Buying list for Marisol") and not tab.is_visible("What to pack next")
   expect tab.count(css(".to-buy")) == 9 and tab.count(css(".slip")) == 5
   expect tab.is_visible("This order is over its weight or money limit.")
+}
+
+test "a long buying list has all its rows on one page" {
+  var list = small_wishlist()
+  for id in 10..40 {
+    list.put_part(PartId(id), Part { name: "Bolt {id}", pack_size: 1, cents: 10, grams: 5 })
+    list.put_repair(RepairId(id), repair_of(chevy, :soon, [(PartId(id), 1)]))
+  }
+
+  var long = Order(small_trip, list)
+  long.pack_for(list.repairs.keys())
+  tab = open_tab("/")
+  tab.store(:local, "order", json.encode(long))
+  tab.click(role(:tab, "Buy and pay"))
+  expect tab.count(css("main .to-buy")) == 32
+  expect tab.count(css(".print-only .to-buy")) == 32
 }
