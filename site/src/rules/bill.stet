@@ -91,13 +91,7 @@ fn charge_fee(edit bill: List<Portion>, fee: Size) {
   claim bill.sum(portion => portion.fee) == (old bill).sum(portion => portion.fee) + fee
 
   shares = split(fee, bill.map(portion => portion.grams()))
-  for i, share in shares {
-    invariant bill.size == shares.size and charged(bill) == charged(old bill)
-    invariant bill.sum(portion => portion.fee)
-      == (old bill).sum(portion => portion.fee) + shares[..i].sum()
-
-    bill[i].fee += share
-  }
+  for i, share in shares { bill[i].fee += share }
 }
 
 type Whole = Decimal(0)

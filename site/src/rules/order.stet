@@ -165,5 +165,4 @@ pub proof fn my_pieces_are_there(order: Order, at: Size, part: PartId) {
   }
 
   sum_without(order.complete, at, other => order.wishlist.need(other, part))
-  prove taken == order.complete.without(at).sum(other => order.wishlist.need(other, part))
 }

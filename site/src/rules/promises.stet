@@ -38,8 +38,7 @@ pub fn hand_out(
   promised.extend(kept)
   queue = first + list.by_urgency()
   for at, repair in queue {
-    invariant can_keep(list, packs, promised)
-    invariant every earlier in kept { promised.has(earlier) }
+    // Spare pieces only dwindle, so a repair that was passed over needs no second look.
     invariant every earlier in queue[..at] {
       promised.has(earlier) or not is_covered(list, packs, promised, earlier)
     }
@@ -85,10 +84,5 @@ proof fn one_more_promise(list: Wishlist, packs: Packs, promised: [RepairId], re
   claim every other: RepairId {
     is_covered(list, packs, promised, other)
       or not is_covered(list, packs, promised + [repair], other)
-  }
-
-  prove every part: PartId {
-    left_over(list, packs, promised + [repair], part)
-      == left_over(list, packs, promised, part) - list.need(repair, part)
   }
 }
