@@ -1,7 +1,7 @@
 // The club's order: what it wants, what's in the suitcase, and which repairs that completes.
 import json { Json }
-import ./promises { Packs, can_keep, hand_out, is_covered }
-import ./wishlist { Cents, Grams, PartId, RepairId, Wishlist }
+import ./promises { Packs, can_keep, goes_round, hand_out, is_covered, leads, left_over }
+import ./wishlist { Cents, Grams, PartId, RepairId, Wishlist, fewer_need_less }
 
 // `max_grams` includes the empty case, and `budget` includes the baggage fee.
 pub data Trip {
@@ -76,8 +76,18 @@ pub fn Order.spare_pieces(self, part: PartId) -> Int {
   promises.spare_pieces(@wishlist, @packs, @complete, part)
 }
 
+// Whether the suitcase has a pack of this part that no complete repair draws on.
+spec fn Order.has_unopened_pack(self, part: PartId) -> Bool {
+  @wishlist.parts.get(part) is some(sold)
+    and left_over(@wishlist, @packs, @complete, part) >= sold.pack_size
+}
+
 // The repairs that aren't complete, most urgent first.
 pub fn Order.waiting(self) -> List<RepairId> {
+  claim every repair: RepairId {
+    result.has(repair) == (@wishlist.repairs.has(repair) and not @complete.has(repair))
+  }
+
   @wishlist.by_urgency().filter(repair => not @complete.has(repair))
 }
 
@@ -106,18 +116,62 @@ pub fn Order.remove_pack(edit self, part: PartId) {
 pub fn Order.pack_for(edit self, repairs: [RepairId]) {
   claim every repair in old @complete { @complete.has(repair) }
   claim @trip == old @trip and identical(@wishlist, old @wishlist)
+  claim every repair in repairs { @complete.has(repair) == @wishlist.repairs.has(repair) }
 
+  // No pack comes out, and none goes in that the complete repairs could do without.
+  claim every part: PartId { @packs_of(part) >= old @packs_of(part) }
+  claim every part, _ in @wishlist.parts {
+    @packs_of(part) == old @packs_of(part) or not @has_unopened_pack(part)
+  }
+
+  listed = repairs.filter(it => @wishlist.repairs.has(it))
   served = @wishlist.repairs.keys().filter(it => @complete.has(it) or repairs.has(it))
+  prove every repair in @complete { @wishlist.repairs.keys().has(repair) }
+  prove every repair in @complete { served.has(repair) }
+  prove every repair in listed { @wishlist.repairs.keys().has(repair) }
+  prove every repair in listed { served.has(repair) }
+  prove every repair in listed { leads(served, @complete, listed, repair) }
+  packs = @topped_up(served)
+  prove every repair in listed { goes_round(@wishlist, packs, served, repair) }
+  complete = hand_out(@wishlist, packs, @complete, listed)
+  prove every repair in served { complete.has(repair) }
+  prove every part, _ in @wishlist.parts {
+    left_over(@wishlist, packs, complete, part) <= left_over(@wishlist, packs, served, part)
+  } by {
+    fewer_need_less(@wishlist, served, complete, part)
+  }
+
+  (@packs, @complete) = (packs, complete)
+}
+
+// The packs in the suitcase, with just enough more for these repairs.
+fn Order.topped_up(self, repairs: [RepairId]) -> Packs {
+  proved require repairs.all_distinct(it => it)
+    and every it in repairs { @wishlist.repairs.has(it) }
+  claim every part: PartId { (result.get(part) else 0) >= @packs_of(part) }
+  claim every part, count in result { count == 0 or @wishlist.wants(count, part) }
+  claim every part, sold in @wishlist.parts {
+    left_over(@wishlist, result, repairs, part) >= 0
+      and ((result.get(part) else 0) == @packs_of(part)
+        or left_over(@wishlist, result, repairs, part) < sold.pack_size)
+  }
+
   var packs = copy @packs
   for part, _ in @wishlist.parts {
     invariant every id: PartId { (packs.get(id) else 0) >= @packs_of(id) }
     invariant every id, count in packs { count == 0 or @wishlist.wants(count, id) }
+    invariant every id, sold in @wishlist.parts {
+      _rest.has(id)
+        or (left_over(@wishlist, packs, repairs, id) >= 0
+          and ((packs.get(id) else 0) == @packs_of(id)
+            or left_over(@wishlist, packs, repairs, id) < sold.pack_size))
+    }
 
-    packs[part] = max(@packs_of(part), @wishlist.packs_for(served, part))
+    proof fewer_need_less(@wishlist, repairs, @wishlist.repairs.keys(), part)
+    packs[part] = max(@packs_of(part), @wishlist.packs_for(repairs, part))
   }
 
-  @packs = packs
-  @complete = hand_out(@wishlist, @packs, @complete, repairs)
+  packs
 }
 
 // Takes out the packs of this repair's parts that no other complete repair needs.

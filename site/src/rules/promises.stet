@@ -34,6 +34,15 @@ pub fn hand_out(
     result.has(repair) or not is_covered(list, packs, result, repair)
   }
 
+  // A repair in `first` can only lose its pieces to those that are ahead of it.
+  claim every group: [RepairId] {
+    every repair in first {
+      if leads(group, kept, first, repair) and goes_round(list, packs, group, repair) {
+        result.has(repair)
+      }
+    }
+  }
+
   var promised = List<RepairId>()
   promised.extend(kept)
   queue = first + list.by_urgency()
@@ -41,6 +50,27 @@ pub fn hand_out(
     // Spare pieces only dwindle, so a repair that was passed over needs no second look.
     invariant every earlier in queue[..at] {
       promised.has(earlier) or not is_covered(list, packs, promised, earlier)
+    }
+
+    invariant can_keep(list, packs, promised)
+    invariant every it in promised { kept.has(it) or queue[..at].has(it) }
+    invariant every group: [RepairId] {
+      every earlier in queue[..at] {
+        if leads(group, kept, first, earlier) and goes_round(list, packs, group, earlier) {
+          promised.has(earlier)
+        }
+      }
+    }
+
+    prove every group: [RepairId] {
+      if not queue[..at].has(repair)
+          and not promised.has(repair)
+          and leads(group, kept, first, repair)
+          and goes_round(list, packs, group, repair) {
+        is_covered(list, packs, promised, repair)
+      }
+    } by {
+      its_turn_comes(list, packs, promised, group, repair)
     }
 
     if not promised.has(repair) and can_promise(list, packs, promised, repair) {
@@ -75,6 +105,43 @@ pub spec fn can_keep(list: Wishlist, packs: Packs, promised: [RepairId]) -> Bool
   promised.all_distinct(repair => repair)
     and (every repair in promised { list.repairs.has(repair) })
     and (every part, _ in list.parts { left_over(list, packs, promised, part) >= 0 })
+}
+
+// Whether each of this repair's parts is packed in numbers enough for the whole group.
+pub spec fn goes_round(list: Wishlist, packs: Packs, group: [RepairId], repair: RepairId) -> Bool {
+  list.repairs.has(repair)
+    and every part, _ in list.repairs[repair].needs { left_over(list, packs, group, part) >= 0 }
+}
+
+// Whether the group has all of `kept`, and all of `queue` as far as this repair.
+pub spec fn leads(
+  group: [RepairId],
+  kept: [RepairId],
+  queue: [RepairId],
+  repair: RepairId,
+) -> Bool {
+  (every it in kept { group.has(it) }) and any at in 0..queue.size {
+    queue[at] == repair and every ahead in 0..=at { group.has(queue[ahead]) }
+  }
+}
+
+proof fn its_turn_comes(
+  list: Wishlist,
+  packs: Packs,
+  promised: [RepairId],
+  group: [RepairId],
+  repair: RepairId,
+) {
+  require promised.all_distinct(it => it) and not promised.has(repair)
+  require group.has(repair) and every it in promised { group.has(it) }
+  require goes_round(list, packs, group, repair)
+  claim is_covered(list, packs, promised, repair)
+
+  prove every part, pieces in list.repairs[repair].needs {
+    pieces <= left_over(list, packs, promised, part)
+  } by {
+    wishlist.fewer_need_less(list, promised + [repair], group, part)
+  }
 }
 
 proof fn one_more_promise(list: Wishlist, packs: Packs, promised: [RepairId], repair: RepairId) {

@@ -3,7 +3,7 @@
 import ./order { Order }
 import ./search { Job, Load, Need, Stock }
 import ./totals
-import ./wishlist { RepairId, Wishlist }
+import ./wishlist { PartId, RepairId, Wishlist }
 
 // This keeps the page quick, and is enough to finish the search for some twenty waiting repairs.
 const max_steps = 30_000
@@ -25,13 +25,24 @@ pub fn additions(order: Order, goal: Goal) -> Suggestion? {
       and every repair in order.complete { found.after.complete.has(repair) }
   }
 
+  // It completes at least one more repair, and takes no pack out.
+  claim if result is some(found) {
+    any repair in found.after.complete { not order.complete.has(repair) }
+  }
+
+  claim if result is some(found) {
+    every part: PartId { found.after.packs_of(part) >= order.packs_of(part) }
+  }
+
   waiting = order.waiting()
   jobs = waiting.map(repair => job_for(order.wishlist, repair, goal))
   found = search.best_choice(stocks(order), jobs, room(order), max_steps)
   if found.choice.jobs.is_empty() { return none }
 
   var after = copy order
-  after.pack_for(found.choice.jobs.map(job => waiting[job]))
+  chosen = found.choice.jobs.map(job => waiting[job])
+  after.pack_for(chosen)
+  prove waiting.has(chosen[0]) and after.complete.has(chosen[0])
   if totals.fits(after) { Suggestion { after, is_best: found.is_best } } else { none }
 }
 

@@ -77,6 +77,14 @@ pub fn Wishlist.total_need(self, repairs: [RepairId], part: PartId) -> Int {
 
 // The fewest packs of the part that are enough for these repairs.
 pub fn Wishlist.packs_for(self, repairs: [RepairId], part: PartId) -> Int {
+  spec pieces = repairs.sum(repair => @need(repair, part))
+  claim result >= 0
+  claim if @parts.get(part) is some(sold) {
+    (result - 1) * sold.pack_size < pieces <= result * sold.pack_size
+  } else {
+    result == 0
+  }
+
   listed = @parts.get(part) else return 0
   @total_need(repairs, part).ceil_div(listed.pack_size)
 }
@@ -136,4 +144,14 @@ pub fn Wishlist.remove_part(edit self, id: PartId) {
 
 pub fn Wishlist.remove_repair(edit self, id: RepairId) {
   @repairs.retain((other, _) => other != id)
+}
+
+pub proof fn fewer_need_less(list: Wishlist, few: [RepairId], many: [RepairId], part: PartId) {
+  require few.all_distinct(it => it) and every it in few { many.has(it) }
+  claim few.sum(it => list.need(it, part)) <= many.sum(it => list.need(it, part))
+
+  if few.last() is some(last) and many.find(last) is some(at) {
+    sum_without(many, at, it => list.need(it, part))
+    fewer_need_less(list, few[..few.size - 1], many.without(at), part)
+  }
 }
