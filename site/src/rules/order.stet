@@ -54,16 +54,63 @@ pub fn Order.new(take trip: Trip, take list: Wishlist) -> Order { rebuild(trip, 
 // `queue`.
 fn rebuild(take trip: Trip, take list: Wishlist, offered: Packs, queue: [RepairId]) -> Order {
   claim result.trip == trip and identical(result.wishlist, list)
+  claim every part: PartId { is_trimmed(list, offered, result.packs, part) }
+  claim every group: [RepairId] {
+    every repair in queue {
+      if group.all_distinct(it => it)
+          and leads(group, [], queue, repair)
+          and goes_round(list, offered, group, repair) {
+        result.complete.has(repair)
+      }
+    }
+  }
 
   var packs = Packs()
   for part, _ in list.parts {
     invariant every id, count in packs { count == 0 or list.wants(count, id) }
+    invariant every id: PartId { _rest.has(id) or is_trimmed(list, offered, packs, id) }
 
     packs[part] = min(offered.get(part) else 0, list.packs_wanted(part))
   }
 
+  prove every part: PartId { is_trimmed(list, offered, packs, part) }
+  prove every group: [RepairId] {
+    every repair in queue {
+      if group.all_distinct(it => it) and goes_round(list, offered, group, repair) {
+        goes_round(list, packs, group, repair)
+      }
+    }
+  } by {
+    trimming_leaves_enough(list, offered, packs, group, repair)
+  }
+
   complete = hand_out(list, packs, [], queue)
   Order { trip, wishlist: list, packs, complete }
+}
+
+// Whether no pack of this part has gone in, and none has come out that a listed repair could use.
+spec fn is_trimmed(list: Wishlist, before: Packs, after: Packs, part: PartId) -> Bool {
+  (had, has) = (before.get(part) else 0, after.get(part) else 0)
+  has == had or (has < had and left_over(list, after, list.repairs.keys(), part) >= 0)
+}
+
+proof fn trimming_leaves_enough(
+  list: Wishlist,
+  before: Packs,
+  after: Packs,
+  group: [RepairId],
+  repair: RepairId,
+) {
+  require every part: PartId { is_trimmed(list, before, after, part) }
+  require group.all_distinct(it => it) and goes_round(list, before, group, repair)
+  claim goes_round(list, after, group, repair)
+
+  prove every part, _ in list.repairs[repair].needs {
+    left_over(list, after, group, part) >= 0
+  } by {
+    prove is_trimmed(list, before, after, part)
+    fewer_need_less(list, group, list.repairs.keys(), part)
+  }
 }
 
 pub fn Order.packs_of(self, part: PartId) -> Int { @packs.get(part) else 0 }
@@ -92,12 +139,31 @@ pub fn Order.waiting(self) -> List<RepairId> {
 }
 
 fn Order.complete_by_urgency(self) -> List<RepairId> {
+  claim is_permutation(result, @complete) and result.all_distinct(it => it)
+  claim every later in 0..result.size {
+    every earlier in 0..later { @rank(result[earlier]) <= @rank(result[later]) }
+  }
+
   @complete.sorted_by(repair => Int(@wishlist.repairs[repair].urgency))
+}
+
+// The most urgent repairs have the lowest rank.
+spec fn Order.rank(self, repair: RepairId) -> Int {
+  if @wishlist.repairs.get(repair) is some(listed) { Int(listed.urgency) } else { 0 }
+}
+
+// The complete repairs that are at least as urgent as this one.
+spec fn Order.as_urgent_as(self, repair: RepairId) -> [RepairId] {
+  @complete.filter(other => @rank(other) <= @rank(repair))
 }
 
 // Does nothing if every repair already has enough of the part.
 pub fn Order.add_pack(edit self, part: PartId) {
   claim every repair in old @complete { @complete.has(repair) }
+  claim @trip == old @trip and identical(@wishlist, old @wishlist)
+  claim @packs_of(part)
+    == old @packs_of(part) + if @wishlist.wants(old @packs_of(part) + 1, part) { 1 } else { 0 }
+  claim every other: PartId { other == part or @packs_of(other) == old @packs_of(other) }
 
   if @packs_of(part) >= @wishlist.packs_wanted(part) { return }
   @packs[part] = @packs_of(part) + 1
@@ -106,8 +172,27 @@ pub fn Order.add_pack(edit self, part: PartId) {
 
 // If the pieces no longer go round, the more urgent repairs keep theirs.
 pub fn Order.remove_pack(edit self, part: PartId) {
+  claim @trip == old @trip and identical(@wishlist, old @wishlist)
+  claim @packs_of(part) == max(0, old @packs_of(part) - 1)
+  claim every other: PartId { other == part or @packs_of(other) == old @packs_of(other) }
+
+  // A repair is lost only if it takes this part, and too few are left for those that are as urgent.
+  claim every repair in old @complete {
+    @complete.has(repair)
+      or (@wishlist.need(repair, part) > 0
+        and left_over(@wishlist, @packs, old @as_urgent_as(repair), part) < 0)
+  }
+
   if @packs_of(part) == 0 { return }
   queue = @complete_by_urgency()
+  prove every repair in @complete {
+    queue.has(repair)
+      and leads(@as_urgent_as(repair), [], queue, repair)
+      and goes_round(@wishlist, @packs, @as_urgent_as(repair), repair)
+  } by {
+    the_urgent_lead(self, queue, repair)
+  }
+
   @packs[part] = @packs_of(part) - 1
   @complete = hand_out(@wishlist, @packs, [], queue)
 }
@@ -176,35 +261,175 @@ fn Order.topped_up(self, repairs: [RepairId]) -> Packs {
 
 // Takes out the packs of this repair's parts that no other complete repair needs.
 pub fn Order.take_out(edit self, repair: RepairId) {
-  others = @complete.filter(it => it != repair)
-  var packs = copy @packs
-  for part, edit count in packs {
-    if @wishlist.need(repair, part) > 0 { count = @wishlist.packs_for(others, part) }
+  claim @trip == old @trip and identical(@wishlist, old @wishlist)
+  claim every other in old @complete { other == repair or @complete.has(other) }
+  claim every part: PartId { @packs_of(part) <= old @packs_of(part) }
+  claim every part, sold in @wishlist.parts {
+    if @wishlist.need(repair, part) > 0 {
+      left_over(@wishlist, @packs, (old @complete).filter(it => it != repair), part)
+        < sold.pack_size
+    } else {
+      @packs_of(part) == old @packs_of(part)
+    }
   }
 
-  self = rebuild(@trip, @wishlist, packs, others)
+  parts = @wishlist.parts.keys().filter(part => @wishlist.need(repair, part) > 0)
+  @cut_down(parts, to: @complete.filter(it => it != repair))
 }
 
 // Takes out every pack that no complete repair needs.
 pub fn Order.take_out_unused(edit self) {
+  claim @trip == old @trip and identical(@wishlist, old @wishlist)
+  claim every repair in old @complete { @complete.has(repair) }
+  claim every part: PartId { @packs_of(part) <= old @packs_of(part) }
+  claim every part, _ in @wishlist.parts { not @has_unopened_pack(part) } by {
+    fewer_need_less(@wishlist, old @complete, @complete, part)
+  }
+
+  @cut_down(@wishlist.parts.keys(), to: copy @complete)
+}
+
+// Leaves only as many packs of these parts as the repairs in `to` need.
+fn Order.cut_down(edit self, parts: [PartId], to: [RepairId]) {
+  proved require to.all_distinct(it => it) and every it in to { @complete.has(it) }
+  claim @trip == old @trip and identical(@wishlist, old @wishlist)
+  claim every repair in to { @complete.has(repair) }
+  claim every part: PartId { @packs_of(part) <= old @packs_of(part) }
+  claim every part, sold in @wishlist.parts {
+    if parts.has(part) {
+      left_over(@wishlist, @packs, to, part) < sold.pack_size
+    } else {
+      @packs_of(part) == old @packs_of(part)
+    }
+  }
+
+  prove every part, _ in @wishlist.parts { left_over(@wishlist, @packs, to, part) >= 0 } by {
+    fewer_need_less(@wishlist, to, @complete, part)
+  }
+
   var packs = copy @packs
-  for part, edit count in packs { count = @wishlist.packs_for(@complete, part) }
-  self = rebuild(@trip, @wishlist, packs, @complete)
+  for at, part in parts {
+    invariant every id: PartId { (packs.get(id) else 0) <= @packs_of(id) }
+    invariant every id, _ in @wishlist.parts { left_over(@wishlist, packs, to, id) >= 0 }
+    invariant every id, sold in @wishlist.parts {
+      if parts[..at].has(id) {
+        left_over(@wishlist, packs, to, id) < sold.pack_size
+      } else {
+        packs.get(id) == @packs.get(id)
+      }
+    }
+
+    packs[part] = @wishlist.packs_for(to, part)
+  }
+
+  prove every repair in to {
+    leads(to, [], to, repair) and goes_round(@wishlist, packs, to, repair)
+  }
+
+  self = rebuild(@trip, @wishlist, packs, to)
 }
 
 // Gives this repair first call on the packed pieces, even those that were promised to others.
 pub fn Order.put_first(edit self, repair: RepairId) {
-  @complete = hand_out(@wishlist, @packs, [], [repair] + @complete_by_urgency())
+  claim @trip == old @trip and identical(@wishlist, old @wishlist) and @packs == old @packs
+  claim if goes_round(@wishlist, @packs, [repair], repair) { @complete.has(repair) }
+
+  // Another repair is lost only if a part won't go round this one and those that are as urgent.
+  claim every other in old @complete {
+    @complete.has(other)
+      or not goes_round(@wishlist, @packs, [repair] + old @as_urgent_as(other), other)
+  }
+
+  others = @complete_by_urgency()
+  queue = [repair] + others[..]
+  prove queue[0] == repair and leads([repair], [], queue, repair)
+  prove every other in @complete {
+    queue.has(other) and leads([repair] + @as_urgent_as(other), [], queue, other)
+  } by {
+    the_urgent_lead(self, others, other)
+    promises.one_more_ahead(@as_urgent_as(other), others, other, repair)
+  }
+
+  @complete = hand_out(@wishlist, @packs, [], queue)
 }
 
 // Changes the wishlist, and takes out the packs that nobody wants any longer. A complete repair
 // that now needs more waits behind the other complete ones, so an edit can't take their pieces.
 pub fn Order.revise(edit self, take list: Wishlist) {
-  queue = @complete_by_urgency().sorted_by(repair => {
-    list.parts.any((part, _) => list.need(repair, part) > @wishlist.need(repair, part))
-  })
+  claim @trip == old @trip and identical(@wishlist, list)
+  claim every part: PartId { is_trimmed(list, old @packs, @packs, part) }
+  claim every repair in old @complete {
+    @complete.has(repair) or not asks_no_more(old @wishlist, list, repair)
+  }
+
+  by_urgency = @complete_by_urgency()
+  steady = by_urgency.filter(repair => not needs_more(@wishlist, list, repair))
+  queue = steady[..] + by_urgency.filter(repair => needs_more(@wishlist, list, repair))
+  prove steady.all_distinct(it => it) and every repair in steady { @complete.has(repair) }
+  prove every repair in @complete {
+    if asks_no_more(@wishlist, list, repair) { steady.has(repair) }
+  }
+
+  prove every repair in steady { queue.has(repair) and leads(steady, [], queue, repair) }
+  prove every repair in steady {
+    if asks_no_more(@wishlist, list, repair) { goes_round(list, @packs, steady, repair) }
+  } by {
+    the_steady_have_enough(self, list, steady, repair)
+  }
 
   self = rebuild(@trip, list, @packs, queue)
+}
+
+fn needs_more(before: Wishlist, after: Wishlist, repair: RepairId) -> Bool {
+  after.parts.any((part, _) => after.need(repair, part) > before.need(repair, part))
+}
+
+// Whether the repair is still listed, takes no more of any part, and none of its packs has shrunk.
+spec fn asks_no_more(before: Wishlist, after: Wishlist, repair: RepairId) -> Bool {
+  after.repairs.has(repair) and every part, pieces in after.repairs[repair].needs {
+    pieces <= before.need(repair, part)
+      and (after.parts.get(part)?.pack_size else 0) >= (before.parts.get(part)?.pack_size else 0)
+  }
+}
+
+proof fn the_steady_have_enough(
+  order: Order,
+  list: Wishlist,
+  steady: [RepairId],
+  repair: RepairId,
+) {
+  require steady.all_distinct(it => it) and asks_no_more(order.wishlist, list, repair)
+  require every it in steady {
+    order.complete.has(it) and not needs_more(order.wishlist, list, it)
+  }
+
+  claim goes_round(list, order.packs, steady, repair)
+
+  prove every part, _ in list.repairs[repair].needs {
+    left_over(list, order.packs, steady, part) >= 0
+  } by {
+    sum_le(steady, it => list.need(it, part), it => order.wishlist.need(it, part))
+    fewer_need_less(order.wishlist, steady, order.complete, part)
+    prove order.wishlist.parts.has(part)
+    prove left_over(order.wishlist, order.packs, order.complete, part) >= 0
+  }
+}
+
+proof fn the_urgent_lead(order: Order, queue: [RepairId], repair: RepairId) {
+  require order.complete.has(repair) and is_permutation(queue, order.complete)
+  require every later in 0..queue.size {
+    every earlier in 0..later { order.rank(queue[earlier]) <= order.rank(queue[later]) }
+  }
+
+  spec group = order.as_urgent_as(repair)
+  claim queue.has(repair) and leads(group, [], queue, repair)
+  claim goes_round(order.wishlist, order.packs, group, repair)
+
+  prove every part, _ in order.wishlist.parts {
+    left_over(order.wishlist, order.packs, group, part) >= 0
+  } by {
+    fewer_need_less(order.wishlist, group, order.complete, part)
+  }
 }
 
 // The rule as a member would put it, without the helpers that the code uses: once every other

@@ -147,11 +147,16 @@ pub fn Wishlist.remove_repair(edit self, id: RepairId) {
 }
 
 pub proof fn fewer_need_less(list: Wishlist, few: [RepairId], many: [RepairId], part: PartId) {
-  require few.all_distinct(it => it) and every it in few { many.has(it) }
+  require few.all_distinct(it => it)
+    and every it in few { many.has(it) or list.need(it, part) == 0 }
   claim few.sum(it => list.need(it, part)) <= many.sum(it => list.need(it, part))
 
-  if few.last() is some(last) and many.find(last) is some(at) {
-    sum_without(many, at, it => list.need(it, part))
-    fewer_need_less(list, few[..few.size - 1], many.without(at), part)
+  if few.last() is some(last) {
+    if many.find(last) is some(at) {
+      sum_without(many, at, it => list.need(it, part))
+      fewer_need_less(list, few[..few.size - 1], many.without(at), part)
+    } else {
+      fewer_need_less(list, few[..few.size - 1], many, part)
+    }
   }
 }
