@@ -54,7 +54,20 @@ pub fn is_same_name(a: Str, b: Str) -> Bool {
 }
 
 // Each owner once, in the order that their cars were added.
-pub fn Wishlist.members(self) -> List<Text> { Set.of(@cars.map((_, car) => car.owner)).into_list() }
+pub fn Wishlist.members(self) -> List<Text> {
+  claim @are_members(result)
+
+  Set.of(@cars.map((_, car) => car.owner)).into_list()
+}
+
+// Whether these are the cars' owners, each named once.
+pub spec fn Wishlist.are_members(self, names: [Text]) -> Bool {
+  names.all_distinct(name => name)
+    and (every _, car in @cars { names.has(car.owner) })
+    and (every name in names {
+      any _, car in @cars { car.owner == name }
+    })
+}
 
 pub fn Wishlist.car_of(self, repair: RepairId) -> read Car { @cars[@repairs[repair].car] }
 
