@@ -35,6 +35,28 @@ pub fn portions(order: Order) -> List<Portion> {
   // Each member has one slip.
   claim order.wishlist.are_members(names(result))
 
+  // Packs go by pieces.
+  claim are_by_pieces(order, result)
+
+  // The fee goes by weight.
+  claim every portion in result {
+    if totals.weight_packed(order) == 0 {
+      portion.fee == 0
+    } else {
+      is_share(
+        portion.fee,
+        order.trip.fee,
+        portion.charges.sum(charge => charge.grams),
+        totals.weight_packed(order),
+      )
+    }
+  }
+
+  // Nobody is paid by the club, and nobody pays a fee who has nothing in the suitcase.
+  claim every portion in result {
+    portion.fee >= 0 and (portion.fee == 0 or not portion.charges.is_empty())
+  }
+
   list = order.wishlist
   waiting = order.waiting()
   parts = list.parts.keys()
@@ -45,13 +67,15 @@ pub fn portions(order: Order) -> List<Portion> {
     invariant carried(bill)
       == parts[..at].sum(done => order.packs_of(done) * list.parts[done].grams)
     invariant list.are_members(names(bill))
+    invariant are_by_pieces(order, bill)
 
     proof everyone_is_complete_or_waiting(order, waiting, part)
     opened = list.packs_for(order.complete, part)
-    charge_packs(edit bill, list, part, opened, order.complete, true)
-    charge_packs(edit bill, list, part, order.packs_of(part) - opened, waiting, false)
+    charge_packs(edit bill, order, part, opened, order.complete, true)
+    charge_packs(edit bill, order, part, order.packs_of(part) - opened, waiting, false)
   }
 
+  prove carried(bill) == totals.weight_packed(order)
   charge_fee(edit bill, totals.fee(order))
   bill
 }
@@ -66,33 +90,86 @@ spec fn carried(bill: [Portion]) -> Int {
 
 spec fn names(bill: [Portion]) -> [Text] { bill.map(portion => portion.member) }
 
+spec fn are_by_pieces(order: Order, bill: [Portion]) -> Bool {
+  every portion in bill {
+    every charge in portion.charges { is_by_pieces(order, portion.member, charge) }
+  }
+}
+
+// Whether the charge counts this member's own pieces, and has their share of the price and weight.
+spec fn is_by_pieces(order: Order, member: Text, charge: Charge) -> Bool {
+  sold = order.wishlist.parts.get(charge.part) else return false
+  repairs = sharers(order, charge.is_promised)
+  packs = shared_packs(order, charge.part, charge.is_promised)
+  all_pieces = repairs.sum(repair => order.wishlist.need(repair, charge.part))
+  charge.pieces == taken_by(order.wishlist, member, repairs, charge.part)
+    and is_share(charge.cents, packs * sold.cents, charge.pieces, all_pieces)
+    and is_share(charge.grams, packs * sold.grams, charge.pieces, all_pieces)
+}
+
+// The complete repairs share the packs that they draw on, and the waiting ones share the rest.
+spec fn sharers(order: Order, is_promised: Bool) -> [RepairId] {
+  if is_promised {
+    order.complete
+  } else {
+    order.wishlist.repairs.keys().filter(repair => not order.complete.has(repair))
+  }
+}
+
+spec fn shared_packs(order: Order, part: PartId, is_promised: Bool) -> Int {
+  sold = order.wishlist.parts.get(part) else return 0
+  opened = order.complete.sum(repair => order.wishlist.need(repair, part)).ceil_div(sold.pack_size)
+  if is_promised { opened } else { (order.packs.get(part) else 0) - opened }
+}
+
+// Whether `share` is `amount * mine / whole`, rounded either up or down.
+spec fn is_share(share: Int, amount: Int, mine: Int, whole: Int) -> Bool {
+  (share - 1) * whole < amount * mine < (share + 1) * whole
+}
+
 // Divides some packs among the owners of these repairs.
 fn charge_packs(
   edit bill: List<Portion>,
-  list: Wishlist,
+  order: Order,
   part: PartId,
   packs: Size,
   repairs: [RepairId],
   is_promised: Bool,
 ) {
-  proved require list.parts.has(part) and list.are_members(names(bill))
-  proved require every repair in repairs { list.repairs.has(repair) }
-  proved require packs == 0 or repairs.sum(repair => list.need(repair, part)) > 0
+  proved require order.wishlist.parts.has(part) and order.wishlist.are_members(names(bill))
+  proved require every repair in repairs { order.wishlist.repairs.has(repair) }
+  proved require packs == 0 or repairs.sum(repair => order.wishlist.need(repair, part)) > 0
+  proved require is_permutation(repairs, sharers(order, is_promised))
+  proved require packs == shared_packs(order, part, is_promised) and are_by_pieces(order, bill)
+  claim are_by_pieces(order, bill)
   claim names(bill) == names(old bill)
-  claim carried(bill) == carried(old bill) + packs * list.parts[part].grams
-  claim charged(bill) == charged(old bill) + packs * list.parts[part].cents
+  claim carried(bill) == carried(old bill) + packs * order.wishlist.parts[part].grams
+  claim charged(bill) == charged(old bill) + packs * order.wishlist.parts[part].cents
 
   if packs == 0 { return }
+  list = order.wishlist
   pieces = bill.map(portion => pieces_for(list, portion.member, repairs, part))
   proof every_piece_has_an_owner(list, names(bill), repairs, part)
   prove pieces == names(bill).map(name => taken_by(list, name, repairs, part))
   prove pieces.sum() == repairs.sum(repair => list.need(repair, part))
+  proof permutation_sum(repairs, sharers(order, is_promised), repair => list.need(repair, part))
+  prove every i in 0..pieces.size {
+    pieces[i] == taken_by(list, bill[i].member, sharers(order, is_promised), part)
+  } by {
+    permutation_sum(
+      repairs,
+      sharers(order, is_promised),
+      id => if is_owner(list, bill[i].member, id) { list.need(id, part) } else { 0 },
+    )
+  }
+
   cents = split(packs * list.parts[part].cents, pieces)
   grams = split(packs * list.parts[part].grams, pieces)
   for i in 0..pieces.size {
     invariant bill.size == pieces.size and charged(bill) == charged(old bill) + cents[..i].sum()
     invariant carried(bill) == carried(old bill) + grams[..i].sum()
-    invariant names(bill) == names(old bill)
+    invariant every j in 0..bill.size { bill[j].member == (old bill)[j].member }
+    invariant are_by_pieces(order, bill)
 
     if pieces[i] == 0 { continue }
     bill[i].charges.push(Charge {
@@ -131,10 +208,19 @@ fn charge_fee(edit bill: List<Portion>, fee: Size) {
   proved require fee == 0 or carried(bill) > 0
   claim names(bill) == names(old bill)
   claim charged(bill) == charged(old bill)
-  claim bill.sum(portion => portion.fee) == (old bill).sum(portion => portion.fee) + fee
+  claim bill.sum(portion => portion.fee) == fee
+  claim bill.size == (old bill).size and every i, portion in bill {
+    portion.member == (old bill)[i].member and portion.charges == (old bill)[i].charges
+  }
+
+  claim every portion in bill { 0 <= portion.fee <= fee }
+  claim every portion in bill {
+    carried(old bill) == 0
+      or is_share(portion.fee, fee, portion.charges.sum(charge => charge.grams), carried(old bill))
+  }
 
   shares = split(fee, bill.map(portion => portion.grams()))
-  for i, share in shares { bill[i].fee += share }
+  for i, share in shares { bill[i].fee = share }
 }
 
 type Whole = Decimal(0)
@@ -146,6 +232,9 @@ fn split(amount: Size, weights: [Int]) -> List<Int> {
   claim never panics
   claim result.size == weights.size and result.sum() == amount
   claim every i in 0..weights.size { result[i] >= 0 and (weights[i] > 0 or result[i] == 0) }
+  claim every i in 0..weights.size {
+    weights.sum() == 0 or is_share(result[i], amount, weights[i], weights.sum())
+  }
 
   if amount == 0 { return List.filled(weights.size, 0) }
   shares = Whole.units(amount).split_by_weights(weights) else panic("someone wants every pack")

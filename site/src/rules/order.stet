@@ -135,6 +135,8 @@ pub fn Order.waiting(self) -> List<RepairId> {
     result.has(repair) == (@wishlist.repairs.has(repair) and not @complete.has(repair))
   }
 
+  claim is_permutation(result, @wishlist.repairs.keys().filter(repair => not @complete.has(repair)))
+
   @wishlist.by_urgency().filter(repair => not @complete.has(repair))
 }
 
