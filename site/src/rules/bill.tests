@@ -1,8 +1,9 @@
 import json
 import ./fixtures {
   chevy_tune_up, ford_overhaul, ford_tune_up, plugs, random_order, small_order, small_trip,
+  small_wishlist,
 }
-import ./wishlist { CarId }
+import ./wishlist { CarId, Part }
 
 fn parts_and_fees(order: Order) -> List<(Int, Int)> {
   portions(order).map(portion => (portion.parts_cents(), portion.fee))
@@ -31,6 +32,76 @@ test "a member who's still waiting pays nothing for a pack that went to another 
   expect parts_and_fees(order) == [(0, 0), (3000, 2000)]
 }
 
+test "an odd cent goes to whoever lost the most in rounding, and in a tie to the first listed" {
+  (cents, expected) = each((1001, [751, 250]), (1002, [752, 250]), (1003, [752, 251]))
+  var list = small_wishlist()
+  list.put_part(plugs, Part { ..list.parts[plugs], cents })
+  var order = Order(small_trip, list)
+  order.pack_for([chevy_tune_up, ford_overhaul])
+
+  // Ana takes three quarters of the plugs that are used.
+  expect portions(order).map(portion => portion.charges[0].cents) == expected
+}
+
+test "the fee is still paid if the only pack is free, and has fewer grams than members" {
+  var list = small_wishlist()
+  list.put_part(plugs, Part { name: "Plugs", pack_size: 9999, cents: 0, grams: 1 })
+  var order = Order(small_trip, list)
+  order.add_pack(plugs)
+  expect parts_and_fees(order) == [(0, 0), (0, 2000)]
+}
+
+// Rounds each share down, and then gives one odd unit at a time to whoever is furthest behind.
+fn plain_split(amount: Int, weights: [Int]) -> List<Int> {
+  if amount == 0 { return weights.map(_ => 0) }
+  whole = weights.sum()
+  var shares = weights.map(weight => amount * weight / whole)
+  while shares.sum() < amount {
+    lost = List.filled_by(weights.size, i => amount * weights[i] - shares[i] * whole)
+    shares[lost.find_where(it => it == lost.max()) else panic("someone lost the most")] += 1
+  }
+
+  shares
+}
+
+// The bill as README.md describes it, with none of the helpers that `portions` uses.
+fn plain_bill(order: Order) -> List<Portion> {
+  list = order.wishlist
+  var bill = List<Portion>()
+  for _, car in list.cars {
+    if not bill.any(slip => slip.member == car.owner) { bill.push(Portion { member: car.owner }) }
+  }
+
+  for part, sold in list.parts {
+    var unpaid: Int = order.packs.get(part) else 0
+    for is_promised in [true, false] {
+      var pieces = bill.map(_ => 0)
+      for id, repair in list.repairs {
+        for i, slip in bill {
+          if list.cars[repair.car].owner == slip.member and order.complete.has(id) == is_promised {
+            pieces[i] += repair.needs.get(part) else 0
+          }
+        }
+      }
+
+      packs = if is_promised { pieces.sum().ceil_div(sold.pack_size) } else { unpaid }
+      unpaid -= packs
+      cents = plain_split(packs * sold.cents, pieces)
+      grams = plain_split(packs * sold.grams, pieces)
+      for i, mine in pieces {
+        if packs == 0 or mine == 0 { continue }
+        charge = Charge { part, pieces: mine, is_promised, cents: cents[i], grams: grams[i] }
+        bill[i].charges.push(charge)
+      }
+    }
+  }
+
+  fee = if order.packs.any((_, count) => count > 0) { order.trip.fee } else { 0 }
+  weights = bill.map(slip => slip.charges.sum(charge => charge.grams))
+  for i, share in plain_split(fee, weights) { bill[i].fee = share }
+  bill
+}
+
 type Pick = Int where 0 <= it < 6
 
 type Step =
@@ -42,7 +113,7 @@ type Step =
   | scrap(Pick)
   | tidy
 
-test "after any steps, there's a bill that adds up and an order that can be saved" (
+test "after any steps, the bill is the plain one and adds up, and the order can be saved" (
   seed: u32,
   steps: List<Step>,
 ) {
@@ -66,6 +137,7 @@ test "after any steps, there's a bill that adds up and an order that can be save
     bill = portions(order)
     expect bill.sum(portion => portion.total()) == totals.spent(order)
     expect bill.all(portion => portion.total() == 0 or not portion.charges.is_empty())
+    expect bill == plain_bill(order)
   }
 
   expect json.try_decode<Order>(json.encode(order)) == order

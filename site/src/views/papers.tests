@@ -1,7 +1,7 @@
 import json
 import test_tabs { css, open_tab, role }
-import ../rules/fixtures { chevy, repair_of, small_trip, small_wishlist }
-import ../rules/order { Order }
+import ../rules/fixtures { chevy, ford, repair_of, small_trip, small_wishlist }
+import ../rules/order { Order, Trip }
 import ../rules/wishlist { Part, PartId, RepairId }
 
 with test_tabs
@@ -71,4 +71,22 @@ test "a long buying list has all its rows on one page" {
   tab.click(role(:tab, "Buy and pay"))
   expect tab.count(css("main .to-buy")) == 32
   expect tab.count(css(".print-only .to-buy")) == 32
+}
+
+test "the largest numbers that the forms take still give a bill, at every visit" {
+  var list = small_wishlist()
+  for id in 10..30 {
+    part = Part { name: "Engine {id}", pack_size: 1, cents: 10_000_000, grams: 1_000_000 }
+    list.put_part(PartId(id), part)
+    list.put_repair(RepairId(id), repair_of(chevy, :soon, [(PartId(id), 9999)]))
+    list.put_repair(RepairId(-id), repair_of(ford, :soon, [(PartId(id), 3333)]))
+  }
+
+  var huge = Order(Trip { ..small_trip, budget: 10_000_000, fee: 9_999_999 }, list)
+  huge.pack_for(list.repairs.keys().filter(id => Int(id).abs() >= 10))
+  tab = open_tab("/")
+  tab.store(:local, "order", json.encode(huge))
+  tab.reload()
+  tab.click(role(:tab, "Buy and pay"))
+  expect tab.texts(css(".slip .total dd")) == ["$19,998,074,999.99", "$6,666,025,000.00"]
 }
