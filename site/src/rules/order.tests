@@ -1,7 +1,8 @@
 import ./fixtures {
-  chevy_tune_up, ford, ford_overhaul, ford_tune_up, plugs, pump, repair_of, small_order,
-  small_wishlist,
+  chevy_tune_up, ford, ford_overhaul, ford_tune_up, plugs, pump, random_order, repair_of,
+  small_order, small_wishlist,
 }
+import ./wishlist { Part, Urgency }
 
 test "a pack goes to the most urgent repair that it can finish" {
   var order = small_order()
@@ -86,4 +87,116 @@ test "saved text that promises the same plugs twice isn't read" {
   text = json.encode(order)
   expect json.try_decode<Order>(text) == order
   expect json.try_decode<Order>(text.replace(`"complete":[1]`, `"complete":[1,2]`)) is none
+}
+
+// The suitcase as README.md describes it, with none of the helpers that an Order uses.
+data Plain { list: Wishlist, packs: Map<PartId, Int>, complete: List<RepairId> }
+
+fn Plain.spare(self, part: PartId, takers: [RepairId]) -> Int {
+  taken = takers.sum(id => @list.repairs[id].needs.get(part) else 0)
+  @packs[part] * @list.parts[part].pack_size - taken
+}
+
+fn Plain.by_urgency(self, ids: [RepairId]) -> List<RepairId> {
+  Urgency.all.flat_map(urgency => ids.filter(id => @list.repairs[id].urgency == urgency))
+}
+
+fn Plain.offer(edit self, ids: [RepairId]) {
+  for id in ids {
+    is_there = @list.repairs[id].needs.all((part, pieces) => pieces <= @spare(part, @complete))
+    if is_there and not @complete.has(id) { @complete.push(id) }
+  }
+}
+
+fn Plain.promise_again(edit self, take ids: List<RepairId>) {
+  @complete.clear()
+  @offer(ids)
+}
+
+fn Plain.keep_for(edit self, part: PartId, take takers: List<RepairId>) {
+  while @spare(part, takers) >= @list.parts[part].pack_size { @packs[part] -= 1 }
+}
+
+fn Plain.revise(edit self, list: Wishlist) {
+  queue = @by_urgency(@complete).sorted_by(id => {
+    list.repairs[id].needs.any(
+      (part, pieces) => pieces > (@list.repairs[id].needs.get(part) else 0)
+    )
+  })
+
+  @list = list
+  for part, _ in list.parts { @keep_for(part, list.repairs.keys()) }
+  @promise_again(queue)
+}
+
+type Pick = Int where 0 <= it < 6
+type Move = add | remove | pack | take_out | put_first | tidy | resize | change_need
+data Step { move: Move, repair: Pick, part: Pick, pieces: Pick }
+
+fn take_step(edit order: Order, edit plain: Plain, step: Step) {
+  (id, part) = (RepairId(step.repair), PartId(step.part % order.wishlist.parts.size))
+  var list = copy order.wishlist
+  match step.move {
+    :add => {
+      order.add_pack(part)
+      if plain.spare(part, list.repairs.keys()) < 0 { plain.packs[part] += 1 }
+    }
+    :remove => {
+      order.remove_pack(part)
+      if plain.packs[part] == 0 { return }
+      plain.packs[part] -= 1
+      plain.promise_again(plain.by_urgency(plain.complete))
+    }
+    :pack => {
+      order.pack_for([id])
+      if plain.complete.has(id) { return }
+      for needed, pieces in list.repairs[id].needs {
+        while plain.spare(needed, plain.complete) < pieces { plain.packs[needed] += 1 }
+      }
+
+      plain.complete.push(id)
+    }
+    :take_out => {
+      order.take_out(id)
+      plain.complete.retain(other => other != id)
+      for needed, _ in list.repairs[id].needs { plain.keep_for(needed, plain.complete) }
+    }
+    :put_first => {
+      order.put_first(id)
+      plain.promise_again([id] + plain.by_urgency(plain.complete))
+    }
+    :tidy => {
+      order.take_out_unused()
+      for listed, _ in list.parts { plain.keep_for(listed, plain.complete) }
+    }
+    :resize => {
+      list.put_part(part, Part { ..list.parts[part], pack_size: step.pieces + 1 })
+      order.revise(list)
+      plain.revise(list)
+    }
+    :change_need => {
+      var repair = copy list.repairs[id]
+      repair.needs[part] = step.pieces + 1
+      list.put_repair(id, repair)
+      order.revise(list)
+      plain.revise(list)
+    }
+  }
+
+  plain.offer(plain.by_urgency(list.repairs.keys()))
+}
+
+// With only three parts, most pieces are contested.
+test "after any steps, the same repairs are complete as in a plain suitcase" (
+  seed: u32,
+  steps: List<Step>,
+) {
+  var order = random_order(seed, 6, part_count: 3)
+  packs = Map.of(order.wishlist.parts.keys(), part => (part, order.packs_of(part)))
+  var plain = Plain { list: order.wishlist, packs, complete: order.complete }
+  for step in steps {
+    take_step(edit order, edit plain, step)
+    expect order.complete == plain.complete
+    expect plain.packs.all((part, count) => order.packs_of(part) == count)
+  }
 }
