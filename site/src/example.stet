@@ -58,7 +58,7 @@ pub fn example_order() -> Order {
       shop: item.shop,
     }
 
-    list.put_part(PartId(Int(item)), part)
+    list.put_part(PartId(Int(item)), part) catch _ { panic("each part has its own name") }
   }
 
   add_repairs(edit list) catch _ { panic("the example's repairs name its own cars and parts") }

@@ -49,7 +49,10 @@ pub view PartForm(id: PartId, on.close) {
 
   fn save() {
     if @is_name_taken { return }
-    club.put_part(id, @draft.finished() else return)
+    part = @draft.finished() else return
+
+    // If another tab has just taken the name, the form stays open and says so.
+    club.put_part(id, part) catch _ { return }
     on.close()
   }
 

@@ -38,3 +38,18 @@ test "a part can be removed only once no repair takes it" {
   tab.click("Remove part")
   expect tab.count(css(".stepper")) == 13
 }
+
+test "a part can't take a name that another tab has just given out" {
+  tab = open_tab("/")
+  tab.click("Pack New headlamps for Caridad")
+  edit_part(tab, "Fuel pump")
+  tab.type("Name", "dynamo")
+  tab.store(
+    :local,
+    "order",
+    tab.stored(:local, "order")?.replace("Alternator", "Dynamo"),
+    is_heard: false,
+  )
+  tab.click("Save")
+  expect tab.is_visible("Another part has that name.")
+}

@@ -156,7 +156,13 @@ fn save_repair(id: RepairId?, take repair: Repair, lines: [Line]) {
     repair.needs[part] = line.pieces else fail unfinished
   }
 
-  club.put_repair(id else RepairId(club.new_id()), repair, new_parts) catch _ {
+  club.put_repair(id else RepairId(club.new_id()), repair, new_parts) catch refusal {
+    if refusal == :name_taken {
+      fail Problem {
+        message: "Another tab has just listed one of these parts. Check it, and save again.",
+      }
+    }
+
     fail Problem { message: "Another tab has removed this car, or one of these parts." }
   }
 }

@@ -72,3 +72,22 @@ test "removing a repair closes its form in another tab too" {
   expect not second.is_visible(role(:dialog))
   expect score(second) == "3 of 11 repairs complete"
 }
+
+test "a new part that another tab has just listed is shared, and not listed twice" {
+  tab = open_tab("/")
+  tab.click("Pack New headlamps for Caridad")
+  tab.click("Edit Tune-up for Yusniel")
+  tab.type("Part 2", "dynamo")
+  tab.type("Pack price ($)", "10")
+  tab.type("Pack weight (g)", "120")
+  tab.store(
+    :local,
+    "order",
+    tab.stored(:local, "order")?.replace("Alternator", "Dynamo"),
+    is_heard: false,
+  )
+  tab.click("Save")
+  expect tab.is_visible("Another tab has just listed one of these parts. Check it, and save again.")
+  tab.click("Save")
+  expect tab.count(css(".need span", text: "1 × Dynamo")) == 2
+}

@@ -200,3 +200,12 @@ test "after any steps, the same repairs are complete as in a plain suitcase" (
     expect plain.packs.all((part, count) => order.packs_of(part) == count)
   }
 }
+
+const first_release: Str = embed "first_release.json"
+
+test "an order is read and written just as the first release saved it" {
+  var order = small_order()
+  order.pack_for([chevy_tune_up])
+  expect json.try_decode<Order>(first_release) == order
+  expect json.encode(order) == first_release.trim()
+}

@@ -30,7 +30,7 @@ pub data Part { name: Text, pack_size: Pieces, cents: Cents, grams: Grams, shop:
 
 pub data Repair { car: CarId, title: Text, urgency: Urgency, needs: Map<PartId, Pieces> }
 
-pub type Refusal = unknown_car | unknown_part | no_parts | part_in_use
+pub type Refusal = unknown_car | unknown_part | no_parts | part_in_use | name_taken
 
 pub type Wishlist {
   pub readonly cars: Map<CarId, Car>,
@@ -43,15 +43,74 @@ pub type Wishlist {
   claim every _, repair in @repairs {
     every part, _ in repair.needs { @parts.has(part) }
   }
+  // A member's cars all have one spelling of their name, so that the member gets one slip.
+  claim have_one_spelling(@cars)
+  claim have_own_names(@parts)
+
+spec fn have_one_spelling(cars: Map<CarId, Car>) -> Bool {
+  every _, a in cars {
+    every _, b in cars { a.owner == b.owner or name_key(a.owner) != name_key(b.owner) }
+  }
+}
+
+spec fn have_own_names(parts: Map<PartId, Part>) -> Bool {
+  every i, a in parts {
+    every j, b in parts { i == j or name_key(a.name) != name_key(b.name) }
+  }
+}
+
+pub data SavedWishlist {
+  cars: Map<CarId, Car>,
+  parts: Map<PartId, Part>,
+  repairs: Map<RepairId, Repair>,
+}
 
 pub Wishlist is Json
+
+// Names that clash are mended as a list is read, since refusing it would lose the club's order.
+pub Wishlist is StandIn {
+  fn stand_in(self) -> SavedWishlist {
+    SavedWishlist { cars: @cars, parts: @parts, repairs: @repairs }
+  }
+
+  fn from_stand_in(take saved: SavedWishlist) -> Wishlist? {
+    var list = Wishlist { cars: Map(), parts: told_apart(saved.parts), repairs: Map() }
+    for id, car in saved.cars { list.put_car(id, car) }
+    for id, repair in saved.repairs {
+      list.put_repair(id, repair) catch _ { return none }
+    }
+
+    list
+  }
+}
+
+// Two parts of one name may differ in price or size, so the later one is numbered and not merged.
+fn told_apart(parts: Map<PartId, Part>) -> Map<PartId, Part> {
+  claim have_own_names(result)
+
+  var named = Map<PartId, Part>(), taken = Set<Text>()
+  for id, part in parts {
+    invariant have_own_names(named) and every _, it in named { taken.has(name_key(it.name)) }
+
+    var name = copy part.name, number = 1
+    while taken.has(name_key(name)) {
+      number += 1
+      name = "{part.name} ({number})"
+    }
+
+    taken.add(name_key(name))
+    named[id] = Part { ..part, name }
+  }
+
+  named
+}
 
 pub fn Wishlist.new() -> Wishlist { Wishlist { cars: Map(), parts: Map(), repairs: Map() } }
 
 // People type the same name with and without its capitals and accents.
-pub fn is_same_name(a: Str, b: Str) -> Bool {
-  text_search.fold(unicode.trim(a)) == text_search.fold(unicode.trim(b))
-}
+fn name_key(name: Str) -> Text { text_search.fold(unicode.trim(name)) }
+
+pub fn is_same_name(a: Str, b: Str) -> Bool { name_key(a) == name_key(b) }
 
 // Each owner once, in the order that their cars were added.
 pub fn Wishlist.members(self) -> List<Text> {
@@ -124,18 +183,45 @@ pub fn Wishlist.repairs_of(self, car: CarId) -> List<RepairId> {
 // Adds the car, or replaces the one that has this id. A member's cars all keep one spelling of
 // their name, so that the member gets one bill.
 pub fn Wishlist.put_car(edit self, id: CarId, take car: Car) {
-  if @cars.get(id) is some(before) and is_same_name(before.owner, car.owner) {
+  key = name_key(car.owner)
+  if @cars.get(id) is some(before) and name_key(before.owner) == key {
     for _, edit other in @cars {
-      if is_same_name(other.owner, car.owner) { other.owner = car.owner }
+      invariant every it, now in @cars {
+        (old @cars).has(it)
+          and now.owner
+            == if not _rest.has(it) and name_key((old @cars)[it].owner) == key {
+              car.owner
+            } else {
+              (old @cars)[it].owner
+            }
+      }
+
+      if name_key(other.owner) == key { other.owner = car.owner }
     }
-  } else if @members().first_where(member => is_same_name(member, car.owner)) is some(member) {
-    car.owner = member
+  } else if @cars.values().first_where(other => name_key(other.owner) == key) is some(other) {
+    car.owner = other.owner
   }
 
+  prove name_key(car.owner) == key
+  prove every _, other in @cars { other.owner == car.owner or name_key(other.owner) != key }
+  prove have_one_spelling(@cars)
   @cars[id] = car
 }
 
-pub fn Wishlist.put_part(edit self, id: PartId, take part: Part) { @parts[id] = part }
+pub fn Wishlist.put_part(edit self, id: PartId, take part: Part) {
+  claim fails == any other, listed in old @parts {
+    other != id and name_key(listed.name) == name_key(part.name)
+  }
+
+  claim if fails { identical(self, old self) } else { @parts.get(id) == part }
+
+  key = name_key(part.name)
+  if @parts.any((other, listed) => other != id and name_key(listed.name) == key) {
+    fail Refusal.name_taken
+  }
+
+  @parts[id] = part
+}
 
 pub fn Wishlist.put_repair(edit self, id: RepairId, take repair: Repair) {
   if not @cars.has(repair.car) { fail Refusal.unknown_car }

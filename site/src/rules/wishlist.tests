@@ -41,3 +41,53 @@ test "a repair needs a known car and at least one known part" {
   expect list.put_repair(id, repair_of(ford, :soon, [(PartId(9), 1)])) fails Refusal.unknown_part
   expect list == small_wishlist()
 }
+
+test "a part can't take another's name, but can respell its own" {
+  var list = small_wishlist()
+  expect list.put_part(pump, Part { ..list.parts[pump], name: " PLÚGS" }) fails Refusal.name_taken
+  list.put_part(pump, Part { ..list.parts[pump], name: "PUMP" })
+  expect list.parts.values().map(part => part.name) == ["Plugs", "PUMP"]
+}
+
+fn read_edited(from: Str, to: Str) -> Wishlist? {
+  json.try_decode<Wishlist>(json.encode(small_wishlist()).replace(from, to))
+}
+
+test "saved text that spells a member two ways is read with the first spelling" {
+  expect read_edited("Raúl", each("ana", "ANA", " Aná "))?.members() == ["Ana"]
+  expect read_edited("Raúl", "Anna")?.members() == ["Ana", "Anna"]
+}
+
+test "saved text with two parts of one name is read with the second one numbered" {
+  var expected = small_wishlist()
+  expected.put_part(pump, Part { ..expected.parts[pump], name: "plugs (2)" })
+  expect read_edited("Pump", "plugs") == expected
+}
+
+test "saved text with a repair for an unknown car isn't read" {
+  expect read_edited(`"car":1`, `"car":9`) is none
+}
+
+const spellings: List<Text> = ["Ana", "ana", "Aná (2)", "ANA (3)", "Eva"]
+type Spelling = Int where 0 <= it < 5
+
+test "mending names changes nothing else, and a mended list reads back the same" (
+  picks: List<Spelling>,
+) {
+  var saved = SavedWishlist { cars: Map(), parts: Map(), repairs: Map() }
+  for id, pick in picks {
+    saved.cars[CarId(id)] = car_owned_by(spellings[pick])
+    saved.parts[PartId(id)] = Part { name: spellings[pick], pack_size: 1, cents: id, grams: 1 }
+    saved.repairs[RepairId(id)] = repair_of(CarId(id), :soon, [(PartId(id), 1)])
+  }
+
+  list = Wishlist.from_stand_in(saved) else panic("names never make a list unreadable")
+  expect list.repairs == saved.repairs
+  for id, car in saved.cars { expect is_same_name(list.cars[id].owner, car.owner) }
+  for id, part in saved.parts {
+    expect list.parts[id].name.starts_with(part.name) and list.part_named(list.parts[id].name) == id
+    expect Part { ..list.parts[id], name: part.name } == part
+  }
+
+  expect json.try_decode<Wishlist>(json.encode(list)) == list
+}

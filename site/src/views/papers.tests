@@ -90,3 +90,13 @@ test "the largest numbers that the forms take still give a bill, at every visit"
   tab.click(role(:tab, "Buy and pay"))
   expect tab.texts(css(".slip .total dd")) == ["$19,998,074,999.99", "$6,666,025,000.00"]
 }
+
+test "a saved order that spells a member two ways gives them one slip" {
+  var packed = Order(small_trip, small_wishlist())
+  packed.pack_for(packed.waiting())
+  tab = open_tab("/")
+  tab.store(:local, "order", json.encode(packed).replace("Raúl", "ana"))
+  tab.click(role(:tab, "Buy and pay"))
+  expect tab.texts(css(".slip h3")) == ["Ana"]
+  expect tab.texts(css(".slip .total dd")) == ["$130.00"]
+}
