@@ -67,3 +67,10 @@ pub fn random_order(seed: u32, repair_count: Int, part_count: Int = 6) -> Order 
   for _ in 0..rng.below(4) { order.add_pack(PartId(rng.below(part_count))) }
   order
 }
+
+// A club with far too many repairs for the search to finish, about a third of which fit.
+pub fn long_order(seed: u32) -> Order {
+  var order = random_order(seed, 120, part_count: 150)
+  (order.trip.max_grams, order.trip.budget) = (32_000, 90_000)
+  order
+}

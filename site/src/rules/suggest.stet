@@ -46,14 +46,21 @@ pub fn additions(order: Order, goal: Goal) -> Suggestion? {
   if totals.fits(after) { Suggestion { after, is_best: found.is_best } } else { none }
 }
 
-// A way to pack from empty, if that beats `order` or if `order` is over a limit.
-pub fn fresh_start(order: Order, goal: Goal) -> Suggestion? {
-  claim if result is some(found) {
+// It's `unsure` if the search found nothing better, but was cut short.
+pub type Repacking = offer(Suggestion) | no_better | unsure
+
+// Offers a way to pack from empty, if that beats `order` or if `order` is over a limit.
+pub fn fresh_start(order: Order, goal: Goal) -> Repacking {
+  claim if result is :offer(found) {
     found.after.trip == order.trip and identical(found.after.wishlist, order.wishlist)
   }
 
-  fresh = try additions(Order(order.trip, order.wishlist), goal)
-  if score(fresh.after, goal) > score(order, goal) or not totals.fits(order) { fresh } else { none }
+  fresh = additions(Order(order.trip, order.wishlist), goal) else return :no_better
+  if score(fresh.after, goal) > score(order, goal) or not totals.fits(order) {
+    return :offer(fresh)
+  }
+
+  if fresh.is_best or order.waiting().is_empty() { :no_better } else { :unsure }
 }
 
 fn score(order: Order, goal: Goal) -> Int {

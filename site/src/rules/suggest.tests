@@ -1,5 +1,5 @@
 import ./fixtures {
-  chevy_tune_up, ford_overhaul, ford_tune_up, plugs, pump, random_order, small_order,
+  chevy_tune_up, ford_overhaul, ford_tune_up, long_order, plugs, pump, random_order, small_order,
 }
 import ./wishlist { Urgency }
 
@@ -34,11 +34,12 @@ test "a fresh start is offered only if it does better, or the suitcase is over a
   order.trip.budget = 8000
   order.add_pack(pump)
   expect additions(order, :most_repairs) is none
-  order = fresh_start(order, :most_repairs)?.after else panic("two tune-ups fit")
+  :offer(better) = fresh_start(order, :most_repairs) else panic("two tune-ups fit")
+  order = better.after
   expect Set.of(order.complete) == Set.of([ford_tune_up, chevy_tune_up])
-  expect fresh_start(order, :most_repairs) is none
+  expect fresh_start(order, :most_repairs) is :no_better
   order.trip.budget = 5000
-  expect fresh_start(order, :most_repairs)?.after.packs_of(plugs) == 1
+  expect fresh_start(order, :most_repairs) is :offer(smaller) and smaller.after.packs_of(plugs) == 1
 }
 
 // What a goal cares about, in order: the counts of repairs, and then the least money and weight.
@@ -67,9 +68,7 @@ test "no other set of repairs beats the suggestion" (seed: u32, goal: Goal) {
 }
 
 test "a very long list gets a suggestion that leaves no room, and isn't called the best" {
-  var order = random_order(1, 120, part_count: 150)
-  (order.trip.max_grams, order.trip.budget) = (32_000, 90_000)
-  found = additions(order, :most_repairs) else panic("something fits")
+  found = additions(long_order(1), :most_repairs) else panic("something fits")
   expect not found.is_best
   expect additions(found.after, :most_repairs) is none
 }

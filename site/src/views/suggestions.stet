@@ -8,6 +8,8 @@ import ../rules/totals
 import ../rules/wishlist { PartId, RepairId }
 import ../words { money, weight }
 
+const cut_short = "With a list this long, a better mix may exist."
+
 var goal = Goal.most_repairs
 
 pub view Suggestions() {
@@ -28,7 +30,13 @@ pub view Suggestions() {
     } else {
       <p class="verdict">{why_nothing()}</p>
     }
-    if @fresh is some(found) { <FreshStart found={found}/> }
+    match @fresh {
+      :offer(found) => <FreshStart found={found}/>
+      :no_better => {}
+      :unsure => <footer class="fresh">
+        <p>"Repacking from empty found nothing better. {cut_short}"</p>
+      </footer>
+    }
   </div>
 }
 
@@ -48,7 +56,7 @@ view Additions(found: Suggestion) {
   <div class="additions">
     <p class="verdict">
       <b>{@gained.size.with_noun("more repair fits.", "more repairs fit.")}</b>
-      if not found.is_best { " With a list this long, a better mix may exist." }
+      if not found.is_best { " {cut_short}" }
     </p>
     <Chips repairs={@gained}/>
     <ul class="packs" aria-label="Packs to add">
@@ -85,6 +93,7 @@ view FreshStart(found: Suggestion) {
       <b>"Repacking from empty completes {found.after.complete.size} in all,"</b>
       " {@urgent} marked off the road, at {totals_of(found.after)}."
       if not @dropped.is_empty() { " It leaves out {words.repairs(club.list, @dropped)}." }
+      if not found.is_best { " {cut_short}" }
     </p>
     <button on.click={club.accept(found)}>"Repack"</button>
   </footer>

@@ -1,5 +1,7 @@
-import test_tabs { css, open_tab }
+import json
+import test_tabs { BrowserTab, css, open_tab }
 import ../reading { complete, gauges, score }
+import ../rules/fixtures { long_order }
 
 with test_tabs
 
@@ -28,6 +30,7 @@ test "taking the suggestion does what it said" {
   expect score(tab) == "10 of 12 repairs complete"
   expect gauges(tab) == ["20.96 kg of 23 kg", "$634.73 of $650.00"]
   expect tab.texts(css(".verdict")) == ["No other whole repair fits in what's left."]
+  expect tab.count(css(".fresh")) == 0
 }
 
 test "putting urgency first gets every car on the road, with fewer repairs" {
@@ -58,4 +61,29 @@ test "a suggestion isn't taken if another tab has just cut the budget" {
   tab.store(:local, key, tab.stored(:local, key)?.replace("65000", "42000"), is_heard: false)
   tab.click("Pack these")
   expect gauges(tab) == ["14.66 kg of 23 kg", "$417.69 of $420.00"]
+}
+
+fn open_with(saved: Order) -> BrowserTab {
+  tab = open_tab("/")
+  tab.store(:local, "order", json.encode(saved))
+  tab
+}
+
+test "additions that were cut short say so, and so does a repacking that found nothing better" {
+  set_time_limit(2m)
+  tab = open_with(long_order(1))
+  expect tab.texts(css(".verdict"))[0]
+    .ends_with("fit. With a list this long, a better mix may exist.")
+  tab.click("Pack these")
+  expect tab.texts(css(".fresh"))
+    == ["Repacking from empty found nothing better. With a list this long, a better mix may exist."]
+}
+
+test "an offer to repack says so if its search was cut short" {
+  set_time_limit(2m)
+  var overfull = long_order(1)
+  overfull.pack_for(overfull.waiting())
+  [offer] = open_with(overfull).texts(css(".fresh p")) else panic("there's one offer")
+  expect offer.starts_with("Repacking from empty completes")
+  expect offer.ends_with("With a list this long, a better mix may exist.")
 }
