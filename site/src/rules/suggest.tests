@@ -1,7 +1,10 @@
+import random
 import ./fixtures {
-  chevy_tune_up, ford_overhaul, ford_tune_up, long_order, plugs, pump, random_order, small_order,
+  car_owned_by, chevy, chevy_tune_up, ford_overhaul, ford_tune_up, long_order, plugs, pump,
+  random_order, repair_of, small_order, small_trip,
 }
-import ./wishlist { Urgency }
+import ./order { Trip }
+import ./wishlist { Part, Urgency }
 
 fn suggested(order: Order, goal: Goal) -> List<RepairId> {
   additions(order, goal)?.after.complete else []
@@ -71,4 +74,78 @@ test "a very long list gets a suggestion that leaves no room, and isn't called t
   found = additions(long_order(1), :most_repairs) else panic("something fits")
   expect not found.is_best
   expect additions(found.after, :most_repairs) is none
+}
+
+// These are the counts that the search reaches today, which a better one may raise.
+test "on long lists of mixed urgency, the search does no worse than it has" {
+  (seed, goal, counts) = each(
+    (1, Goal.most_repairs, [41, 16, 15]),
+    (2, Goal.most_repairs, [36, 16, 14]),
+    (3, Goal.most_repairs, [37, 15, 7]),
+    (1, Goal.most_urgent, [25, 5, 3]),
+    (2, Goal.most_urgent, [23, 4, 0]),
+    (3, Goal.most_urgent, [23, 1, 2]),
+  )
+  found = additions(long_order(u32(seed)), goal) else panic("something fits")
+  expect merit(found.after, goal)[..3] >= counts[..]
+}
+
+type Limit = weight | money
+
+// An order, and the most repairs that can fit. Each repair takes one piece of one part, and only
+// one limit is in reach, so the answer can be worked out a part at a time, however long the list
+// is.
+fn solved_order(seed: u32, limit: Limit, part_count: Int) -> (Order, Int) {
+  var rng = random.new(seed), list = Wishlist()
+  list.put_car(chevy, car_owned_by("Ana"))
+  var least: List<Int> = [0]  // The least load that completes each number of repairs.
+  for id in 0..part_count {
+    (load, users, pack_size) = (100 + rng.below(2000), 1 + rng.below(4), 1 + rng.below(4))
+    other = 1 + rng.below(2000)
+    (grams, cents) = if limit == :weight { (load, other) } else { (other, load) }
+    list.put_part(PartId(id), Part { name: "Part {id}", pack_size, grams, cents })
+    for _ in 0..users {
+      list.put_repair(RepairId(list.repairs.size), repair_of(chevy, :soon, [(PartId(id), 1)]))
+    }
+
+    var next = List.filled(least.size + users, Int.max_value())
+    for done, so_far in least {
+      for more in 0..=users {
+        next[done + more] = min(next[done + more], so_far + more.ceil_div(pack_size) * load)
+      }
+    }
+
+    least = next
+  }
+
+  allowed = 300 * part_count
+  (max_grams, budget) = if limit == :weight { (allowed, 10_000_000) } else { (1_000_000, allowed) }
+  trip = Trip { ..small_trip, max_grams, budget, case_grams: 0, fee: 0 }
+  (Order(trip, list), least[1..].count(load => load <= allowed))
+}
+
+test "a search that's cut short gets four fifths of the most repairs, and nine tenths overall" {
+  set_time_limit(2m)
+  var all_found = 0, all_possible = 0
+  for seed in 0..20 {
+    (order, most) = solved_order(u32(seed), Limit.all[seed % 2], part_count: 50)
+    found = additions(order, :most_repairs) else panic("something fits")
+    expect not found.is_best and 5 * found.after.complete.size >= 4 * most
+    all_found += found.after.complete.size
+    all_possible += most
+  }
+
+  expect 10 * all_found >= 9 * all_possible
+}
+
+// At about twenty-five repairs, some searches finish and some don't.
+test "a suggestion that's called the best has the most repairs" (
+  seed: u32,
+  limit: Limit,
+  goal: Goal,
+) {
+  set_time_limit(2m)
+  (order, most) = solved_order(seed, limit, part_count: 10)
+  found = additions(order, goal)
+  if found?.is_best != false { expect (found?.after.complete.size else 0) == most }
 }
