@@ -138,14 +138,14 @@ test "a search that's cut short gets four fifths of the most repairs, and nine t
   expect 10 * all_found >= 9 * all_possible
 }
 
-// At about twenty-five repairs, some searches finish and some don't.
+// At about thirty repairs, some searches finish and some don't.
 test "a suggestion that's called the best has the most repairs" (
   seed: u32,
   limit: Limit,
   goal: Goal,
 ) {
   set_time_limit(2m)
-  (order, most) = solved_order(seed, limit, part_count: 10)
+  (order, most) = solved_order(seed, limit, part_count: 10 + Int(seed % 4))
   found = additions(order, goal)
   if found?.is_best != false { expect (found?.after.complete.size else 0) == most }
 }
