@@ -13,7 +13,7 @@ It's written in Stet and runs in the browser, with no server. Stet's pages are e
 
 The first visit shows a made-up club. Try it, and then choose **Start your own order**.
 
-- **Repairs.** Add each member's car and its repairs, with their parts and urgency. Pick a part that's already listed to share its packs. Pack a repair at a time, or take the suggestion, which aims for the most repairs or for the most urgent ones. If starting from empty would do better, the page offers that too.
+- **Repairs.** Add each member's car and its repairs, with their parts and urgency. Pick a part that's already listed to share its packs. Pack a repair at a time, or take the suggestion, which aims for the most repairs or for the most urgent ones. If it finds that starting from empty would do better, the page offers that too.
 - **Parts.** Put packs in or take them out one at a time, and correct prices and weights.
 - **Buy and pay.** Print the traveler's buying list, and a slip for each member.
 - **Share.** Send the order as a link or a file. That's a copy, and copies aren't merged, so members take turns.
@@ -30,24 +30,44 @@ The order is saved in the browser, and the last hundred changes can be undone un
 **Suggestions stay within both limits.**
 - The empty case counts toward the weight, and the baggage fee toward the budget.
 - Packing by hand may go over a limit. The page and the printout then say so.
-- The search has a limit on its steps, which a list of about thirty waiting repairs can reach. The suggestion then says that a better mix may exist.
+- The search has a limit on its steps, which a list of about thirty waiting repairs can reach. The page then says that a better mix may exist, both for additions and for repacking from empty.
 
 **The portions add up exactly to the total spent.**
 - A part's packs are divided by the pieces that each member takes, so spares are paid for in proportion. Packs that finish nothing yet are divided among those who are waiting for that part.
 - The fee is divided by weight, and an empty suitcase has none. Odd cents go to the shares that lost the most in rounding.
-- Members and parts are known by their names, whatever the capitals or accents. Money is in dollars.
+- Members and parts are known by their names, whatever the capitals or accents. If a saved or shared order spells a member two ways, it's read with the first spelling. If it has two parts of one name, the later is numbered, as in "Plugs (2)".
+- Money is in dollars.
 
 ## What's proved, and what's tested
 
-These are proved for every order, including one that's read from a link, a file or the browser's storage. They cover calls that return, and don't rule out a panic.
+These are proved for every order, including one that's read from a link, a file or the browser's storage.
+
+*Promises*
 - A complete repair's pieces are all still in the suitcase after every other complete repair has taken its own. No repair is left waiting if the spare pieces would complete it.
-- Adding packs, by hand or as suggested, never makes a complete repair incomplete.
+- Adding packs, by hand or as suggested, never makes a complete repair incomplete. Packing for a repair completes it, and adds no pack that the complete repairs could do without.
+- Taking out a repair, or the packs that finish nothing, costs no other repair its pieces.
+- Taking out one pack costs a repair its pieces only if it takes that part, and too few are left for the complete repairs that are at least as urgent.
+- **Reassign pieces** completes a repair whose pieces are all packed. Another loses out only if one of its parts won't go round that repair and the complete ones that are at least as urgent as itself.
+- After an edit, such as a corrected price, a complete repair stays complete, unless it was removed, it now needs more, or one of its parts now comes in smaller packs.
+
+*Suggestions*
 - The order that a suggestion leads to is within the weight limit and the budget. That holds because the search's answer is checked on every call, and dropped if it doesn't fit.
-- The members' charges for parts and their shares of the fee add up to the price of the packs plus the fee. No charge for a part is negative.
+- A suggested addition completes at least one more repair, and takes no pack out.
+
+*The bill*
+- The members' charges for parts and their shares of the fee add up to the price of the packs plus the fee. None is negative.
+- Each member has exactly one slip. No two members, and no two parts, have names that match.
+- Each charge counts that member's own pieces, and is less than a cent and a gram from their exact share of those packs. Each share of the fee is less than a cent from the exact share for the grams on that slip.
+- Every pack, and the fee, has someone to pay it, so dividing an amount never panics.
+
+The proofs cover the calls in site/src/rules that return. Apart from that last one, they don't rule out a panic, such as a total that's too large for an Int. They say nothing about what the page draws, or which call a button makes.
 
 These are only tested.
-- That a suggestion is found whenever one exists, and is the best. It's compared with every possible choice, on generated clubs of seven repairs.
-- Which repair gets contested pieces, and how much of the total falls on each member.
+- Where the odd cents go, and that a slip has just one line for each share. Every slip is compared with a plain version of the bill, after generated steps. The page also draws a bill with the forms' largest price, weight and quantity.
+- Exactly which repair gets contested pieces. That's compared with a plain version of the suitcase, after generated steps.
+- That a suggestion is found whenever one exists, and is the best when it says so. It's compared with every possible choice on generated clubs of seven repairs, and with a worked-out best on clubs of about thirty one-part repairs.
+- How good a search is when it's cut short, and that the page says so. On twenty clubs of some 125 one-part repairs, it has to complete four fifths of the most possible in each, and nine tenths overall. On three lists of 120 mixed repairs, whose best isn't known, it has to do as well as it does today.
+- That names match whatever their capitals and accents, and that mending them changes nothing else.
 - What the page shows and prints, its forms, Undo, sharing and two tabs at once.
 
 Opening without a connection was checked by hand, and has no test.
