@@ -5,7 +5,7 @@ A Havana car club has a friend flying in with one spare suitcase. This page help
 It's written in Stet and runs in the browser, with no server. Stet's pages are experimental, and this one has been tried only in Chromium.
 
     stet run --watch    # serves it, and prints its address
-    stet test           # runs the tests, some of them in Chromium
+    stet test --scripts # runs the tests, some of them in Chromium
     stet prove          # proves the claims
     stet release        # writes the site to site/dist
 
@@ -69,8 +69,7 @@ These are only tested.
 - How good a search is when it's cut short, and that the page says so. On twenty clubs of some 125 one-part repairs, it has to complete four fifths of the most possible in each, and nine tenths overall. On three lists of 120 mixed repairs, whose best isn't known, it has to do as well as it does today.
 - That names match whatever their capitals and accents, and that mending them changes nothing else.
 - What the page shows and prints, its forms, Undo, sharing and two tabs at once.
-
-Opening without a connection was checked by hand, and has no test.
+- Opening without a connection. A script in test/ drives Chromium at the built site.
 
 ## The code
 
