@@ -18,7 +18,7 @@ The first visit shows a made-up club. Try it, and then choose **Start your own o
 - **Buy and pay.** Print the traveler's buying list, and a slip for each member.
 - **Share.** Send the order as a link or a file. That's a copy, and copies aren't merged, so members take turns.
 
-The order is saved in the browser, and the last hundred changes can be undone until the page is reloaded or another tab changes it. After one visit, the page opens without a connection.
+The order is saved in the browser, where it outlasts a power cut. The last hundred changes can be undone until the page is reloaded or another tab changes it. After one visit, the page opens without a connection.
 
 ## The rules
 
@@ -69,7 +69,7 @@ These are only tested.
 - How good a search is when it's cut short, and that the page says so. On twenty clubs of some 125 one-part repairs, it has to complete four fifths of the most possible in each, and nine tenths overall. On three lists of 120 mixed repairs, whose best isn't known, it has to do as well as it does today.
 - That names match whatever their capitals and accents, and that mending them changes nothing else.
 - What the page shows and prints, its forms, Undo, sharing and two tabs at once.
-- Opening without a connection. A script in test/ drives Chromium at the built site.
+- Opening without a connection, and keeping a change when the browser is killed. Scripts in test/ drive Chromium at the built site.
 
 ## The code
 

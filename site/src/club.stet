@@ -11,13 +11,18 @@ import ./rules/wishlist { Car, CarId, Part, PartId, Repair, RepairId, Wishlist }
 
 var history = undo.History<Order>.new(max_steps: 100)
 
-// Once another tab has changed the order, an undo here would erase its work.
-live saved = storage.slot("order", example.example_order(), on.outside_change: @history.clear())
+// Earlier releases saved the order here. It's only read, and stands in until the first change.
+live earlier = storage.slot("order", example.example_order())
+
+// The area :unsent outlasts a power cut, which :local may not. Once another tab has changed the
+// order, an undo here would erase its work.
+live saved =
+  storage.slot("order", @earlier.value, area: :unsent, on.outside_change: @history.clear())
 
 pub live current = @saved.value
 pub live list = @current.wishlist
-pub live has_saved = @saved.found is not none
-pub live is_unreadable = @saved.is_unreadable
+pub live has_saved = @saved.found is not none or @earlier.found is not none
+pub live is_unreadable = @saved.is_unreadable or (@saved.found is none and @earlier.is_unreadable)
 pub live can_undo = @history.can_undo()
 pub live can_redo = @history.can_redo()
 

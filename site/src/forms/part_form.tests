@@ -45,9 +45,9 @@ test "a part can't take a name that another tab has just given out" {
   edit_part(tab, "Fuel pump")
   tab.type("Name", "dynamo")
   tab.store(
-    :local,
+    :unsent,
     "order",
-    tab.stored(:local, "order")?.replace("Alternator", "Dynamo"),
+    tab.stored(:unsent, "order")?.replace("Alternator", "Dynamo"),
     is_heard: false,
   )
   tab.click("Save")

@@ -81,9 +81,9 @@ test "a new part that another tab has just listed is shared, and not listed twic
   tab.type("Pack price ($)", "10")
   tab.type("Pack weight (g)", "120")
   tab.store(
-    :local,
+    :unsent,
     "order",
-    tab.stored(:local, "order")?.replace("Alternator", "Dynamo"),
+    tab.stored(:unsent, "order")?.replace("Alternator", "Dynamo"),
     is_heard: false,
   )
   tab.click("Save")

@@ -67,7 +67,7 @@ test "a long buying list has all its rows on one page" {
   var long = Order(small_trip, list)
   long.pack_for(list.repairs.keys())
   tab = open_tab("/")
-  tab.store(:local, "order", json.encode(long))
+  tab.store(:unsent, "order", json.encode(long))
   tab.click(role(:tab, "Buy and pay"))
   expect tab.count(css("main .to-buy")) == 32
   expect tab.count(css(".print-only .to-buy")) == 32
@@ -85,7 +85,7 @@ test "the largest numbers that the forms take still give a bill, at every visit"
   var huge = Order(Trip { ..small_trip, budget: 10_000_000, fee: 9_999_999 }, list)
   huge.pack_for(list.repairs.keys().filter(id => Int(id).abs() >= 10))
   tab = open_tab("/")
-  tab.store(:local, "order", json.encode(huge))
+  tab.store(:unsent, "order", json.encode(huge))
   tab.reload()
   tab.click(role(:tab, "Buy and pay"))
   expect tab.texts(css(".slip .total dd")) == ["$19,998,074,999.99", "$6,666,025,000.00"]
@@ -95,7 +95,7 @@ test "a saved order that spells a member two ways gives them one slip" {
   var packed = Order(small_trip, small_wishlist())
   packed.pack_for(packed.waiting())
   tab = open_tab("/")
-  tab.store(:local, "order", json.encode(packed).replace("Raúl", "ana"))
+  tab.store(:unsent, "order", json.encode(packed).replace("Raúl", "ana"))
   tab.click(role(:tab, "Buy and pay"))
   expect tab.texts(css(".slip h3")) == ["Ana"]
   expect tab.texts(css(".slip .total dd")) == ["$130.00"]

@@ -24,7 +24,7 @@ pub view MoreMenu() {
 pub view Welcome() {
   if club.is_unreadable {
     <p class="alert warning" role="alert">
-      "The order that was saved in this browser couldn't be read, so this is the example."
+      "The order that was saved in this browser couldn't be read, so this is an older copy or the example."
     </p>
   }
   if club.current.trip.club == example.trip.club {

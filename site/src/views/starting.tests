@@ -1,5 +1,7 @@
-import test_tabs { css, open_tab, role }
+import json
+import test_tabs { css, open_blank_tab, open_tab, role }
 import ../reading { gauges, score }
+import ../rules/fixtures { small_order }
 
 with test_tabs
 
@@ -42,7 +44,22 @@ test "emptying the suitcase keeps the repairs and drops the fee, and the keys un
 
 test "the page says so if what was saved can't be read" {
   tab = open_tab("/")
-  tab.store(:local, "order", "[]")
+  tab.store(each(:unsent, :local), "order", "[]")
   tab.reload()
   expect tab.has_text(css(".alert.warning"), "couldn't be read")
+  tab.click("Pack Replace the clutch for Odalys")
+  expect tab.count(css(".alert.warning")) == 0
+}
+
+test "an order that an earlier release saved is carried on from" {
+  tab = open_blank_tab()
+  tab.store(:local, "order", json.encode(small_order()))
+  tab.visit("/")
+  expect score(tab) == "0 of 3 repairs complete"
+  tab.click("Pack Repair for Ana")
+  tab.click("Undo")
+  expect score(tab) == "0 of 3 repairs complete"
+  tab.click("Redo")
+  tab.reload()
+  expect score(tab) == "1 of 3 repairs complete"
 }

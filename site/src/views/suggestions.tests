@@ -57,15 +57,15 @@ test "an overweight suitcase is offered only a repacking that fits" {
 test "a suggestion isn't taken if another tab has just cut the budget" {
   tab = open_tab("/")
   tab.click("Pack New headlamps for Caridad")
-  key = tab.stored_keys(:local).first_where(it => it.ends_with("order")) else panic("it's saved")
-  tab.store(:local, key, tab.stored(:local, key)?.replace("65000", "42000"), is_heard: false)
+  key = tab.stored_keys(:unsent).first_where(it => it.ends_with("order")) else panic("it's saved")
+  tab.store(:unsent, key, tab.stored(:unsent, key)?.replace("65000", "42000"), is_heard: false)
   tab.click("Pack these")
   expect gauges(tab) == ["14.66 kg of 23 kg", "$417.69 of $420.00"]
 }
 
 fn open_with(saved: Order) -> BrowserTab {
   tab = open_tab("/")
-  tab.store(:local, "order", json.encode(saved))
+  tab.store(:unsent, "order", json.encode(saved))
   tab
 }
 
