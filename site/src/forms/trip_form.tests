@@ -32,3 +32,14 @@ test "a trip that makes no sense isn't saved" {
   tab.click("Cancel")
   expect tab.is_disabled("Undo")
 }
+
+test "naming the traveler doesn't take back a budget that another tab has cut meanwhile" {
+  (first, second) = (open_tab("/"), open_tab("/"))
+  first.click("Trip and limits")
+  second.click("Trip and limits")
+  second.type("Budget ($)", "400")
+  second.click("Save")
+  first.type("Who's flying", "Eva")
+  first.click("Save")
+  expect gauges(second) == ["11.86 kg of 23 kg", "$369.69 of $400.00"]
+}
