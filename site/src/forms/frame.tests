@@ -1,0 +1,97 @@
+import json
+import test_tabs { BrowserTab, open_tab, role }
+import ../rules/order { Order }
+
+with test_tabs
+
+type Form = trip | car | part | repair
+type Entry = text(field: Text, typed: Text) | press(target: Text) | new_line(part: Text)
+
+// A change to each thing that the form can change.
+fn entries(form: Form) -> List<Entry> {
+  match form {
+    :trip => [
+      :text("Club", "Los Clásicos"),
+      :text("Who's flying", "Eva"),
+      :text("Weight limit (kg)", "20"),
+      :text("Empty case (kg)", "2"),
+      :text("Budget ($)", "400"),
+      :text("Baggage fee ($)", "40"),
+    ]
+    :car => [
+      :text("Member", "Ana"),
+      :text("Year and model", "Lada"),
+      :press(role(:radio, "pickup")),
+      :press("coffee"),
+    ]
+    :part => [
+      :text("Name", "Dynamo"),
+      :text("Pieces in a pack", "2"),
+      :text("Pack price ($)", "70"),
+      :text("Pack weight (g)", "4000"),
+      :text("Shop (optional)", "Scrapyard"),
+    ]
+    :repair => [
+      :text("What needs doing", "Overhaul"),
+      :press(role(:radio, "Off the road")),
+      :text("Pieces of part 1", "2"),
+      :new_line("Alternator"),
+      :press("Remove part 3"),
+    ]
+  }
+}
+
+fn open_form(form: Form, browser: Str = "tab") -> BrowserTab {
+  tab = open_tab("/", browser: browser)
+  if form == :part { tab.click(role(:tab, "Parts")) }
+  tab.click(match form {
+    :trip => "Trip and limits"
+    :car => "Edit Caridad's 1956 Ford Sunliner"
+    :part => "Edit Alternator"
+    :repair => "Edit Smooth the idle for Lázaro"
+  })
+
+  tab
+}
+
+fn enter(tab: BrowserTab, entry: Entry) {
+  match entry {
+    :text(field, typed) => tab.type(field, typed)
+    :press(target) => tab.click(target)
+    :new_line(part) => {
+      tab.click("Add a part")
+      tab.type("Part 4", part)
+    }
+  }
+}
+
+fn save(tab: BrowserTab) -> Text {
+  tab.click("Save")
+  expect not tab.is_visible(role(:dialog))
+  tab.stored(:unsent, "order") else panic("it was saved")
+}
+
+fn saved_after(form: Form, made: [Entry], browser: Str) -> Text {
+  tab = open_form(form, browser: browser)
+  for entry in made { enter(tab, entry) }
+  text = save(tab)
+  tab.close()
+  text
+}
+
+test "when two tabs change different things in a form, it's as if one had changed them all" {
+  set_time_limit(3m)
+  form = each(Form.all)
+  all = entries(form)
+  together = json.decode<Order>(saved_after(form, all, "together"))
+  for at, mine in all {
+    theirs = saved_after(form, all.filter(entry => entry != mine), "theirs {at}")
+    for is_heard in [true, false] {
+      tab = open_form(form, browser: "mine {at} {is_heard}")
+      enter(tab, mine)
+      tab.store(:unsent, "order", theirs, is_heard: is_heard)
+      expect json.decode<Order>(save(tab)) == together
+      tab.close()
+    }
+  }
+}
