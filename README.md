@@ -18,7 +18,7 @@ The first visit shows a made-up club. Try it, and then choose **Start your own o
 - **Buy and pay.** Print the traveler's buying list, and a slip for each member.
 - **Share.** Send the order as a link or a file. That's a copy, and copies aren't merged, so members take turns.
 
-The order is saved in the browser, where it outlasts a power cut. The last hundred changes can be undone until the page is reloaded or another tab changes it. After one visit, the page opens without a connection.
+The order is saved in the browser, where it outlasts a power cut. The last hundred changes can be undone until the page is reloaded or another tab changes it. If two tabs edit the same thing, each saves only the fields that were changed in it, and where both changed one field, the later save stands. After one visit, the page opens without a connection.
 
 ## The rules
 

@@ -3,6 +3,7 @@ import storage
 import extra/undo
 import widgets/toasts
 import ./example
+import ./rules/edits { Edit }
 import ./rules/order { Order, Trip }
 import ./rules/outlook
 import ./words
@@ -81,7 +82,7 @@ pub fn redo_change() {
   if @history.redo(edit restored) { @saved.set(restored) }
 }
 
-pub fn set_trip(trip: Trip) { change(it => it.trip = trip) }
+pub fn edit_trip(typed: Edit<Trip>) { change(it => it.trip = edits.trip(typed, it.trip)) }
 pub fn add_pack(part: PartId) { change_and_tell(it => it.add_pack(part)) }
 pub fn remove_pack(part: PartId) { change_and_tell(it => it.remove_pack(part)) }
 pub fn take_out_unused() { change(it => it.take_out_unused()) }
@@ -99,14 +100,18 @@ pub fn accept(suggestion: Suggestion) {
 // Ids are random, so that two tabs don't give the same one to different things.
 pub fn new_id() -> Int { Random.below(1 << 40) }
 
-pub fn put_car(id: CarId, car: Car) { change_list(it => it.put_car(id, car)) }
+pub fn put_car(id: CarId, typed: Edit<Car>) {
+  change_list(it => it.put_car(id, edits.car(typed, it.cars.get(id) else typed.was)))
+}
 
 pub fn remove_car(id: CarId) {
   change_list(it => it.remove_car(id))
   offer_undo("The car and its repairs were removed.")
 }
 
-pub fn put_part(id: PartId, part: Part) { change_list(it => it.put_part(id, part)) }
+pub fn put_part(id: PartId, typed: Edit<Part>) {
+  change_list(it => it.put_part(id, edits.part(typed, it.parts.get(id) else typed.was)))
+}
 
 pub fn remove_part(id: PartId) {
   change_list(it => it.remove_part(id)) catch _ {
@@ -116,10 +121,10 @@ pub fn remove_part(id: PartId) {
   offer_undo("The part was removed.")
 }
 
-pub fn put_repair(id: RepairId, repair: Repair, new_parts: Map<PartId, Part>) {
+pub fn put_repair(id: RepairId, typed: Edit<Repair>, new_parts: Map<PartId, Part>) {
   change_list(it => {
     for part_id, part in new_parts { it.put_part(part_id, part) }
-    it.put_repair(id, repair)
+    it.put_repair(id, edits.repair(typed, it.repairs.get(id) else typed.was))
   })
 }
 

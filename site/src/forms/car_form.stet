@@ -2,21 +2,19 @@
 import text_search
 import widgets/combobox { Combobox }
 import ../club
+import ../rules/edits { Edit }
 import ../rules/wishlist { Body, Car, CarId, Paint }
 import ../views/car_picture { CarPicture }
 import ./frame { FormDialog, NameField }
 
 pub view CarForm(id: CarId? = none, on.close) {
-  var car = if id is some(known) { club.list.cars[known] } else { blank_car() }
+  var was = if id is some(known) { club.list.cars[known] } else { blank_car() }
+  var car = @was
   live members = club.list.members().filter(member => text_search.contains(member, @car.owner))
 
   fn save() {
-    club.put_car(id else CarId(club.new_id()), Car {
-      ..@car,
-      owner: @car.owner.trim(),
-      model: @car.model.trim(),
-    })
-
+    now = Car { ..@car, owner: @car.owner.trim(), model: @car.model.trim() }
+    club.put_car(id else CarId(club.new_id()), Edit { was: @was, now })
     on.close()
   }
 

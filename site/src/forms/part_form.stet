@@ -1,5 +1,6 @@
 // Changes a part's name, price or weight, for every repair that takes it.
 import ../club
+import ../rules/edits { Edit }
 import ../rules/wishlist { Grams, Part, PartId, Pieces }
 import ./frame { Dollars, FormDialog, NameField, Price, PriceField }
 
@@ -44,15 +45,16 @@ pub view PartFields(edit draft: PartDraft) {
 }
 
 pub view PartForm(id: PartId, on.close) {
-  var draft = PartDraft.of(club.list.parts[id])
+  var was = club.list.parts[id]
+  var draft = PartDraft.of(@was)
   live is_name_taken = club.list.part_named(@draft.name) is some(other) and other != id
 
   fn save() {
     if @is_name_taken { return }
-    part = @draft.finished() else return
+    now = @draft.finished() else return
 
     // If another tab has just taken the name, the form stays open and says so.
-    club.put_part(id, part) catch _ { return }
+    club.put_part(id, Edit { was: @was, now }) catch _ { return }
     on.close()
   }
 

@@ -4,6 +4,7 @@ import icons { Icon }
 import text_search
 import widgets/combobox { Combobox }
 import ../club
+import ../rules/edits { Edit }
 import ../rules/wishlist { CarId, Part, PartId, Pieces, Repair, RepairId, Urgency, is_same_name }
 import ../words { money, weight }
 import ./frame { FormDialog, NameField }
@@ -13,15 +14,16 @@ data Line { key id: Int, part: PartDraft = PartDraft {}, pieces: Pieces? = 1 }
 data Problem { message: Text }
 
 pub view RepairForm(car: CarId, id: RepairId? = none, on.close) {
-  live listed = id.map(known => club.list.repairs[known])
-  var title = @listed?.title else ""
-  var urgency = @listed?.urgency else Urgency.soon
-  var lines = first_lines(@listed)
+  var was = if id is some(known) { club.list.repairs[known] } else { blank_repair(car) }
+  var title = @was.title
+  var urgency = @was.urgency
+  var lines = first_lines(@was)
   var problem: Text? = none
 
   fn save() {
     save_repair(
       id,
+      @was,
       Repair { car, title: @title.trim(), urgency: @urgency, needs: Map() },
       @lines,
     ) catch e {
@@ -128,9 +130,11 @@ view LineFields(edit line: Line, number: Int, on.remove) {
   </div>
 }
 
-fn first_lines(repair: Repair?) -> List<Line> {
-  listed = repair else return [Line { id: 0 }]
-  listed.needs.map((part, pieces) => Line {
+fn blank_repair(car: CarId) -> Repair { Repair { car, title: "", urgency: :soon, needs: Map() } }
+
+fn first_lines(repair: Repair) -> List<Line> {
+  if repair.needs.is_empty() { return [Line { id: 0 }] }
+  repair.needs.map((part, pieces) => Line {
     id: Int(part),
     part: PartDraft { name: club.list.parts[part].name },
     pieces,
@@ -138,7 +142,7 @@ fn first_lines(repair: Repair?) -> List<Line> {
 }
 
 // Saves the repair with the needs that the lines give, and lists any parts that are new.
-fn save_repair(id: RepairId?, take repair: Repair, lines: [Line]) {
+fn save_repair(id: RepairId?, was: Repair, take repair: Repair, lines: [Line]) {
   filled = lines.filter(line => not line.part.name.is_blank())
   if filled.is_empty() { fail Problem { message: "List at least one part." } }
 
@@ -156,7 +160,11 @@ fn save_repair(id: RepairId?, take repair: Repair, lines: [Line]) {
     repair.needs[part] = line.pieces else fail unfinished
   }
 
-  club.put_repair(id else RepairId(club.new_id()), repair, new_parts) catch refusal {
+  club.put_repair(
+    id else RepairId(club.new_id()),
+    Edit { was, now: repair },
+    new_parts,
+  ) catch refusal {
     if refusal == :name_taken {
       fail Problem {
         message: "Another tab has just listed one of these parts. Check it, and save again.",

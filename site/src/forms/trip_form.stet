@@ -1,11 +1,13 @@
 // Who's flying, and the limits on weight and money.
+import ../rules/edits { Edit }
 import ../rules/order { Trip }
 import ./frame { Dollars, FormDialog, NameField, Price, PriceField }
 
 type Kilos = Decimal(3)
 type Weight = Kilos where 0 <= it <= 1000, "Enter from 0 to 1,000 kg."
 
-pub view TripForm(title: Str, trip: Trip, on.save: Trip, on.close) {
+pub view TripForm(title: Str, trip: Trip, on.save: Edit<Trip>, on.close) {
+  var was = trip
   var name = trip.club
   var traveler = trip.traveler
   var max_weight: Weight? = Kilos.units(trip.max_grams)
@@ -22,15 +24,16 @@ pub view TripForm(title: Str, trip: Trip, on.save: Trip, on.close) {
     } else if charge > money {
       @problem = "The budget has to cover the baggage fee."
     } else {
-      on.save(Trip {
+      now = Trip {
         club: @name.trim(),
         traveler: @traveler.trim(),
         max_grams: most.units,
         case_grams: empty.units,
         budget: money.units,
         fee: charge.units,
-      })
+      }
 
+      on.save(Edit { was: @was, now })
       on.close()
     }
   }

@@ -47,7 +47,7 @@ pub view Masthead() {
     <TripForm
       title="The trip"
       trip={@trip}
-      on.save={club.set_trip(value)}
+      on.save={club.edit_trip(value)}
       on.close={@is_editing = false}
     />
   }

@@ -40,7 +40,7 @@ pub view NewOrderForm() {
     <TripForm
       title="A new order, in place of this one"
       trip={Trip { ..example.trip, club: "", traveler: "" }}
-      on.save={club.start_over(Order(value, Wishlist()), "Started a new order.")}
+      on.save={club.start_over(Order(value.now, Wishlist()), "Started a new order.")}
       on.close={@is_starting = false}
     />
   }
