@@ -1,5 +1,6 @@
-import test_tabs { BrowserTab, becomes_true, css, open_tab }
+import test_tabs { BrowserTab, TabStorageArea, becomes_true, css, open_tab }
 import ./reading { score }
+import ./rules/fixtures { random_order, small_order }
 
 with test_tabs
 
@@ -62,4 +63,17 @@ test "a file carries the order too, and the wrong file is turned away" {
   tab.click("Share")
   tab.type(css("input[type=file]"), "order.json")
   expect score(tab) == "5 of 12 repairs complete"
+}
+
+test "a file doesn't replace work unasked, even if this tab hasn't heard of that work" {
+  set_time_limit(2m)
+  area = each(TabStorageArea.unsent, :local)
+  tab = open_tab("/")
+  tab.add_file("order.json", "application/json", json.encode(random_order(1, 5)))
+  tab.store(area, "order", json.encode(small_order()), is_heard: false)
+  tab.click("Share")
+  tab.type(css("input[type=file]"), "order.json")
+  expect tab.is_visible("Keep mine")
+  tab.click("Keep mine")
+  expect score(tab) == "0 of 3 repairs complete"
 }
