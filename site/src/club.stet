@@ -22,10 +22,16 @@ live saved =
 
 pub live current = @saved.value
 pub live list = @current.wishlist
-pub live has_saved = @saved.found is not none or @earlier.found is not none
 pub live is_unreadable = @saved.is_unreadable or (@saved.found is none and @earlier.is_unreadable)
 pub live can_undo = @history.can_undo()
 pub live can_redo = @history.can_redo()
+
+// This looks again, since a tab that was frozen has missed what the others saved.
+pub fn has_saved() -> Bool {
+  @earlier.read_again()
+  @saved.read_again()
+  @saved.found is not none or @earlier.found is not none
+}
 
 fn change<E>(make_change: pure fn(edit Order) fails E) fails E {
   offer_undo.stop()

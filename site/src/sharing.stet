@@ -65,9 +65,10 @@ pub action open_file(file: File) {
 
 // Asks first if there's any work here to lose.
 fn offer(received: Order) {
+  has_saved = club.has_saved()
   if received == club.current { return toasts.show("You already have that order.") }
   repairs = received.wishlist.repairs.size.with_noun("repair", "repairs")
-  is_wanted = not club.has_saved
+  is_wanted = not has_saved
     or await dialog.confirm(
       "Open the order from {received.trip.club}?",
       detail: "It lists {repairs}, and replaces the order in this browser.",
