@@ -95,3 +95,13 @@ test "when two tabs change different things in a form, it's as if one had change
     }
   }
 }
+
+test "the browser asks before a reload loses a half-filled form, and only then" {
+  form = each(Form.all)
+  ending = each("untouched", "half-filled", "Save", "Cancel")
+  tab = open_form(form)
+  if ending != "untouched" { enter(tab, entries(form)[0]) }
+  if ending is "Save" | "Cancel" { tab.click(ending) }
+  tab.reload()
+  expect tab.browser_messages().has("Leave site?") == (ending == "half-filled")
+}
