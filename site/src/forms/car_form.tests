@@ -41,3 +41,16 @@ test "the toast goes at the next change, so it can't undo the wrong one" {
   tab.click("Pack Replace the clutch for Odalys")
   expect tab.count(css(".toast button", text: "Undo")) == 0
 }
+
+test "a doubled space doesn't make a second member" {
+  tab = open_tab("/")
+  for name in ["Ana María", "Ana  María"] {
+    tab.click("Add a car")
+    tab.type("Member", name)
+    tab.type("Year and model", "Dodge")
+    tab.click("Save")
+  }
+
+  tab.click(role(:tab, "Buy and pay"))
+  expect tab.texts(css(".slip h3"))[5..] == ["Ana María"]
+}
