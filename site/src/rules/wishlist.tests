@@ -91,3 +91,32 @@ test "mending names changes nothing else, and a mended list reads back the same"
 
   expect json.try_decode<Wishlist>(json.encode(list)) == list
 }
+
+type Word = ana | eva | maria
+
+// What can come between two words and be drawn as one space. Chat apps put the unseen marks into
+// text that's copied from them.
+table Gap    | text: Str {
+  space      | " "
+  two_spaces | "  "
+  tab        | "\t"
+  no_break   | "\u{a0}"
+  zero_width | " \u{200b}"
+  direction  | "\u{200e} \u{2068}"
+}
+
+fn spaced(words: [(Gap, Word)], end: Gap?) -> Text {
+  words.map(((gap, word)) => "{gap.text}{word.name}").join("") + (end?.text else "")
+}
+
+test "names match just when they have the same words, whatever is unseen around those" (
+  words: List<(Gap, Word)>,
+  others: List<(Gap, Word)>,
+  end: Gap?,
+) {
+  seen = words.map(it => it.1.name)
+  expect is_same_name(spaced(words, end), seen.join(" "))
+  expect is_same_name(spaced(words, end), spaced(others, none))
+    == (seen == others.map(it => it.1.name))
+  expect is_same_name(spaced(words, end), seen.join("")) == (words.size < 2)
+}
