@@ -35,7 +35,7 @@ The order is saved in the browser, where it outlasts a power cut. The last hundr
 **The portions add up exactly to the total spent.**
 - A part's packs are divided by the pieces that each member takes, so spares are paid for in proportion. Packs that finish nothing yet are divided among those who are waiting for that part.
 - The fee is divided by weight, and an empty suitcase has none. Odd cents go to the shares that lost the most in rounding.
-- Members and parts are known by their names, whatever the capitals or accents. If a saved or shared order spells a member two ways, it's read with the first spelling. If it has two parts of one name, the later is numbered, as in "Plugs (2)".
+- Members and parts are known by their names, whatever the capitals, accents or extra spaces. If a saved or shared order spells a member two ways, it's read with the first spelling. If it has two parts of one name, the later is numbered, as in "Plugs (2)".
 - Money is in dollars.
 
 ## What's proved, and what's tested
@@ -67,7 +67,7 @@ These are only tested.
 - Exactly which repair gets contested pieces. That's compared with a plain version of the suitcase, after generated steps.
 - That a suggestion is found whenever one exists, and is the best when it says so. It's compared with every possible choice on generated clubs of seven repairs, and with a worked-out best on clubs of about thirty one-part repairs.
 - How good a search is when it's cut short, and that the page says so. On twenty clubs of some 125 one-part repairs, it has to complete four fifths of the most possible in each, and nine tenths overall. On three lists of 120 mixed repairs, whose best isn't known, it has to do as well as it does today.
-- That names match whatever their capitals and accents, and that mending them changes nothing else.
+- That names match whatever their capitals, accents and extra spaces, and that mending them changes nothing else.
 - What the page shows and prints, its forms, Undo, sharing and two tabs at once.
 - Opening without a connection, and keeping a change when the browser is killed. Scripts in test/ drive Chromium at the built site.
 

@@ -107,8 +107,12 @@ fn told_apart(parts: Map<PartId, Part>) -> Map<PartId, Part> {
 
 pub fn Wishlist.new() -> Wishlist { Wishlist { cars: Map(), parts: Map(), repairs: Map() } }
 
-// People type the same name with and without its capitals and accents.
-fn name_key(name: Str) -> Text { text_search.fold(unicode.trim(name)) }
+// People type the same name with and without its capitals and accents, and with spaces or marks
+// that don't show.
+fn name_key(name: Str) -> Text {
+  shown = unicode.split_where(name, unicode.is_default_ignorable).join("")
+  unicode.words(text_search.fold(shown)).join(" ")
+}
 
 pub fn is_same_name(a: Str, b: Str) -> Bool { name_key(a) == name_key(b) }
 

@@ -54,7 +54,7 @@ fn read_edited(from: Str, to: Str) -> Wishlist? {
 }
 
 test "saved text that spells a member two ways is read with the first spelling" {
-  expect read_edited("Raúl", each("ana", "ANA", " Aná "))?.members() == ["Ana"]
+  expect read_edited("Raúl", each("ana", "ANA", " Aná ", "A\u{200b}na"))?.members() == ["Ana"]
   expect read_edited("Raúl", "Anna")?.members() == ["Ana", "Anna"]
 }
 
@@ -68,8 +68,8 @@ test "saved text with a repair for an unknown car isn't read" {
   expect read_edited(`"car":1`, `"car":9`) is none
 }
 
-const spellings: List<Text> = ["Ana", "ana", "Aná (2)", "ANA (3)", "Eva"]
-type Spelling = Int where 0 <= it < 5
+const spellings: List<Text> = ["Ana", "ana", "Aná (2)", "ANA (3)", "Eva", "Ana  (2)"]
+type Spelling = Int where 0 <= it < 6
 
 test "mending names changes nothing else, and a mended list reads back the same" (
   picks: List<Spelling>,
