@@ -124,18 +124,14 @@ fn solved_order(seed: u32, limit: Limit, part_count: Int) -> (Order, Int) {
   (Order(trip, list), least[1..].count(load => load <= allowed))
 }
 
-test "a search that's cut short gets four fifths of the most repairs, and nine tenths overall" {
+// Only these twenty are held to the very best, since about one such club in a hundred is one short.
+test "a search that's cut short still finds the most repairs in twenty clubs that share packs" {
   set_time_limit(2m)
-  var all_found = 0, all_possible = 0
   for seed in 0..20 {
     (order, most) = solved_order(u32(seed), Limit.all[seed % 2], part_count: 50)
     found = additions(order, :most_repairs) else panic("something fits")
-    expect not found.is_best and 5 * found.after.complete.size >= 4 * most
-    all_found += found.after.complete.size
-    all_possible += most
+    expect not found.is_best and found.after.complete.size == most
   }
-
-  expect 10 * all_found >= 9 * all_possible
 }
 
 // At about thirty repairs, some searches finish and some don't.
