@@ -134,6 +134,17 @@ test "a search that's cut short still finds the most repairs in twenty clubs tha
   }
 }
 
+// A pack in these clubs does for four repairs at most.
+test "a search that's cut short is less than one full pack from the most repairs" (
+  seed: u32,
+  limit: Limit,
+  goal: Goal,
+) {
+  set_time_limit(2m)
+  (order, most) = solved_order(seed, limit, part_count: 20 + Int(seed % 40))
+  expect most - (additions(order, goal)?.after.complete.size else 0) < 4
+}
+
 // At about thirty repairs, some searches finish and some don't.
 test "a suggestion that's called the best has the most repairs" (
   seed: u32,
