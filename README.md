@@ -66,7 +66,7 @@ These are only tested.
 - Where the odd cents go, and that a slip has just one line for each share. Every slip is compared with a plain version of the bill, after generated steps. The page also draws a bill with the forms' largest price, weight and quantity.
 - Exactly which repair gets contested pieces. That's compared with a plain version of the suitcase, after generated steps.
 - That a suggestion is found whenever one exists, and is the best when it says so. It's compared with every possible choice on generated clubs of seven repairs, and with a worked-out best on clubs of about thirty one-part repairs.
-- How good a search is when it's cut short, and that the page says so. On twenty clubs of some 125 one-part repairs, it has to complete four fifths of the most possible in each, and nine tenths overall. On three lists of 120 mixed repairs, whose best isn't known, it has to do as well as it does today.
+- How good a search is when it's cut short, and that the page says so. On twenty clubs of some 125 one-part repairs, it has to complete the most possible, and on generated ones to come within three of that. On three lists of 120 mixed repairs, whose best isn't known, it has to do as well as it does today.
 - That names match whatever their capitals, accents and extra spaces, and that mending them changes nothing else.
 - What the page shows and prints, its forms, Undo, sharing and two tabs at once.
 - Opening without a connection, and keeping a change when the browser is killed. Scripts in test/ drive Chromium at the built site.

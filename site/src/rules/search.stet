@@ -24,8 +24,12 @@ pub data Choice { jobs: List<Int> = [], value: Int = 0, load: Load = Load {} }
 // `is_best` is false if the search ran out of steps, so that a better choice may exist.
 pub data Found { choice: Choice, is_best: Bool }
 
+// How a job is priced, to decide which to try first. Whole packs make a multipack look too dear, and
+// a share of them counts on other jobs that may not fit, so each does better on some lists.
+type Pricing = whole_packs | share_of_packs
+
 // A step is the pricing of one job. The first choice that's tried is the greedy one, so even a
-// search that's cut short has a good answer.
+// search that's cut short has a good answer. It then has `max_steps` more, with the other pricing.
 pub fn best_choice(stocks: [Stock], jobs: [Job], room: Load, max_steps: Int) -> Found {
   worths = jobs.map(job => worth(stocks, job.needs))
   var room_with_spares = room
@@ -34,8 +38,14 @@ pub fn best_choice(stocks: [Stock], jobs: [Job], room: Load, max_steps: Int) -> 
     room_with_spares.cents += (stock.spare * stock.pack.cents).ceil_div(stock.pack_size)
   }
 
-  var search = Search { stocks, jobs, worths, room, room_with_spares, steps_left: max_steps }
-  search.explore(Choice {}, stocks.map(stock => stock.spare), List.filled_by(jobs.size, job => job))
+  var search = Search { stocks, jobs, worths, room, room_with_spares }
+  spare = stocks.map(stock => stock.spare)
+  for pricing in Pricing.all {
+    (search.pricing, search.steps_left, search.was_cut_short) = (pricing, max_steps, false)
+    search.explore(Choice {}, spare, List.filled_by(jobs.size, job => job))
+    if not search.was_cut_short { break }
+  }
+
   Found { choice: search.best, is_best: not search.was_cut_short }
 }
 
@@ -57,7 +67,8 @@ type Search {
   worths: List<Load>,
   room: Load,
   room_with_spares: Load,  // The room, plus the worth of the pieces that were spare at the start.
-  steps_left: Int,
+  pricing: Pricing = :whole_packs,
+  steps_left: Int = 0,
   was_cut_short: Bool = false,
   best: Choice = Choice {},
 }
@@ -87,11 +98,16 @@ fn Search.beats_best(self, value: Int, load: Load) -> Bool {
 // The open jobs that still fit, beginning with those that use the least room for their value.
 fn Search.best_buys(self, chosen: Choice, spare: [Int], open: [Int]) -> List<Int> {
   left = @room.plus(chosen.load, times: -1)
+  fitting = open.filter(job => @extra_load(job, spare).is_within(left))
+  wanted = @pieces_wanted(fitting)
   var buys = List<(Int, F64)>()
-  for job in open {
-    extra = @extra_load(job, spare)
-    if not extra.is_within(left) { continue }
-    burden = F64(extra.grams) / F64(left.grams + 1) + F64(extra.cents) / F64(left.cents + 1)
+  for job in fitting {
+    price = match @pricing {
+      :whole_packs => @extra_load(job, spare)
+      :share_of_packs => @share_of_load(job, spare, wanted)
+    }
+
+    burden = F64(price.grams) / F64(left.grams + 1) + F64(price.cents) / F64(left.cents + 1)
     buys.push((job, burden / F64(@jobs[job].value)))
   }
 
@@ -129,6 +145,31 @@ fn Search.extra_load(self, job: Int, spare: [Int]) -> Load {
   var load = Load {}
   for need in @jobs[job].needs {
     load = load.plus(@stocks[need.part].pack, times: @packs_to_add(need, spare))
+  }
+
+  load
+}
+
+// How many pieces of each part these jobs take between them.
+fn Search.pieces_wanted(self, jobs: [Int]) -> List<Int> {
+  var wanted = List.filled(@stocks.size, 0)
+  for job in jobs {
+    for need in @jobs[job].needs { wanted[need.part] += need.pieces }
+  }
+
+  wanted
+}
+
+// The job's share of its extra load, if the rest of each pack goes to the other jobs that want it.
+fn Search.share_of_load(self, job: Int, spare: [Int], wanted: [Int]) -> Load {
+  var load = Load {}
+  for need in @jobs[job].needs {
+    (stock, packs) = (@stocks[need.part], @packs_to_add(need, spare))
+    if packs == 0 { continue }
+    mine = need.pieces - spare[need.part]
+    used = min(packs * stock.pack_size, wanted[need.part] - spare[need.part])
+    load.grams += packs * stock.pack.grams * mine / used
+    load.cents += packs * stock.pack.cents * mine / used
   }
 
   load

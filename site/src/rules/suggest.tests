@@ -80,7 +80,7 @@ test "a very long list gets a suggestion that leaves no room, and isn't called t
 test "on long lists of mixed urgency, the search does no worse than it has" {
   (seed, goal, counts) = each(
     (1, Goal.most_repairs, [41, 16, 15]),
-    (2, Goal.most_repairs, [36, 16, 14]),
+    (2, Goal.most_repairs, [36, 17, 14]),
     (3, Goal.most_repairs, [37, 15, 7]),
     (1, Goal.most_urgent, [25, 5, 3]),
     (2, Goal.most_urgent, [23, 4, 0]),
