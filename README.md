@@ -51,7 +51,7 @@ These are proved for every order, including one that's read from a link, a file 
 - After an edit, such as a corrected price, a complete repair stays complete, unless it was removed, it now needs more, or one of its parts now comes in smaller packs.
 
 *Suggestions*
-- The order that a suggestion leads to is within the weight limit and the budget. That holds because the search's answer is checked on every call, and dropped if it doesn't fit.
+- The order that a suggestion leads to is within the weight limit and the budget. That holds because the search's answer is checked on every call, which panics if it doesn't fit.
 - A suggested addition completes at least one more repair, and takes no pack out.
 
 *The bill*

@@ -43,7 +43,8 @@ pub fn additions(order: Order, goal: Goal) -> Suggestion? {
   chosen = found.choice.jobs.map(job => waiting[job])
   after.pack_for(chosen)
   prove waiting.has(chosen[0]) and after.complete.has(chosen[0])
-  if totals.fits(after) { Suggestion { after, is_best: found.is_best } } else { none }
+  if not totals.fits(after) { panic("the search keeps within the room that it's given") }
+  Suggestion { after, is_best: found.is_best }
 }
 
 // It's `unsure` if the search found nothing better, but was cut short.

@@ -70,6 +70,23 @@ test "no other set of repairs beats the suggestion" (seed: u32, goal: Goal) {
   expect found?.is_best != false
 }
 
+test "a repacking is offered just when it beats the suitcase, or that's over a limit" (
+  seed: u32,
+  packed: u8,
+  goal: Goal,
+) {
+  var order = random_order(seed, 7)
+  order.pack_for(order.waiting().filter(repair => (Int(packed) >> Int(repair)) % 2 == 1))
+  fresh = additions(Order(order.trip, order.wishlist), goal)
+
+  // Spending less isn't worth unpacking for.
+  counts = if goal == :most_repairs { 4 } else { 3 }
+  is_better = fresh is some(found)
+    and (merit(found.after, goal)[..counts] > merit(order, goal)[..counts]
+      or not totals.fits(order))
+  expect (fresh_start(order, goal) is :offer(_)) == is_better
+}
+
 test "a very long list gets a suggestion that leaves no room, and isn't called the best" {
   found = additions(long_order(1), :most_repairs) else panic("something fits")
   expect not found.is_best
