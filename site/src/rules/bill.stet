@@ -71,6 +71,9 @@ pub fn portions(order: Order) -> List<Portion> {
 
     proof everyone_is_complete_or_waiting(order, waiting, part)
     opened = list.packs_for(order.complete, part)
+    prove opened == 0 or order.complete.sum(repair => list.need(repair, part)) > 0
+    prove order.packs_of(part) == 0 or list.wants(order.packs_of(part), part)
+    prove order.packs_of(part) <= opened or waiting.sum(repair => list.need(repair, part)) > 0
     charge_packs(edit bill, order, part, opened, order.complete, true)
     charge_packs(edit bill, order, part, order.packs_of(part) - opened, waiting, false)
   }

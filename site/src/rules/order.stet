@@ -196,6 +196,13 @@ pub fn Order.remove_pack(edit self, part: PartId) {
   }
 
   @packs[part] = @packs_of(part) - 1
+  prove every repair in old @complete {
+    spec group = old @as_urgent_as(repair)
+    if @wishlist.need(repair, part) == 0 or left_over(@wishlist, @packs, group, part) >= 0 {
+      goes_round(@wishlist, @packs, group, repair)
+    }
+  }
+
   @complete = hand_out(@wishlist, @packs, [], queue)
 }
 

@@ -24,8 +24,8 @@ pub data Choice { jobs: List<Int> = [], value: Int = 0, load: Load = Load {} }
 // `is_best` is false if the search ran out of steps, so that a better choice may exist.
 pub data Found { choice: Choice, is_best: Bool }
 
-// How a job is priced, to decide which to try first. Whole packs make a multipack look too dear, and
-// a share of them counts on other jobs that may not fit, so each does better on some lists.
+// How a job is priced, to decide which to try first. Whole packs make a multipack look too dear,
+// and a share of them counts on other jobs that may not fit, so each does better on some lists.
 type Pricing = whole_packs | share_of_packs
 
 // A step is the pricing of one job. The first choice that's tried is the greedy one, so even a

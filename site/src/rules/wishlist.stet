@@ -249,6 +249,15 @@ pub fn Wishlist.remove_repair(edit self, id: RepairId) {
   @repairs.retain((other, _) => other != id)
 }
 
+// Most claims count pieces by `need`, as the code does, so this ties it to what members listed.
+pub proof fn need_is_as_listed(list: Wishlist, id: RepairId, part: PartId) {
+  claim if list.repairs.has(id) and list.repairs[id].needs.has(part) {
+    list.need(id, part) == list.repairs[id].needs[part]
+  } else {
+    list.need(id, part) == 0
+  }
+}
+
 pub proof fn fewer_need_less(list: Wishlist, few: [RepairId], many: [RepairId], part: PartId) {
   require few.all_distinct(it => it)
     and every it in few { many.has(it) or list.need(it, part) == 0 }
