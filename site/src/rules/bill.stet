@@ -254,14 +254,6 @@ proof fn every_piece_has_an_owner(
   claim members.sum(member => taken_by(list, member, repairs, part))
     == repairs.sum(repair => list.need(repair, part))
 
-  prove every id in repairs {
-    list.need(id, part)
-      == members.sum(member => if is_owner(list, member, id) { list.need(id, part) } else { 0 })
-  } by {
-    prove members.has(list.cars[list.repairs[id].car].owner)
-    one_owner(list, members, id, list.need(id, part))
-  }
-
   sum_by_rows_or_columns(
     members,
     repairs,
@@ -269,14 +261,6 @@ proof fn every_piece_has_an_owner(
     member => taken_by(list, member, repairs, part),
     id => list.need(id, part),
   )
-}
-
-proof fn one_owner(list: Wishlist, members: [Text], id: RepairId, pieces: Int) {
-  require members.all_distinct(name => name) and list.repairs.has(id)
-  claim members.sum(member => if is_owner(list, member, id) { pieces } else { 0 })
-    == if members.has(list.cars[list.repairs[id].car].owner) { pieces } else { 0 }
-
-  if members.size > 0 { one_owner(list, members[..members.size - 1], id, pieces) }
 }
 
 proof fn everyone_is_complete_or_waiting(order: Order, waiting: [RepairId], part: PartId) {

@@ -108,7 +108,6 @@ proof fn trimming_leaves_enough(
   prove every part, _ in list.repairs[repair].needs {
     left_over(list, after, group, part) >= 0
   } by {
-    prove is_trimmed(list, before, after, part)
     fewer_need_less(list, group, list.repairs.keys(), part)
   }
 }
@@ -351,12 +350,10 @@ pub fn Order.put_first(edit self, repair: RepairId) {
 
   others = @complete_by_urgency()
   queue = [repair] + others[..]
-  prove queue[0] == repair and leads([repair], [], queue, repair)
   prove every other in @complete {
     queue.has(other) and leads([repair] + @as_urgent_as(other), [], queue, other)
   } by {
     the_urgent_lead(self, others, other)
-    promises.one_more_ahead(@as_urgent_as(other), others, other, repair)
   }
 
   @complete = hand_out(@wishlist, @packs, [], queue)
@@ -436,8 +433,6 @@ proof fn the_urgent_lead(order: Order, queue: [RepairId], repair: RepairId) {
 
   prove every part, _ in order.wishlist.parts {
     left_over(order.wishlist, order.packs, group, part) >= 0
-  } by {
-    fewer_need_less(order.wishlist, group, order.complete, part)
   }
 }
 

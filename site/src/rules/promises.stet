@@ -153,15 +153,3 @@ proof fn one_more_promise(list: Wishlist, packs: Packs, promised: [RepairId], re
       or not is_covered(list, packs, promised + [repair], other)
   }
 }
-
-pub proof fn one_more_ahead(
-  group: [RepairId],
-  queue: [RepairId],
-  repair: RepairId,
-  ahead: RepairId,
-) {
-  require leads(group, [], queue, repair)
-  claim leads([ahead] + group, [], [ahead] + queue, repair)
-
-  prove every at in 0..queue.size { ([ahead] + queue)[at + 1] == queue[at] }
-}

@@ -265,7 +265,6 @@ pub proof fn fewer_need_less(list: Wishlist, few: [RepairId], many: [RepairId], 
 
   if few.last() is some(last) {
     if many.find(last) is some(at) {
-      sum_without(many, at, it => list.need(it, part))
       fewer_need_less(list, few[..few.size - 1], many.without(at), part)
     } else {
       fewer_need_less(list, few[..few.size - 1], many, part)
