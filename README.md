@@ -9,6 +9,17 @@ It's written in Stet and runs in the browser, with no server. Stet's pages are e
     stet prove          # proves the claims
     stet release        # writes the site to site/dist
 
+## Questions for the owner
+
+The spec leaves these open. Each says what the page does today.
+
+1. **Should a member pay for a pack that finishes nothing of theirs?** They do, even if it was packed for someone else. In the example, removing Caridad's car leaves her fan belts in the case, and Lázaro owes $24.15 for them though his repair isn't complete. Such packs could come out with the repair, or the printout could warn of them.
+2. **Are Peña and Pena one member?** They are, as are any two members with the same name. The second one's car goes on the first one's slip, with no question asked. The form could ask, or ñ could count as its own letter.
+3. **Should a replaced order be kept?** After **Start a new order** or **Replace mine**, only Undo brings the old one back, and not after a reload. Copies aren't merged either, so if two members add to the same link, one has to type theirs again.
+4. **Should Escape ask before it closes a half-filled form?** It acts as Cancel. Only a reload or closing the tab asks.
+5. **Should the first repair's price include the baggage fee?** The price beside **Pack** is that of its packs, so in an empty suitcase the total rises by the fee as well. The warning "over budget" does count the fee.
+6. **How long can a list be?** There's no limit. On a desktop, a click takes about 0.1 s with 120 repairs, 0.5 s with 240 and 2.5 s with 480.
+
 ## Using it
 
 The first visit shows a made-up club. Try it, and then choose **Start your own order**.
@@ -60,19 +71,24 @@ These are proved for every order, including one that's read from a link, a file 
 - Each charge counts that member's own pieces, and is less than a cent and a gram from their exact share of those packs. Each share of the fee is less than a cent from the exact share for the grams on that slip.
 - Every pack, and the fee, has someone to pay it, so dividing an amount never panics.
 
-The proofs cover the calls in site/src/rules that return. Apart from that last one, they don't rule out a panic, such as a total that's too large for an Int. They say nothing about what the page draws, or which call a button makes.
+*Forms*
+- Laying a form over the latest order keeps the latest if nothing in the form was changed, and all of the form if no other tab has changed that thing.
+
+The proofs cover the calls in site/src/rules that return. Apart from dividing an amount, they don't rule out a panic, such as a total that's too large for an Int, which would take some ninety million lines of parts at the largest price and quantity. They say nothing about what the page draws, or which call a button makes.
 
 These are only tested.
 - Where the odd cents go, and that a slip has just one line for each share. Every slip is compared with a plain version of the bill, after generated steps. The page also draws a bill with the forms' largest price, weight and quantity.
 - Exactly which repair gets contested pieces. That's compared with a plain version of the suitcase, after generated steps.
 - That a suggestion is found whenever one exists, and is the best when it says so. It's compared with every possible choice on generated clubs of seven repairs, and with a worked-out best on clubs of about thirty one-part repairs.
+- That a repacking is offered just when it does better, or the suitcase is over a limit.
 - How good a search is when it's cut short, and that the page says so. On twenty clubs of some 125 one-part repairs, it has to complete the most possible, and on generated ones to come within three of that. On three lists of 120 mixed repairs, whose best isn't known, it has to do as well as it does today.
 - That names match whatever their capitals, accents and extra spaces, and that mending them changes nothing else.
+- That when two tabs change different fields of one thing, both changes last. That's tried for every field of every form.
 - What the page shows and prints, its forms, Undo, sharing and two tabs at once.
 - Opening without a connection, and keeping a change when the browser is killed. Scripts in test/ drive Chromium at the built site.
 
 ## The code
 
-site/src/rules has the rules and their claims, with no vars or views. site/src/club.stet holds the order, site/src/views draws it, and site/src/forms edits it.
+site/src/rules has the rules and their claims, with no vars or views. site/src/club.stet holds the order, site/src/views draws it, and site/src/forms edits it. The order is saved in the storage area `:unsent`. Earlier releases used `:local`, which is still read until the first change, so to go back to one of those, carry the order over as a file.
 
 The page uses Stet's look, data_table, undo, uploads, icons, dialog, toasts, tabs, menus, tooltips, shortcuts and combobox. It leaves two that might have fitted. A repair's parts aren't a MultiSelect, since each needs a quantity, and a new one needs a price and a weight. A member's slip isn't a data_table, since it's a receipt, with a total and no columns to sort.
