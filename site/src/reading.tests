@@ -1,6 +1,12 @@
 // Reads the page's main figures back, for the page tests.
-import test_tabs { BrowserTab, css }
+import test_tabs { BrowserTab, css, role }
 
 pub fn score(tab: BrowserTab) -> Text { tab.texts(css(".score")).join("") }
 pub fn gauges(tab: BrowserTab) -> List<Text> { tab.texts(css(".gauge .used")) }
 pub fn complete(tab: BrowserTab) -> List<Text> { tab.texts(css(".repair.complete h4")) }
+
+// What each member has to pay, on the screen Buy and pay, which this leaves open.
+pub fn owed(tab: BrowserTab) -> List<Text> {
+  tab.click(role(:tab, "Buy and pay"))
+  tab.texts(css(".slip :is(h3, .total dd)")).chunks(2).map(slip => slip.join(" "))
+}

@@ -1,5 +1,5 @@
 import test_tabs { css, open_tab, role }
-import ../reading { gauges, score }
+import ../reading { gauges, owed, score }
 
 with test_tabs
 
@@ -24,14 +24,27 @@ test "an edit that's abandoned is forgotten" {
   expect tab.value("Year and model") == "1956 Ford Sunliner"
 }
 
-test "removing a car unpacks what only it wanted, and the toast brings it all back" {
+test "removing a car unpacks what it leaves over, and the toast brings it all back" {
   tab = open_tab("/")
   tab.click("Edit Caridad's 1956 Ford Sunliner")
   tab.click("Remove car")
   expect score(tab) == "3 of 10 repairs complete"
-  expect gauges(tab) == ["7.96 kg of 23 kg", "$271.69 of $650.00"]
+  expect gauges(tab) == ["7.4 kg of 23 kg", "$243.80 of $650.00"]
+  expect owed(tab) == ["Yusniel $187.73", "Raúl $56.07", "Odalys $0.00", "Lázaro $0.00"]
   tab.click(css(".toast button", text: "Undo"))
   expect score(tab) == "4 of 12 repairs complete"
+  expect gauges(tab) == ["11.86 kg of 23 kg", "$369.69 of $650.00"]
+}
+
+test "removing a car leaves a pack that someone added by hand" {
+  tab = open_tab("/")
+  tab.click(role(:tab, "Parts"))
+  tab.click("Add a pack of Fuel pump")
+  tab.click(role(:tab, "Repairs"))
+  tab.click("Edit Caridad's 1956 Ford Sunliner")
+  tab.click("Remove car")
+  expect gauges(tab) == ["8.5 kg of 23 kg", "$299.80 of $650.00"]
+  expect owed(tab) == ["Yusniel $176.32", "Raúl $123.48", "Odalys $0.00", "Lázaro $0.00"]
 }
 
 test "the toast goes at the next change, so it can't undo the wrong one" {

@@ -1,5 +1,5 @@
 import test_tabs { BrowserTab, css, open_tab, role }
-import ../reading { complete, gauges, score }
+import ../reading { complete, gauges, owed, score }
 
 with test_tabs
 
@@ -90,4 +90,25 @@ test "a new part that another tab has just listed is shared, and not listed twic
   expect tab.is_visible("Another tab has just listed one of these parts. Check it, and save again.")
   tab.click("Save")
   expect tab.count(css(".need span", text: "1 × Dynamo")) == 2
+}
+
+test "removing a repair leaves the pack that another complete repair draws on" {
+  tab = open_tab("/")
+  tab.click("Pack New headlamps for Caridad")
+  tab.click("Edit New headlamps for Caridad")
+  tab.click("Remove repair")
+  expect gauges(tab) == ["14.66 kg of 23 kg", "$417.69 of $650.00"]
+  expect owed(tab).has("Odalys $64.31")
+}
+
+test "a complete repair that drops a part doesn't leave it on a waiting member's slip" {
+  tab = open_tab("/")
+  tab.click("Edit Stop the overheating for Caridad")
+  tab.click("Remove part 2")
+  tab.click("Save")
+  expect complete(tab).has("Stop the overheating")
+  expect gauges(tab) == ["11.5 kg of 23 kg", "$350.79 of $650.00"]
+  expect owed(tab).has("Caridad $140.30") and owed(tab).has("Lázaro $0.00")
+  tab.click("Undo")
+  expect gauges(tab) == ["11.86 kg of 23 kg", "$369.69 of $650.00"] and tab.is_disabled("Undo")
 }
