@@ -128,6 +128,12 @@ spec fn Order.has_unopened_pack(self, part: PartId) -> Bool {
     and left_over(@wishlist, @packs, @complete, part) >= sold.pack_size
 }
 
+// How many whole packs of this part are left once the complete repairs have taken their pieces.
+spec fn Order.unopened(self, part: PartId) -> Int {
+  sold = @wishlist.parts.get(part) else return 0
+  left_over(@wishlist, @packs, @complete, part) / sold.pack_size
+}
+
 // The repairs that aren't complete, most urgent first.
 pub fn Order.waiting(self) -> List<RepairId> {
   claim every repair: RepairId {
@@ -366,6 +372,17 @@ pub fn Order.revise(edit self, take list: Wishlist) {
   claim every part: PartId { is_trimmed(list, old @packs, @packs, part) }
   claim every repair in old @complete {
     @complete.has(repair) or not asks_no_more(old @wishlist, list, repair)
+  }
+
+  // Nobody is left to pay for another's leftovers, unless a repair that's still listed has become
+  // incomplete, or the part now comes in packs of another size.
+  claim every part, sold in list.parts {
+    if (old @wishlist).parts.get(part)?.pack_size == sold.pack_size
+        and every repair in old @complete {
+          @complete.has(repair) or not list.repairs.has(repair)
+        } {
+      @unopened(part) <= old @unopened(part)
+    }
   }
 
   by_urgency = @complete_by_urgency()

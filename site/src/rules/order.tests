@@ -118,7 +118,7 @@ fn Plain.keep_for(edit self, part: PartId, take takers: List<RepairId>) {
 }
 
 fn Plain.revise(edit self, list: Wishlist) {
-  queue = @by_urgency(@complete).sorted_by(id => {
+  queue = @by_urgency(@complete.filter(id => list.repairs.has(id))).sorted_by(id => {
     list.repairs[id].needs.any(
       (part, pieces) => pieces > (@list.repairs[id].needs.get(part) else 0)
     )
@@ -129,13 +129,44 @@ fn Plain.revise(edit self, list: Wishlist) {
   @promise_again(queue)
 }
 
+fn Plain.unopened(self, part: PartId) -> Int {
+  @spare(part, @complete) / @list.parts[part].pack_size
+}
+
+// Removes or edits repairs. Unless that makes one incomplete, the waiting repairs get the freed
+// pieces, and then the packs that it has left finishing nothing come out.
+fn Plain.change_repairs(edit self, list: Wishlist) {
+  before = copy self
+  @revise(list)
+  @offer(@by_urgency(list.repairs.keys()))
+  if before.complete.any(id => list.repairs.has(id) and not @complete.has(id)) { return }
+  for part, _ in list.parts {
+    while @unopened(part) > before.unopened(part) { @packs[part] -= 1 }
+  }
+}
+
 type Pick = Int where 0 <= it < 6
-type Move = add | remove | pack | take_out | put_first | tidy | resize | change_need
+
+type Move =
+  | add
+  | remove
+  | pack
+  | take_out
+  | put_first
+  | tidy
+  | resize
+  | change_need
+  | swap_part
+  | remove_repair
+  | remove_car
+
 data Step { move: Move, repair: Pick, part: Pick, pieces: Pick }
 
 fn take_step(edit order: Order, edit plain: Plain, step: Step) {
-  (id, part) = (RepairId(step.repair), PartId(step.part % order.wishlist.parts.size))
   var list = copy order.wishlist
+  if list.repairs.is_empty() { return }
+  id = list.repairs.keys()[step.repair % list.repairs.size]
+  part = PartId(step.part % list.parts.size)
   match step.move {
     :add => {
       order.add_pack(part)
@@ -174,12 +205,23 @@ fn take_step(edit order: Order, edit plain: Plain, step: Step) {
       order.revise(list)
       plain.revise(list)
     }
-    :change_need => {
+    :change_need | :swap_part => {
       var repair = copy list.repairs[id]
+      if step.move == :swap_part { _ = repair.needs.swap_remove(repair.needs.keys()[0]) }
       repair.needs[part] = step.pieces + 1
       list.put_repair(id, repair)
       order.revise(list)
-      plain.revise(list)
+      plain.change_repairs(list)
+    }
+    :remove_repair => {
+      list.remove_repair(id)
+      order.revise(list)
+      plain.change_repairs(list)
+    }
+    :remove_car => {
+      list.remove_car(list.repairs[id].car)
+      order.revise(list)
+      plain.change_repairs(list)
     }
   }
 
