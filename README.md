@@ -9,17 +9,6 @@ It's written in Stet and runs in the browser, with no server. Stet's pages are e
     stet prove          # proves the claims
     stet release        # writes the site to site/dist
 
-## Questions for the owner
-
-The spec leaves these open. Each says what the page does today.
-
-1. **Should a member pay for a pack that finishes nothing of theirs?** They do, even if it was packed for someone else. In the example, removing Caridad's car leaves her fan belts in the case, and Lázaro owes $24.15 for them though his repair isn't complete. Such packs could come out with the repair, or the printout could warn of them.
-2. **Are Peña and Pena one member?** They are, as are any two members with the same name. The second one's car goes on the first one's slip, with no question asked. The form could ask, or ñ could count as its own letter.
-3. **Should a replaced order be kept?** After **Start a new order** or **Replace mine**, only Undo brings the old one back, and not after a reload. Copies aren't merged either, so if two members add to the same link, one has to type theirs again.
-4. **Should Escape ask before it closes a half-filled form?** It acts as Cancel. Only a reload or closing the tab asks.
-5. **Should the first repair's price include the baggage fee?** The price beside **Pack** is that of its packs, so in an empty suitcase the total rises by the fee as well. The warning "over budget" does count the fee.
-6. **How long can a list be?** There's no limit. On a desktop, a click takes about 0.1 s with 120 repairs, 0.5 s with 240 and 2.5 s with 480.
-
 ## Using it
 
 The first visit shows a made-up club. Try it, and then choose **Start your own order**.
@@ -38,6 +27,10 @@ The order is saved in the browser, where it outlasts a power cut. The last hundr
 - A promise stands when a more urgent repair turns up, unless someone presses **Reassign pieces**. When a pack comes out, the more urgent repairs keep theirs.
 - No more packs go in than the listed repairs could use. To bring extras, list them as a repair.
 
+**A repair takes its leftovers with it.**
+- When a complete repair is removed, alone or with its car, or is edited to take less and stays complete, its freed pieces first go to any waiting repairs that they finish. Then the packs that the change has left finishing nothing come out. One Undo reverses it all.
+- Packs that already finished nothing stay, since someone chose them. So do the packs of a repair that an edit makes incomplete. Either kind still comes out once no listed repair could use it.
+
 **Suggestions stay within both limits.**
 - The empty case counts toward the weight, and the baggage fee toward the budget.
 - Packing by hand may go over a limit. The page and the printout then say so.
@@ -48,6 +41,8 @@ The order is saved in the browser, where it outlasts a power cut. The last hundr
 - The fee is divided by weight, and an empty suitcase has none. Odd cents go to the shares that lost the most in rounding.
 - Members and parts are known by their names, whatever the capitals, accents or extra spaces. If a saved or shared order spells a member two ways, it's read with the first spelling. If it has two parts of one name, the later is numbered, as in "Plugs (2)".
 - Money is in dollars.
+
+**Lists have no limit.** On a desktop, a click takes about 0.1 s with 120 repairs, 0.5 s with 240 and 2.5 s with 480.
 
 ## What's proved, and what's tested
 
@@ -60,6 +55,8 @@ These are proved for every order, including one that's read from a link, a file 
 - Taking out one pack costs a repair its pieces only if it takes that part, and too few are left for the complete repairs that are at least as urgent.
 - **Reassign pieces** completes a repair whose pieces are all packed. Another loses out only if one of its parts won't go round that repair and the complete ones that are at least as urgent as itself.
 - After an edit, such as a corrected price, a complete repair stays complete, unless it was removed, it now needs more, or one of its parts now comes in smaller packs.
+- Removing a repair or a car costs no other repair its pieces, and leaves no more packs of any part that finish nothing. Nor does an edit leave more, unless it makes a repair incomplete or changes the size of that part's packs.
+- An edit or a removal takes out no pack that would have finished a waiting repair. A pack that's still wanted comes out only if a complete repair has freed that part, and then as many packs of it finish nothing as did before.
 
 *Suggestions*
 - The order that a suggestion leads to is within the weight limit and the budget. That holds because the search's answer is checked on every call, which panics if it doesn't fit.

@@ -122,16 +122,24 @@ pub fn Order.spare_pieces(self, part: PartId) -> Int {
   promises.spare_pieces(@wishlist, @packs, @complete, part)
 }
 
+// How many packs of this part finish nothing.
+pub fn Order.unused_packs(self, part: PartId) -> Int {
+  claim result == @unopened(part) and result >= 0
+
+  @packs_of(part) - @wishlist.packs_for(@complete, part)
+}
+
 // Whether the suitcase has a pack of this part that no complete repair draws on.
 spec fn Order.has_unopened_pack(self, part: PartId) -> Bool {
   @wishlist.parts.get(part) is some(sold)
     and left_over(@wishlist, @packs, @complete, part) >= sold.pack_size
 }
 
-// How many whole packs of this part are left once the complete repairs have taken their pieces.
+// How many packs of this part are left once the complete repairs have opened those that they need.
 spec fn Order.unopened(self, part: PartId) -> Int {
   sold = @wishlist.parts.get(part) else return 0
-  left_over(@wishlist, @packs, @complete, part) / sold.pack_size
+  pieces = @complete.sum(repair => @wishlist.need(repair, part))
+  (@packs.get(part) else 0) - pieces.ceil_div(sold.pack_size)
 }
 
 // The repairs that aren't complete, most urgent first.
@@ -365,24 +373,38 @@ pub fn Order.put_first(edit self, repair: RepairId) {
   @complete = hand_out(@wishlist, @packs, [], queue)
 }
 
-// Changes the wishlist, and takes out the packs that nobody wants any longer. A complete repair
-// that now needs more waits behind the other complete ones, so an edit can't take their pieces.
+// Changes the wishlist, and takes out the packs that nobody wants any longer, and those that a
+// complete repair has left over. A complete repair that now needs more waits behind the other
+// complete ones, so an edit can't take their pieces.
 pub fn Order.revise(edit self, take list: Wishlist) {
   claim @trip == old @trip and identical(@wishlist, list)
-  claim every part: PartId { is_trimmed(list, old @packs, @packs, part) }
   claim every repair in old @complete {
     @complete.has(repair) or not asks_no_more(old @wishlist, list, repair)
   }
 
+  // A pack that's still wanted comes out only as a leftover, so those that were chosen stay.
+  claim every part: PartId {
+    is_trimmed(list, old @packs, @packs, part)
+      or (is_freed(old self, self, part)
+        and @packs_of(part) < old @packs_of(part)
+        and @unopened(part) == old @unopened(part))
+  }
+
+  // No pack comes out that would have finished a waiting repair.
+  claim every repair, _ in list.repairs {
+    @complete.has(repair) or not is_covered(list, old @packs, @complete, repair)
+  }
+
   // Nobody is left to pay for another's leftovers, unless a repair that's still listed has become
   // incomplete, or the part now comes in packs of another size.
-  claim every part, sold in list.parts {
-    if (old @wishlist).parts.get(part)?.pack_size == sold.pack_size
-        and every repair in old @complete {
-          @complete.has(repair) or not list.repairs.has(repair)
-        } {
-      @unopened(part) <= old @unopened(part)
-    }
+  claim every part, _ in list.parts {
+    if is_undisturbed(old self, self, part) { @unopened(part) <= old @unopened(part) }
+  }
+
+  // So removing repairs, alone or with their car, hurts nobody else.
+  claim if list.is_cut_from(old @wishlist) {
+    (every repair in old @complete { @complete.has(repair) == list.repairs.has(repair) })
+      and every part: PartId { @unopened(part) <= old @unopened(part) }
   }
 
   by_urgency = @complete_by_urgency()
@@ -400,7 +422,69 @@ pub fn Order.revise(edit self, take list: Wishlist) {
     the_steady_have_enough(self, list, steady, repair)
   }
 
-  self = rebuild(@trip, list, @packs, queue)
+  var revised = rebuild(@trip, list, @packs, queue)
+  prove every repair, _ in revised.wishlist.repairs {
+    revised.complete.has(repair)
+      or not is_covered(revised.wishlist, @packs, revised.complete, repair)
+  } by {
+    trimming_finishes_nothing(revised, @packs, repair)
+  }
+
+  prove every part, _ in revised.wishlist.parts {
+    is_freed(self, revised, part)
+      or not is_undisturbed(self, revised, part)
+      or revised.unopened(part) <= @unopened(part)
+  } by {
+    only_freeing_leaves_more(self, revised, part)
+  }
+
+  revised.take_out_leftovers(self)
+  self = revised
+}
+
+// Of each part that a repair has freed, leaves no more packs finishing nothing than did before.
+fn Order.take_out_leftovers(edit self, before: Order) {
+  claim @trip == old @trip and identical(@wishlist, old @wishlist) and @complete == old @complete
+  claim every part: PartId {
+    if is_freed(before, self, part) and old @unopened(part) > before.unopened(part) {
+      @packs_of(part) < old @packs_of(part) and @unopened(part) == before.unopened(part)
+    } else {
+      @packs_of(part) == old @packs_of(part) and @unopened(part) == old @unopened(part)
+    }
+  }
+
+  var packs = copy @packs
+  for part, _ in @wishlist.parts {
+    invariant every id: PartId {
+      if @wishlist.parts.has(id) and not _rest.has(id) and is_freed(before, self, id) {
+        packs.get(id) == @packs_of(id) - max(0, @unopened(id) - before.unopened(id))
+      } else {
+        packs.get(id) == @packs.get(id)
+      }
+    }
+
+    if is_freed(before, self, part) {
+      packs[part] = @packs_of(part) - max(0, @unused_packs(part) - before.unused_packs(part))
+    }
+  }
+
+  @packs = packs
+}
+
+// Whether a complete repair that took this part was removed, or takes less and is still complete.
+fn is_freed(before: Order, after: Order, part: PartId) -> Bool {
+  before.complete.any(repair => {
+    after.wishlist.need(repair, part) < before.wishlist.need(repair, part)
+      and (after.complete.has(repair) or not after.wishlist.repairs.has(repair))
+  })
+}
+
+// Whether the part's packs are the size that they were, and no listed repair has become incomplete.
+spec fn is_undisturbed(before: Order, after: Order, part: PartId) -> Bool {
+  before.wishlist.parts.get(part)?.pack_size == after.wishlist.parts.get(part)?.pack_size
+    and every repair in before.complete {
+      after.complete.has(repair) or not after.wishlist.repairs.has(repair)
+    }
 }
 
 fn needs_more(before: Wishlist, after: Wishlist, repair: RepairId) -> Bool {
@@ -435,6 +519,34 @@ proof fn the_steady_have_enough(
     fewer_need_less(order.wishlist, steady, order.complete, part)
     prove order.wishlist.parts.has(part)
     prove left_over(order.wishlist, order.packs, order.complete, part) >= 0
+  }
+}
+
+proof fn trimming_finishes_nothing(order: Order, offered: Packs, repair: RepairId) {
+  spec list = order.wishlist
+
+  require every part: PartId { is_trimmed(list, offered, order.packs, part) }
+
+  claim order.complete.has(repair) or not is_covered(list, offered, order.complete, repair)
+
+  if not order.complete.has(repair) and is_covered(list, offered, order.complete, repair) {
+    trimming_leaves_enough(list, offered, order.packs, order.complete + [repair], repair)
+  }
+}
+
+proof fn only_freeing_leaves_more(before: Order, after: Order, part: PartId) {
+  require after.packs_of(part) <= before.packs_of(part)
+  claim is_freed(before, after, part)
+    or not is_undisturbed(before, after, part)
+    or after.unopened(part) <= before.unopened(part)
+
+  if is_undisturbed(before, after, part) and not is_freed(before, after, part) {
+    sum_le(
+      before.complete,
+      it => before.wishlist.need(it, part),
+      it => after.wishlist.need(it, part),
+    )
+    fewer_need_less(after.wishlist, before.complete, after.complete, part)
   }
 }
 

@@ -1,6 +1,6 @@
 import ./fixtures {
   chevy_tune_up, ford, ford_overhaul, ford_tune_up, plugs, pump, random_order, repair_of,
-  small_order, small_wishlist,
+  small_order, small_trip, small_wishlist,
 }
 import ./wishlist { Part, Urgency }
 
@@ -79,6 +79,37 @@ test "removing a car takes out the packs that only it wanted" {
   order.revise(list)
   expect (order.packs_of(plugs), order.packs_of(pump)) == (1, 0)
   expect order.complete == [chevy_tune_up]
+}
+
+test "a removed repair's pieces go to a waiting one that they finish, before anything comes out" {
+  var order = small_order(), list = small_wishlist()
+  order.pack_for([chevy_tune_up])
+  list.remove_repair(chevy_tune_up)
+  order.revise(list)
+  expect order.packs_of(plugs) == 1 and order.complete == [ford_tune_up]
+}
+
+test "of a removed repair's part, only the packs that finished nothing before are left" {
+  var list = small_wishlist()
+  list.remove_repair(ford_tune_up)
+  list.put_repair(ford_overhaul, repair_of(ford, :off_road, [(plugs, 30), (pump, 1)]))
+  var order = Order(small_trip, list)
+  order.pack_for([chevy_tune_up])
+  order.add_pack(plugs)
+  list.remove_repair(chevy_tune_up)
+  order.revise(list)
+  expect order.packs_of(plugs) == 1 and order.complete == []
+}
+
+test "a repair that an edit makes incomplete keeps its packs, even one that it takes less of" {
+  var order = small_order(), list = small_wishlist()
+  list.remove_repair(chevy_tune_up)
+  list.remove_repair(ford_tune_up)
+  order.revise(list)
+  order.pack_for([ford_overhaul])
+  list.put_repair(ford_overhaul, repair_of(ford, :off_road, [(plugs, 1), (pump, 2)]))
+  order.revise(list)
+  expect (order.packs_of(plugs), order.packs_of(pump)) == (1, 1) and order.complete == []
 }
 
 test "saved text that promises the same plugs twice isn't read" {

@@ -236,6 +236,8 @@ pub fn Wishlist.put_repair(edit self, id: RepairId, take repair: Repair) {
 
 // The car's repairs go with it.
 pub fn Wishlist.remove_car(edit self, id: CarId) {
+  claim @is_cut_from(old self)
+
   @repairs.retain((_, repair) => repair.car != id)
   @cars.retain((other, _) => other != id)
 }
@@ -246,7 +248,16 @@ pub fn Wishlist.remove_part(edit self, id: PartId) {
 }
 
 pub fn Wishlist.remove_repair(edit self, id: RepairId) {
+  claim @is_cut_from(old self)
+
   @repairs.retain((other, _) => other != id)
+}
+
+// Whether this list has the other's parts, and some of its repairs, just as they are there.
+pub spec fn Wishlist.is_cut_from(self, whole: Wishlist) -> Bool {
+  identical(@parts, whole.parts) and every id, repair in @repairs {
+    whole.repairs.has(id) and identical(whole.repairs[id], repair)
+  }
 }
 
 // Most claims count pieces by `need`, as the code does, so this ties it to what members listed.
