@@ -30,6 +30,7 @@ The order is saved in the browser, where it outlasts a power cut. The last hundr
 **A repair takes its leftovers with it.**
 - When a complete repair is removed, alone or with its car, or is edited to take less and stays complete, its freed pieces first go to any waiting repairs that they finish. Then the packs that the change has left finishing nothing come out. One Undo reverses it all.
 - Packs that already finished nothing stay, since someone chose them. So do the packs of a repair that an edit makes incomplete. Either kind still comes out once no listed repair could use it.
+- Whenever any pack finishes nothing, **Buy and pay** and the printout name its part above the buying list.
 
 **Suggestions stay within both limits.**
 - The empty case counts toward the weight, and the baggage fee toward the budget.
@@ -66,6 +67,7 @@ These are proved for every order, including one that's read from a link, a file 
 - The members' charges for parts and their shares of the fee add up to the price of the packs plus the fee. None is negative.
 - Each member has exactly one slip. No two members, and no two parts, have names that match.
 - Each charge counts that member's own pieces, and is less than a cent and a gram from their exact share of those packs. Each share of the fee is less than a cent from the exact share for the grams on that slip.
+- The parts that are found for the warning are just those with a pack that no complete repair opens.
 - Every pack, and the fee, has someone to pay it, so dividing an amount never panics.
 
 *Forms*

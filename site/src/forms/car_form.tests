@@ -31,6 +31,7 @@ test "removing a car unpacks what it leaves over, and the toast brings it all ba
   expect score(tab) == "3 of 10 repairs complete"
   expect gauges(tab) == ["7.4 kg of 23 kg", "$243.80 of $650.00"]
   expect owed(tab) == ["Yusniel $187.73", "Raúl $56.07", "Odalys $0.00", "Lázaro $0.00"]
+  expect tab.texts(css(".paper .alert")) == []
   tab.click(css(".toast button", text: "Undo"))
   expect score(tab) == "4 of 12 repairs complete"
   expect gauges(tab) == ["11.86 kg of 23 kg", "$369.69 of $650.00"]
@@ -45,6 +46,8 @@ test "removing a car leaves a pack that someone added by hand" {
   tab.click("Remove car")
   expect gauges(tab) == ["8.5 kg of 23 kg", "$299.80 of $650.00"]
   expect owed(tab) == ["Yusniel $176.32", "Raúl $123.48", "Odalys $0.00", "Lázaro $0.00"]
+  expect tab.texts(css(".paper .alert"))
+    == ["1 pack of Fuel pump finishes nothing. The members who are waiting for it pay for it."]
 }
 
 test "the toast goes at the next change, so it can't undo the wrong one" {

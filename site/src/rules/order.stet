@@ -136,7 +136,7 @@ spec fn Order.has_unopened_pack(self, part: PartId) -> Bool {
 }
 
 // How many packs of this part are left once the complete repairs have opened those that they need.
-spec fn Order.unopened(self, part: PartId) -> Int {
+pub spec fn Order.unopened(self, part: PartId) -> Int {
   sold = @wishlist.parts.get(part) else return 0
   pieces = @complete.sum(repair => @wishlist.need(repair, part))
   (@packs.get(part) else 0) - pieces.ceil_div(sold.pack_size)

@@ -20,6 +20,13 @@ pub fn users(order: Order, part: PartId) -> List<RepairId> {
   order.complete.filter(repair => order.wishlist.need(repair, part) > 0)
 }
 
+// The parts that have a pack which finishes nothing.
+pub fn unused_parts(order: Order) -> List<PartId> {
+  claim every part: PartId { result.has(part) == (order.unopened(part) > 0) }
+
+  order.wishlist.parts.keys().filter(part => order.unused_packs(part) > 0)
+}
+
 // What packing for a repair would add to the suitcase.
 pub data Quote { cents: Int, grams: Int, is_too_heavy: Bool, is_too_dear: Bool }
 

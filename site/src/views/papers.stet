@@ -2,6 +2,7 @@
 import icons { Icon }
 import ../club
 import ../rules/bill { Portion }
+import ../rules/outlook
 import ../rules/totals
 import ../words { money, weight }
 import ./buying_list { BuyingList }
@@ -20,6 +21,7 @@ pub view Papers() {
     if not totals.fits(club.current) {
       <p class="alert danger">"This order is over its weight or money limit."</p>
     }
+    <UnusedPacks/>
     <BuyingList portions={@portions}/>
   </div>
   <div class="paper portions">
@@ -36,6 +38,23 @@ pub view Papers() {
       "The portions add up to " <b>{money(@portions.sum(portion => portion.total()))}</b> "."
     </p>
   </div>
+}
+
+view UnusedPacks() {
+  live parts = outlook.unused_parts(club.current)
+  live counted = @parts.map(part => {
+    "{club.current.unused_packs(part).with_noun("pack", "packs")} of {club.list.parts[part].name}"
+  })
+
+  if not @parts.is_empty() {
+    <p class="alert warning">
+      if @parts.sum(part => club.current.unused_packs(part)) == 1 {
+        "{words.listed(@counted)} finishes nothing. The members who are waiting for it pay for it."
+      } else {
+        "{words.listed(@counted)} finish nothing. The members who are waiting for them pay for them."
+      }
+    </p>
+  }
 }
 
 view Slip(portion: Portion) {

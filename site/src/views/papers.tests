@@ -1,5 +1,5 @@
 import json
-import test_tabs { css, open_tab, role }
+import test_tabs { BrowserTab, css, open_tab, role }
 import ../rules/fixtures { chevy, ford, repair_of, small_trip, small_wishlist }
 import ../rules/order { Order, Trip }
 import ../rules/wishlist { Part, PartId, RepairId }
@@ -99,4 +99,29 @@ test "a saved order that spells a member two ways gives them one slip" {
   tab.click(role(:tab, "Buy and pay"))
   expect tab.texts(css(".slip h3")) == ["Ana"]
   expect tab.texts(css(".slip .total dd")) == ["$130.00"]
+}
+
+test "the papers warn of packs that finish nothing, above the buying list, while there are any" {
+  is_printed = each(false, true)
+  tab = open_tab("/")
+  tab.click(role(:tab, "Parts"))
+  tab.click("Add a pack of Fuel pump")
+  expect warnings(tab, is_printed)
+    == ["1 pack of Fuel pump finishes nothing. The members who are waiting for it pay for it."]
+
+  // The first pack of plugs finishes two repairs, and the second none.
+  tab.click("Add a pack of Spark plugs")
+  expect warnings(tab, is_printed) == [
+    "1 pack of Spark plugs and 1 pack of Fuel pump finish nothing. The members who are waiting for them pay for them.",
+  ]
+  tab.click("Take out packs that finish nothing")
+  expect warnings(tab, is_printed) == []
+}
+
+// Reads what stands between the buying list's heading and its table, and goes back to the parts.
+fn warnings(tab: BrowserTab, is_printed: Bool) -> List<Text> {
+  if is_printed { tab.set_printing(true) } else { tab.click(role(:tab, "Buy and pay")) }
+  found = tab.texts(css(".paper > header + .alert"))
+  if is_printed { tab.set_printing(false) } else { tab.click(role(:tab, "Parts")) }
+  found
 }

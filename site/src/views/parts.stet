@@ -4,6 +4,7 @@ import icons { Icon }
 import extra/data_table { column }
 import ../club
 import ../forms/part_form { PartForm }
+import ../rules/outlook
 import ../rules/wishlist { Part, PartId }
 import ../words { money, weight }
 
@@ -46,9 +47,7 @@ pub view Parts() {
     data_table.actions_column("Edit"),
   ]
   live table = data_table.table(@rows, row => "{row.id}", @columns, default_sort: "name")
-  live has_unused = club.current.packs.any(
-    (part, count) => count > club.list.packs_for(club.current.complete, part)
-  )
+  live has_unused = not outlook.unused_parts(club.current).is_empty()
 
   <div class="stack">
     <div class="row">
