@@ -70,3 +70,17 @@ test "a doubled space doesn't make a second member" {
   tab.click(role(:tab, "Buy and pay"))
   expect tab.texts(css(".slip h3"))[5..] == ["Ana María"]
 }
+
+test "Peña and Pena get a slip each, and PEÑA is Peña" {
+  tab = open_tab("/")
+  for name in ["Peña", "Pena", "PEÑA"] {
+    tab.click("Add a car")
+    tab.type("Member", name)
+    tab.type("Year and model", "Dodge")
+    tab.click("Save")
+  }
+
+  tab.reload()
+  expect tab.texts(css(".street li b"))[6..] == ["Peña", "Pena", "Peña"]
+  expect owed(tab)[5..] == ["Peña $0.00", "Pena $0.00"]
+}
