@@ -40,7 +40,7 @@ The order is saved in the browser, where it outlasts a power cut. The last hundr
 **The portions add up exactly to the total spent.**
 - A part's packs are divided by the pieces that each member takes, so spares are paid for in proportion. Packs that finish nothing yet are divided among those who are waiting for that part.
 - The fee is divided by weight, and an empty suitcase has none. Odd cents go to the shares that lost the most in rounding.
-- Members and parts are known by their names, whatever the capitals, accents or extra spaces. If a saved or shared order spells a member two ways, it's read with the first spelling. If it has two parts of one name, the later is numbered, as in "Plugs (2)".
+- Members and parts are known by their names, whatever the capitals, accents or extra spaces. In a member's name, though, ñ is a letter of its own, however it's typed, so Peña isn't Pena. If a saved or shared order spells a member two ways, it's read with the first spelling. If it has two parts of one name, the later is numbered, as in "Plugs (2)".
 - Money is in dollars.
 
 **Lists have no limit.** On a desktop, a click takes about 0.1 s with 120 repairs, 0.5 s with 240 and 2.5 s with 480.
@@ -81,7 +81,7 @@ These are only tested.
 - That a suggestion is found whenever one exists, and is the best when it says so. It's compared with every possible choice on generated clubs of seven repairs, and with a worked-out best on clubs of about thirty one-part repairs.
 - That a repacking is offered just when it does better, or the suitcase is over a limit.
 - How good a search is when it's cut short, and that the page says so. On twenty clubs of some 125 one-part repairs, it has to complete the most possible, and on generated ones to come within three of that. On three lists of 120 mixed repairs, whose best isn't known, it has to do as well as it does today.
-- That names match whatever their capitals, accents and extra spaces, and that mending them changes nothing else.
+- That names match whatever their capitals, accents and extra spaces, that ñ tells members apart but not parts, and that mending them changes nothing else.
 - That when two tabs change different fields of one thing, both changes last. That's tried for every field of every form.
 - What the page shows and prints, its forms, Undo, sharing and two tabs at once.
 - Opening without a connection, and keeping a change when the browser is killed. Scripts in test/ drive Chromium at the built site.

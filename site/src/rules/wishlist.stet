@@ -49,7 +49,9 @@ pub type Wishlist {
 
 spec fn have_one_spelling(cars: Map<CarId, Car>) -> Bool {
   every _, a in cars {
-    every _, b in cars { a.owner == b.owner or name_key(a.owner) != name_key(b.owner) }
+    every _, b in cars {
+      a.owner == b.owner or member_key(a.owner) != member_key(b.owner)
+    }
   }
 }
 
@@ -109,9 +111,17 @@ pub fn Wishlist.new() -> Wishlist { Wishlist { cars: Map(), parts: Map(), repair
 
 // People type the same name with and without its capitals and accents, and with spaces or marks
 // that don't show.
-fn name_key(name: Str) -> Text {
-  shown = unicode.split_where(name, unicode.is_default_ignorable).join("")
-  unicode.words(text_search.fold(shown)).join(" ")
+fn name_key(name: Str) -> Text { unicode.words(text_search.fold(shown(name))).join(" ") }
+
+// The same for a member's name, in which ñ is a letter of its own: Peña isn't Pena.
+fn member_key(name: Str) -> Text {
+  spelled = shown(name).replace("Ñ", "ñ").replace("N\u{303}", "ñ").replace("n\u{303}", "ñ")
+  folded = spelled.split_text("ñ").list().map(piece => text_search.fold(piece)).join("ñ")
+  unicode.words(folded).join(" ")
+}
+
+fn shown(name: Str) -> Text {
+  unicode.split_where(name, unicode.is_default_ignorable).join("")
 }
 
 pub fn is_same_name(a: Str, b: Str) -> Bool { name_key(a) == name_key(b) }
@@ -187,27 +197,27 @@ pub fn Wishlist.repairs_of(self, car: CarId) -> List<RepairId> {
 // Adds the car, or replaces the one that has this id. A member's cars all keep one spelling of
 // their name, so that the member gets one bill.
 pub fn Wishlist.put_car(edit self, id: CarId, take car: Car) {
-  key = name_key(car.owner)
-  if @cars.get(id) is some(before) and name_key(before.owner) == key {
+  key = member_key(car.owner)
+  if @cars.get(id) is some(before) and member_key(before.owner) == key {
     for _, edit other in @cars {
       invariant every it, now in @cars {
         (old @cars).has(it)
           and now.owner
-            == if not _rest.has(it) and name_key((old @cars)[it].owner) == key {
+            == if not _rest.has(it) and member_key((old @cars)[it].owner) == key {
               car.owner
             } else {
               (old @cars)[it].owner
             }
       }
 
-      if name_key(other.owner) == key { other.owner = car.owner }
+      if member_key(other.owner) == key { other.owner = car.owner }
     }
-  } else if @cars.values().first_where(other => name_key(other.owner) == key) is some(other) {
+  } else if @cars.values().first_where(other => member_key(other.owner) == key) is some(other) {
     car.owner = other.owner
   }
 
-  prove name_key(car.owner) == key
-  prove every _, other in @cars { other.owner == car.owner or name_key(other.owner) != key }
+  prove member_key(car.owner) == key
+  prove every _, other in @cars { other.owner == car.owner or member_key(other.owner) != key }
   prove have_one_spelling(@cars)
   @cars[id] = car
 }

@@ -83,7 +83,10 @@ test "mending names changes nothing else, and a mended list reads back the same"
 
   list = Wishlist.from_stand_in(saved) else panic("names never make a list unreadable")
   expect list.repairs == saved.repairs
-  for id, car in saved.cars { expect is_same_name(list.cars[id].owner, car.owner) }
+  for id, car in saved.cars {
+    expect member_key(list.cars[id].owner) == member_key(car.owner)
+  }
+
   for id, part in saved.parts {
     expect list.parts[id].name.starts_with(part.name) and list.part_named(list.parts[id].name) == id
     expect Part { ..list.parts[id], name: part.name } == part
@@ -115,10 +118,14 @@ test "names match just when they have the same words, whatever is unseen around 
   end: Gap?,
 ) {
   seen = words.map(it => it.1.name)
-  expect is_same_name(spaced(words, end), seen.join(" "))
-  expect is_same_name(spaced(words, end), spaced(others, none))
-    == (seen == others.map(it => it.1.name))
-  expect is_same_name(spaced(words, end), seen.join("")) == (words.size < 2)
+  for (other, is_same) in [
+    (seen.join(" "), true),
+    (spaced(others, none), seen == others.map(it => it.1.name)),
+    (seen.join(""), words.size < 2),
+  ] {
+    expect is_same_name(spaced(words, end), other) == is_same
+    expect (slips_for(spaced(words, end), other) == 1) == is_same
+  }
 }
 
 // What's typed, and the letter that it is in a member's name.
