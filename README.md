@@ -41,6 +41,7 @@ The order is saved in the browser, where it outlasts a power cut. The last hundr
 - A part's packs are divided by the pieces that each member takes, so spares are paid for in proportion. Packs that finish nothing yet are divided among those who are waiting for that part.
 - The fee is divided by weight, and an empty suitcase has none. Odd cents go to the shares that lost the most in rounding.
 - Members and parts are known by their names, whatever the capitals, accents or extra spaces. In a member's name, though, ñ is a letter of its own, however it's typed, so Peña isn't Pena. If a saved or shared order spells a member two ways, it's read with the first spelling. If it has two parts of one name, the later is numbered, as in "Plugs (2)".
+- Two people of one name need different names here, such as "Raúl Díaz" and "Raúl Peña", or they share a slip. While the name in the car form matches a member who has other cars, the form says whose slip the car will go on, and names those cars.
 - Money is in dollars.
 
 **Lists have no limit.** On a desktop, a click takes about 0.1 s with 120 repairs, 0.5 s with 240 and 2.5 s with 480.

@@ -4,6 +4,9 @@
   background: linear-gradient(light-dark(#a9e0dd, #0d2233), light-dark(#ffe6bf, #4a3050) 80%, #46424a 0);
 }
 
+/* There's room for the longer note, so that the fields don't move while a name is typed. */
+.slip-note { min-height: 2lh }
+
 .choices label { text-transform: capitalize }
 
 .swatch {

@@ -5,12 +5,15 @@ import ../club
 import ../rules/edits { Edit }
 import ../rules/wishlist { Body, Car, CarId, Paint }
 import ../views/car_picture { CarPicture }
+import ../words { listed }
 import ./frame { FormDialog, NameField }
 
 pub view CarForm(id: CarId? = none, on.close) {
   var was = if id is some(known) { club.list.cars[known] } else { blank_car() }
   var car = @was
   live members = club.list.members().filter(member => text_search.contains(member, @car.owner))
+  live other_cars =
+    club.list.cars_of(@car.owner).filter(other => other != id).map(other => club.list.cars[other])
 
   fn save() {
     now = Car { ..@car, owner: @car.owner.trim(), model: @car.model.trim() }
@@ -26,6 +29,16 @@ pub view CarForm(id: CarId? = none, on.close) {
     on.close={on.close()}
   >
     <div class="preview"><CarPicture paint={@car.paint} body={@car.body}/></div>
+    // This is above the field, where the list of members can't cover it.
+    <small class="slip-note" class.muted={@other_cars.is_empty()} role="status">
+      if @other_cars.first() is some(first) {
+        <b>"This car will go on {first.owner}'s slip,"</b>
+        " with {listed(@other_cars.map(other => "the {other.model}"))}."
+        " If it's someone else's, give them a different name."
+      } else {
+        "Cars that have the same member's name go on one bill."
+      }
+    </small>
     <div class="fields">
       <label>
         "Member"
@@ -45,7 +58,6 @@ pub view CarForm(id: CarId? = none, on.close) {
       </label>
       <NameField label="Year and model" text={edit @car.model}/>
     </div>
-    <small class="muted">"Cars that have the same member's name go on one bill."</small>
     <fieldset class="choices">
       <legend>"Body"</legend>
       for body in Body.all {

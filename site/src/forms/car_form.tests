@@ -84,3 +84,28 @@ test "Peña and Pena get a slip each, and PEÑA is Peña" {
   expect tab.texts(css(".street li b"))[6..] == ["Peña", "Pena", "Peña"]
   expect owed(tab)[5..] == ["Peña $0.00", "Pena $0.00"]
 }
+
+const no_match = "Cars that have the same member's name go on one bill."
+
+test "while a name matches a member's, the form says whose slip the car goes on, and with which cars" {
+  tab = open_tab("/")
+  tab.click("Add a car")
+  expect tab.texts(css(".slip-note")) == [no_match]
+  tab.type("Member", "raul")
+  expect tab.texts(css(".slip-note")) == [
+    "This car will go on Raúl's slip, with the 1955 Buick Special and the 1953 Oldsmobile 88. If it's someone else's, give them a different name.",
+  ]
+  tab.type("Member", each("rau", "Raúl Peña"))
+  expect tab.texts(css(".slip-note")) == [no_match]
+}
+
+test "the car that's being edited isn't one of its member's other cars" {
+  tab = open_tab("/")
+  tab.click("Edit Raúl's 1955 Buick Special")
+  expect tab.has_text(css(".slip-note"), "on Raúl's slip, with the 1953 Oldsmobile 88.")
+  tab.click("Cancel")
+  tab.click("Edit Caridad's 1956 Ford Sunliner")
+  expect tab.texts(css(".slip-note")) == [no_match]
+  tab.type("Member", "Odalys")
+  expect tab.has_text(css(".slip-note"), "on Odalys's slip, with the 1954 Chevrolet 3100.")
+}

@@ -144,6 +144,12 @@ pub spec fn Wishlist.are_members(self, names: [Text]) -> Bool {
 
 pub fn Wishlist.car_of(self, repair: RepairId) -> read Car { @cars[@repairs[repair].car] }
 
+// The cars of the member who has this name, however it's typed.
+pub fn Wishlist.cars_of(self, name: Str) -> List<CarId> {
+  key = member_key(name)
+  @cars.keys().filter(id => member_key(@cars[id].owner) == key)
+}
+
 pub fn Wishlist.part_named(self, name: Str) -> PartId? {
   @parts.keys().first_where(id => is_same_name(@parts[id].name, name))
 }

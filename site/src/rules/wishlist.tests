@@ -149,7 +149,9 @@ table Glyph       | typed: Str         | letter: Str {
 fn slips_for(first: Str, second: Str) -> Int {
   var list = Wishlist()
   list.put_car(chevy, car_owned_by(first))
+  foretold = list.cars_of(second)
   list.put_car(ford, car_owned_by(second))
+  expect foretold == if list.members().size == 1 { [chevy] } else { [] }
   list.members().size
 }
 
