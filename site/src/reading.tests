@@ -5,6 +5,14 @@ pub fn score(tab: BrowserTab) -> Text { tab.texts(css(".score")).join("") }
 pub fn gauges(tab: BrowserTab) -> List<Text> { tab.texts(css(".gauge .used")) }
 pub fn complete(tab: BrowserTab) -> List<Text> { tab.texts(css(".repair.complete h4")) }
 
+// What the More menu offers to bring back, if anything.
+pub fn offered(tab: BrowserTab) -> List<Text> {
+  tab.click("More")
+  items = tab.texts(role(:menuitem))
+  tab.press("escape")
+  items.filter(item => item != "Empty the suitcase" and item != "Start a new order")
+}
+
 // What each member has to pay, on the screen Buy and pay, which this leaves open.
 pub fn owed(tab: BrowserTab) -> List<Text> {
   tab.click(role(:tab, "Buy and pay"))

@@ -1,5 +1,5 @@
 import test_tabs { BrowserTab, TabStorageArea, becomes_true, css, open_tab }
-import ./reading { score }
+import ./reading { offered, score }
 import ./rules/fixtures { random_order, small_order }
 
 with test_tabs
@@ -38,6 +38,9 @@ test "a link replaces someone's own work only if they agree" {
   expect becomes_true(5s, () => tab.is_visible(answer))
   tab.click(answer)
   expect score(tab) == "{complete} of 12 repairs complete"
+  tab.reload()
+  expect offered(tab)
+    == if answer == "Keep mine" { [] } else { ["Bring back Amigos del Almendrón, with 12 repairs"] }
 }
 
 test "a link that's cut short changes nothing" {

@@ -1,6 +1,6 @@
 import json
-import test_tabs { css, open_blank_tab, open_tab, role }
-import ../reading { gauges, score }
+import test_tabs { BrowserTab, css, open_blank_tab, open_tab, role }
+import ../reading { gauges, offered, score }
 import ../rules/fixtures { small_order }
 
 with test_tabs
@@ -62,4 +62,38 @@ test "an order that an earlier release saved is carried on from" {
   tab.click("Redo")
   tab.reload()
   expect score(tab) == "1 of 3 repairs complete"
+}
+
+fn start_order(tab: BrowserTab, club_name: Str) {
+  tab.click("More")
+  tab.click("Start a new order")
+  tab.type("Club", club_name)
+  tab.type("Who's flying", "Eva")
+  tab.click("Save")
+}
+
+fn add_car(tab: BrowserTab) {
+  tab.click("Add a car")
+  tab.type("Member", "Ana")
+  tab.type("Year and model", "Dodge")
+  tab.click("Save")
+}
+
+fn bring_back(tab: BrowserTab) {
+  tab.click("More")
+  tab.click(css("[role=menuitem]", showing: "Bring back"))
+}
+
+test "an order that a new one replaced can be swapped back after a reload" {
+  tab = open_tab("/")
+  tab.click("Pack Left headlamp for Odalys")
+  expect offered(tab) == []
+  start_order(tab, "Los Clásicos")
+  add_car(tab)
+  tab.reload()
+  expect offered(tab) == ["Bring back Amigos del Almendrón, with 12 repairs"]
+  bring_back(tab)
+  expect score(tab) == "6 of 12 repairs complete"
+  expect gauges(tab) == ["14.66 kg of 23 kg", "$417.69 of $650.00"]
+  expect offered(tab) == ["Bring back Los Clásicos, with 0 repairs"]
 }
