@@ -97,3 +97,75 @@ test "an order that a new one replaced can be swapped back after a reload" {
   expect gauges(tab) == ["14.66 kg of 23 kg", "$417.69 of $650.00"]
   expect offered(tab) == ["Bring back Los Clásicos, with 0 repairs"]
 }
+
+type Step = start | add_car | pack | bring_back | undo | redo | reload
+
+// What README.md says that the browser holds, with each order as the text of its file.
+data Held { current: Text, kept: Text? }
+data Plain { now: Held, past: List<Held> = [], undone: List<Held> = [], has_saved: Bool = false }
+
+fn Plain.go_to(edit self, current: Text, take kept: Text?) {
+  @past.push(@now)
+  @undone.clear()
+  @now = Held { current, kept }
+  @has_saved = true
+}
+
+fn saved_order(tab: BrowserTab) -> Text {
+  json.encode(
+    tab.stored(:unsent, "order").map(text => json.decode<Order>(text)) else example.example_order()
+  )
+}
+
+fn take_step(tab: BrowserTab, edit plain: Plain, step: Step, number: Int) {
+  Held { current, kept } = copy plain.now
+  match step {
+    :start => {
+      start_order(tab, "Club {number}")
+      list = json.decode<Order>(current).wishlist
+      is_blank = list.cars.is_empty() and list.parts.is_empty()
+      is_kept = plain.has_saved and not (is_blank and kept is not none)
+      plain.go_to(saved_order(tab), if is_kept { current } else { kept })
+    }
+    :add_car => {
+      add_car(tab)
+      plain.go_to(saved_order(tab), kept)
+    }
+    :pack => if tab.is_visible("Pack these") {
+      tab.click("Pack these")
+      plain.go_to(saved_order(tab), kept)
+    }
+    :bring_back => if kept is some(other) {
+      bring_back(tab)
+      plain.go_to(other, current)
+    }
+    :undo => if plain.past.pop() is some(held) {
+      tab.click("Undo")
+      plain.undone.push(replace(edit plain.now, held))
+    }
+    :redo => if plain.undone.pop() is some(held) {
+      tab.click("Redo")
+      plain.past.push(replace(edit plain.now, held))
+    }
+    :reload => {
+      tab.reload()
+      (plain.past, plain.undone) = ([], [])
+    }
+  }
+}
+
+test "after any steps, the last order that was replaced is offered, and comes back as it was" (
+  steps: [Step; 8],
+) {
+  set_time_limit(3m)
+  tab = open_tab("/")
+  var plain = Plain { now: Held { current: saved_order(tab), kept: none } }
+  for number, step in steps[..] + [:reload, :bring_back] {
+    take_step(tab, edit plain, step, number)
+    expect saved_order(tab) == plain.now.current
+    expect offered(tab) == match plain.now.kept.map(text => json.decode<Order>(text)) {
+      some(kept) => ["Bring back {kept.trip.club}, with {kept.wishlist.repairs.size} repairs"]
+      none => []
+    }
+  }
+}
