@@ -44,6 +44,11 @@ The order is saved in the browser, where it outlasts a power cut. The last hundr
 - Two people of one name need different names here, such as "Raúl Díaz" and "Raúl Peña", or they share a slip. While the name in the car form matches a member who has other cars, the form says whose slip the car will go on, and names those cars.
 - Money is in dollars.
 
+**The last order that was replaced is kept.**
+- After **Start a new order** or **Replace mine**, the **More** menu offers to bring it back, even after a reload or a power cut. That swaps the two, so neither is lost. Undo reverses a replacement or a swap whole, including which order is kept.
+- The example isn't kept if nothing was ever saved. Nor does an order with no cars and no parts take the place of one that's kept, except in a swap.
+- The kept order never goes into a link or a file.
+
 **Lists have no limit.** On a desktop, a click takes about 0.1 s with 120 repairs, 0.5 s with 240 and 2.5 s with 480.
 
 ## What's proved, and what's tested
@@ -71,6 +76,9 @@ These are proved for every order, including one that's read from a link, a file 
 - The parts that are found for the warning are just those with a pack that no complete repair opens.
 - Every pack, and the fee, has someone to pay it, so dividing an amount never panics.
 
+*The kept order*
+- Replacing an order keeps it unchanged, unless the page says that it's the unsaved example, or it's blank and another is kept. In those cases the kept one stays as it was. A swap exchanges the two, and changes neither.
+
 *Forms*
 - Laying a form over the latest order keeps the latest if nothing in the form was changed, and all of the form if no other tab has changed that thing.
 
@@ -84,11 +92,12 @@ These are only tested.
 - How good a search is when it's cut short, and that the page says so. On twenty clubs of some 125 one-part repairs, it has to complete the most possible, and on generated ones to come within three of that. On three lists of 120 mixed repairs, whose best isn't known, it has to do as well as it does today.
 - That names match whatever their capitals, accents and extra spaces, that ñ tells members apart but not parts, and that mending them changes nothing else.
 - That when two tabs change different fields of one thing, both changes last. That's tried for every field of every form.
+- That the kept order comes back exactly after a reload, that the page knows when nothing was ever saved, and that a link or a file holds only the current order. The page is compared with a plain version of the rule, after generated steps that include Undo and reloads.
 - What the page shows and prints, its forms, Undo, sharing and two tabs at once.
-- Opening without a connection, and keeping a change when the browser is killed. Scripts in test/ drive Chromium at the built site.
+- Opening without a connection, and keeping a change and the replaced order when the browser is killed. Scripts in test/ drive Chromium at the built site.
 
 ## The code
 
-site/src/rules has the rules and their claims, with no vars or views. site/src/club.stet holds the order, site/src/views draws it, and site/src/forms edits it. The order is saved in the storage area `:unsent`. Earlier releases used `:local`, which is still read until the first change, so to go back to one of those, carry the order over as a file.
+site/src/rules has the rules and their claims, with no vars or views. site/src/club.stet holds the order, site/src/views draws it, and site/src/forms edits it. The order and the kept one are saved as one value in the storage area `:unsent`. The earliest releases used `:local`, which is still read until the first change, so to go back to one of those, carry the order over as a file. A release from before orders were kept drops the kept one at its first change, and takes Peña and Pena for one member.
 
 The page uses Stet's look, data_table, undo, uploads, icons, dialog, toasts, tabs, menus, tooltips, shortcuts and combobox. It leaves two that might have fitted. A repair's parts aren't a MultiSelect, since each needs a quantity, and a new one needs a price and a weight. A member's slip isn't a data_table, since it's a receipt, with a total and no columns to sort.

@@ -152,5 +152,18 @@ class Chromium:
         selector = f'[aria-label="{label}"]'
         self.evaluate(f"document.querySelector({json.dumps(selector)}).click()")
 
+    def choose(self, item):
+        """Picks an item of the More menu."""
+        self.click("More")
+        found = f"[...document.querySelectorAll('[role=menuitem]')].find(it => it.textContent == {json.dumps(item)})"
+        self.wait_for(f"Boolean({found})", True)
+        self.evaluate(f"{found}.click()")
+
+    def fill_next_blank(self, text):
+        found = "[...document.querySelectorAll('dialog input')].find(it => !it.value)"
+        self.wait_for(f"Boolean({found})", True)
+        self.evaluate(f"{found}.focus()")
+        self.call("Input.insertText", text=text)
+
     def wait_for_score(self, expected):
         self.wait_for("document.querySelector('.score')?.textContent", expected)

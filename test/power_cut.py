@@ -1,5 +1,5 @@
 #!/usr/bin/env python3
-"""A change outlasts a browser that's killed, as it is when the power goes."""
+"""A change, and the order that was replaced, outlast a browser that's killed, as it is when the power goes."""
 
 import sys
 import tempfile
@@ -25,3 +25,18 @@ with tempfile.TemporaryDirectory(ignore_cleanup_errors=True) as profile, serving
     with Chromium(profile) as browser:
         browser.visit(address)
         browser.wait_for_score("7 of 12 repairs complete")
+        browser.click("Pack Charge the battery for Lázaro")
+        time.sleep(8)
+        browser.choose("Start a new order")
+        for name in ["Los Clásicos", "Eva"]:
+            browser.fill_next_blank(name)
+        browser.evaluate("document.querySelector('dialog form').requestSubmit()")
+        browser.wait_for_score("0 of 0 repairs complete")
+        time.sleep(4)
+        browser.kill()
+
+    with Chromium(profile) as browser:
+        browser.visit(address)
+        browser.wait_for_score("0 of 0 repairs complete")
+        browser.choose("Bring back Amigos del Almendrón, with 12 repairs")
+        browser.wait_for_score("8 of 12 repairs complete")

@@ -6,21 +6,28 @@ import ./example
 import ./rules/edits { Edit }
 import ./rules/order { Order, Trip }
 import ./rules/outlook
+import ./rules/shelf { Shelf }
 import ./words
 import ./rules/suggest { Suggestion }
 import ./rules/wishlist { Car, CarId, Part, PartId, Repair, RepairId, Wishlist }
 
-var history = undo.History<Order>.new(max_steps: 100)
+// A step has the kept order too, or undoing a swap would lose one of the two.
+var history = undo.History<Shelf>.new(max_steps: 100)
 
 // Earlier releases saved the order here. It's only read, and stands in until the first change.
 live earlier = storage.slot("order", example.example_order())
 
 // The area :unsent outlasts a power cut, which :local may not. Once another tab has changed the
 // order, an undo here would erase its work.
-live saved =
-  storage.slot("order", @earlier.value, area: :unsent, on.outside_change: @history.clear())
+live saved = storage.slot(
+  "order",
+  Shelf { current: @earlier.value },
+  area: :unsent,
+  on.outside_change: @history.clear(),
+)
 
-pub live current = @saved.value
+pub live current = @saved.value.current
+pub live kept = @saved.value.kept
 pub live list = @current.wishlist
 pub live is_unreadable = @saved.is_unreadable or (@saved.found is none and @earlier.is_unreadable)
 pub live can_undo = @history.can_undo()
@@ -33,7 +40,7 @@ pub fn has_saved() -> Bool {
   @saved.found is not none or @earlier.found is not none
 }
 
-fn change<E>(make_change: pure fn(edit Order) fails E) fails E {
+fn change_shelf<E>(make_change: pure fn(edit Shelf) fails E) fails E {
   offer_undo.stop()
   before = @saved.change(it => {
     was = copy it
@@ -41,7 +48,11 @@ fn change<E>(make_change: pure fn(edit Order) fails E) fails E {
     was
   })
 
-  if before != @current { @history.record(before) }
+  if before != @saved.value { @history.record(before) }
+}
+
+fn change<E>(make_change: pure fn(edit Order) fails E) fails E {
+  change_shelf(it => make_change(edit it.current))
 }
 
 // For a change whose effect on the repairs may be out of sight, or may fall on someone else.
@@ -78,13 +89,13 @@ pub fn undo_change() {
 
 fn step_back() {
   @saved.read_again()
-  var restored = copy @current
+  var restored = copy @saved.value
   if @history.undo(edit restored) { @saved.set(restored) }
 }
 
 pub fn redo_change() {
   @saved.read_again()
-  var restored = copy @current
+  var restored = copy @saved.value
   if @history.redo(edit restored) { @saved.set(restored) }
 }
 
@@ -140,6 +151,12 @@ pub fn remove_repair(id: RepairId) {
 }
 
 pub fn start_over(fresh: Order, news: Str) {
-  change(it => it = fresh)
+  is_example = not has_saved()
+  change_shelf(it => it.replace(fresh, is_example))
   offer_undo(news)
+}
+
+pub fn bring_back() {
+  change_shelf(it => it.swap())
+  offer_undo("Brought back the order from {@current.trip.club}.")
 }

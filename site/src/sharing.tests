@@ -1,6 +1,7 @@
 import test_tabs { BrowserTab, TabStorageArea, becomes_true, css, open_tab }
 import ./reading { offered, score }
 import ./rules/fixtures { random_order, small_order }
+import ./rules/shelf { Shelf }
 
 with test_tabs
 
@@ -24,6 +25,7 @@ test "a link carries the order to another browser, and isn't opened again by a r
   set_time_limit(2m)
   tab = open_tab(sent_link())
   expect becomes_true(5s, () => score(tab) == "5 of 12 repairs complete")
+  expect offered(tab) == []
   tab.click("Pack New headlamps for Caridad")
   tab.reload()
   expect score(tab) == "7 of 12 repairs complete" and not tab.address().contains(marker)
@@ -79,4 +81,22 @@ test "a file doesn't replace work unasked, even if this tab hasn't heard of that
   expect tab.is_visible("Keep mine")
   tab.click("Keep mine")
   expect score(tab) == "0 of 3 repairs complete"
+}
+
+test "the kept order goes into neither a link nor a file" {
+  set_time_limit(2m)
+  shelf = Shelf { current: small_order(), kept: random_order(1, 5) }
+  var sent = List<(Text, Text)>()
+  for at, saved in [json.encode(shelf), json.encode(shelf.current)] {
+    tab = open_tab("/", browser: "sender {at}")
+    tab.store(:unsent, "order", saved)
+    expect offered(tab).size == 1 - at
+    tab.click("Share")
+    expect becomes_true(5s, () => tab.is_enabled("Copy the link"))
+    tab.click("Save as a file")
+    sent.push((tab.value("Link").cut('#').1 else "", tab.downloads()[0].text()))
+  }
+
+  expect sent[0] == sent[1] and sent[0].0.starts_with(marker)
+  expect sent[0].1 == json.encode(shelf.current)
 }

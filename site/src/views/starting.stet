@@ -1,4 +1,4 @@
-// The ways to begin again, with an empty suitcase or a new order.
+// The ways to begin again, with an empty suitcase, a new order or the one that was replaced.
 import icons { Icon }
 import widgets/menus { Menu, MenuItem }
 import ../club
@@ -17,6 +17,11 @@ pub view MoreMenu() {
       "Empty the suitcase"
     </MenuItem>
     <MenuItem on.click={@is_starting = true}>"Start a new order"</MenuItem>
+    if club.kept is some(kept) {
+      <MenuItem on.click={club.bring_back()}>
+        "Bring back {kept.trip.club}, with {kept.wishlist.repairs.size.with_noun("repair", "repairs")}"
+      </MenuItem>
+    }
   </Menu>
 }
 

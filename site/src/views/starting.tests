@@ -1,4 +1,5 @@
 import json
+import random
 import test_tabs { BrowserTab, css, open_blank_tab, open_tab, role }
 import ../reading { gauges, offered, score }
 import ../rules/fixtures { small_order }
@@ -98,6 +99,44 @@ test "an order that a new one replaced can be swapped back after a reload" {
   expect offered(tab) == ["Bring back Los Clásicos, with 0 repairs"]
 }
 
+test "a new order keeps the one that another tab saved unheard, or that an earlier release did" {
+  tab = open_tab("/")
+  tab.store(each(:unsent, :local), "order", json.encode(small_order()), is_heard: false)
+  start_order(tab, "Los Clásicos")
+  expect offered(tab) == ["Bring back Club, with 3 repairs"]
+}
+
+test "two tabs share the kept order" {
+  (first, second) = (open_tab("/"), open_tab("/"))
+  first.click("Pack Left headlamp for Odalys")
+  start_order(second, "Los Clásicos")
+  add_car(second)
+  bring_back(first)
+  expect score(second) == "6 of 12 repairs complete" and second.is_disabled("Undo")
+  expect offered(second) == ["Bring back Los Clásicos, with 0 repairs"]
+}
+
+test "a swap that can't be saved loses neither order" {
+  tab = open_tab("/")
+  tab.click("Pack Left headlamp for Odalys")
+  start_order(tab, "Los Clásicos")
+  tab.set_storage_full(true)
+  bring_back(tab)
+  tab.reload()
+  expect score(tab) == "0 of 0 repairs complete"
+  expect offered(tab) == ["Bring back Amigos del Almendrón, with 12 repairs"]
+}
+
+test "work that couldn't be saved isn't taken for the example" {
+  tab = open_tab("/")
+  tab.set_storage_full(true)
+  tab.click("Pack Left headlamp for Odalys")
+  tab.set_storage_full(false)
+  expect score(tab) == "6 of 12 repairs complete"
+  start_order(tab, "Los Clásicos")
+  expect offered(tab) == ["Bring back Amigos del Almendrón, with 12 repairs"]
+}
+
 type Step = start | add_car | pack | bring_back | undo | redo | reload
 
 // What README.md says that the browser holds, with each order as the text of its file.
@@ -140,7 +179,7 @@ fn take_step(tab: BrowserTab, edit plain: Plain, step: Step, number: Int) {
       plain.go_to(other, current)
     }
     :undo => if plain.past.pop() is some(held) {
-      tab.click("Undo")
+      tab.click(css(".tools [aria-label=Undo]"))
       plain.undone.push(replace(edit plain.now, held))
     }
     :redo => if plain.undone.pop() is some(held) {
@@ -154,10 +193,20 @@ fn take_step(tab: BrowserTab, edit plain: Plain, step: Step, number: Int) {
   }
 }
 
-test "after any steps, the last order that was replaced is offered, and comes back as it was" (
-  steps: [Step; 8],
-) {
+fn drawn_steps(seed: u32) -> List<Step> {
+  var rng = random.new(seed)
+  List.filled_by(12, _ => Step.all[rng.below(Step.all.size)])
+}
+
+// A run takes some seconds, so there are a few seeds in place of generated parameters.
+test "after any steps, the last order that was replaced is offered, and comes back as it was" {
   set_time_limit(3m)
+  chosen: List<List<Step>> = [
+    [:start, :start, :add_car, :start, :start, :undo, :undo, :redo],
+    [:pack, :start, :start, :bring_back, :undo, :reload, :bring_back, :undo, :redo],
+  ]
+  sessions = chosen + List.filled_by(6, seed => drawn_steps(u32(seed)))
+  steps = sessions[each(0..sessions.size)]
   tab = open_tab("/")
   var plain = Plain { now: Held { current: saved_order(tab), kept: none } }
   for number, step in steps[..] + [:reload, :bring_back] {
