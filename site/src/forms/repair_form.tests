@@ -112,3 +112,16 @@ test "a complete repair that drops a part doesn't leave it on a waiting member's
   tab.click("Undo")
   expect gauges(tab) == ["11.86 kg of 23 kg", "$369.69 of $650.00"] and tab.is_disabled("Undo")
 }
+
+test "Escape asks before it discards a repair that's been begun" {
+  tab = open_tab("/")
+  tab.click("Add a repair to Odalys's 1954 Chevrolet 3100")
+  tab.type("What needs doing", "Horn")
+  tab.press("escape")
+  tab.click("Keep editing")
+  expect tab.value("What needs doing") == "Horn"
+  tab.press("escape")
+  tab.click("Discard")
+  expect not tab.is_visible(role(:dialog))
+  expect score(tab) == "4 of 12 repairs complete"
+}
