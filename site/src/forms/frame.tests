@@ -1,5 +1,5 @@
 import json
-import test_tabs { BrowserTab, open_tab, role }
+import test_tabs { BrowserTab, css, open_tab, role }
 import ../rules/order { Order }
 
 with test_tabs
@@ -104,4 +104,77 @@ test "the browser asks before a reload loses a half-filled form, and only then" 
   if ending is "Save" | "Cancel" { tab.click(ending) }
   tab.reload()
   expect tab.browser_messages().has("Leave site?") == (ending == "half-filled")
+}
+
+// Makes the entry, and leaves no list open that would take the next Escape for itself.
+fn enter_and_leave(tab: BrowserTab, entry: Entry) {
+  enter(tab, entry)
+  tab.focus("Cancel")
+}
+
+test "after any entry, Escape asks, and declining leaves the form as it was" {
+  set_time_limit(3m)
+  form = each(Form.all)
+  for at, entry in entries(form) {
+    tab = open_form(form, browser: "entry {at}")
+    enter_and_leave(tab, entry)
+    before = tab.screen()
+    tab.press("escape")
+    tab.click("Keep editing")
+    expect tab.screen() == before
+    tab.press("escape")
+    tab.click("Discard")
+    expect not tab.is_visible(role(:dialog)) and tab.stored(:unsent, "order") is none
+    tab.close()
+  }
+}
+
+test "a pick from a list is an entry, though nothing was typed" {
+  (opener, field, option) = each(
+    ("Add a car", "Member", "Odalys"),
+    ("Add a repair to Odalys's 1954 Chevrolet 3100", "Part 1", "Fan belts"),
+  )
+  tab = open_tab("/")
+  tab.click(opener)
+  tab.press_in(field, "down")
+  tab.click(role(:option, option))
+  tab.press("escape")
+  tab.click("Keep editing")
+  expect tab.value(field) == option
+}
+
+test "what isn't a number yet is an entry too" {
+  tab = open_form(:part)
+  tab.type("Pack price ($)", "about 70")
+  tab.press("escape")
+  tab.click("Keep editing")
+  expect tab.value("Pack price ($)") == "about 70"
+}
+
+test "Cancel, and Escape on an untouched form, close it at once" {
+  form = each(Form.all)
+  tab = open_form(form)
+  if each(true, false) {
+    enter_and_leave(tab, entries(form)[0])
+    tab.click("Cancel")
+  } else {
+    tab.press("escape")
+  }
+
+  expect tab.count(css("dialog")) == 0
+}
+
+// A browser lets a page hold a dialog open against only one Escape in a row.
+test "no number of Escapes loses a form" {
+  set_time_limit(2m)
+  tab = open_form(:repair)
+  tab.type("Part 1", "Fan")
+  expect not tab.overflows_horizontally(css("html"))  // This moves the test to Chromium.
+  for _ in 0..7 { tab.press("escape") }
+  expect tab.value("Part 1") == "Fan" and not tab.is_visible("Keep editing")
+  tab.press("escape")
+  tab.click("Keep editing")
+  tab.type("Part 1", "Fan belts")
+  tab.click("Save")
+  expect tab.count(css(".need span", text: "1 × Fan belts")) == 3
 }
