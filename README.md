@@ -49,6 +49,8 @@ The order is saved in the browser, where it outlasts a power cut. The last hundr
 - The example isn't kept if nothing was ever saved. Nor does an order with no cars and no parts take the place of one that's kept, except in a swap.
 - The kept order never goes into a link or a file.
 
+**A half-filled form isn't lost at a stroke.** Once anything has been entered in a form, Escape asks before discarding it, as a reload does. Cancel, and Escape on an untouched form, close it at once.
+
 **Lists have no limit.** On a desktop, a click takes about 0.1 s with 120 repairs, 0.5 s with 240 and 2.5 s with 480.
 
 ## What's proved, and what's tested
@@ -100,4 +102,4 @@ These are only tested.
 
 site/src/rules has the rules and their claims, with no vars or views. site/src/club.stet holds the order, site/src/views draws it, and site/src/forms edits it. The order and the kept one are saved as one value in the storage area `:unsent`. The earliest releases used `:local`, which is still read until the first change, so to go back to one of those, carry the order over as a file. A release from before orders were kept drops the kept one at its first change, and takes Peña and Pena for one member.
 
-The page uses Stet's look, data_table, undo, uploads, icons, dialog, toasts, tabs, menus, tooltips, shortcuts and combobox. It leaves two that might have fitted. A repair's parts aren't a MultiSelect, since each needs a quantity, and a new one needs a price and a weight. A member's slip isn't a data_table, since it's a receipt, with a total and no columns to sort.
+The page uses Stet's look, data_table, undo, uploads, icons, dialog, toasts, tabs, menus, tooltips, shortcuts and combobox. It leaves three that might have fitted. A repair's parts aren't a MultiSelect, since each needs a quantity, and a new one needs a price and a weight. A member's slip isn't a data_table, since it's a receipt, with a total and no columns to sort. Escape's question is an AlertDialog of its own and not `dialog.confirm`, whose button clears a half-typed number, and which a repeated Escape doesn't close.

@@ -24,6 +24,7 @@ pub view CarForm(id: CarId? = none, on.close) {
   <FormDialog
     title={if id is none { "Add a car" } else { "Edit the car" }}
     remove_label={id.map(_ => "Remove car")}
+    is_changed={@car != @was}
     on.save={save()}
     on.remove={if id is some(known) { club.remove_car(known) }}
     on.close={on.close()}

@@ -20,6 +20,7 @@ test "an edit that's abandoned is forgotten" {
   tab.click("Edit Caridad's 1956 Ford Sunliner")
   tab.type("Year and model", "Lada")
   tab.press("escape")
+  tab.click("Discard")
   tab.click("Edit Caridad's 1956 Ford Sunliner")
   expect tab.value("Year and model") == "1956 Ford Sunliner"
 }

@@ -5,17 +5,21 @@ import widgets/dialog
 pub type Dollars = Decimal(2)
 pub type Price = Dollars where 0 <= it <= 100_000, "Enter from $0 to $100,000."
 
-// A click outside doesn't close it, and a reload asks first, so that a slip of the hand can't lose
-// a half-filled form.
+// A click outside doesn't close it, and Escape and a reload ask first, so that a slip of the hand
+// can't lose a half-filled form. It hears typing by itself. A form that can also be changed in
+// other ways, such as by a pick from a list, has to pass `is_changed`.
 pub view FormDialog(
   title: Str,
   remove_label: Str? = none,
+  is_changed: Bool = false,
   on.save,
   on.remove,
   on.close,
   children: view(),
 ) {
-  var is_begun = false
+  var has_input = false
+  var is_asking = false
+  live is_begun = @has_input or is_changed
 
   task keep_entries {
     run while @is_begun
@@ -23,8 +27,12 @@ pub view FormDialog(
     await router.ask_before_leaving("Leave without saving this form?")
   }
 
-  <dialog.AlertDialog class="editor" aria-label={title} on.close={on.close()}>
-    <form on.input={@is_begun = true} on.submit={on.save()}>
+  <dialog.AlertDialog
+    class="editor"
+    aria-label={title}
+    on.close={if @is_begun { @is_asking = true } else { on.close() }}
+  >
+    <form on.input={@has_input = true} on.submit={on.save()}>
       <h2>{title}</h2>
       children()
       <footer>
@@ -33,6 +41,28 @@ pub view FormDialog(
         }
         <button type="button" on.click={on.close()}>"Cancel"</button>
         <button class="primary">"Save"</button>
+      </footer>
+    </form>
+  </dialog.AlertDialog>
+  if @is_asking {
+    <AskToDiscard on.discard={on.close()} on.keep={@is_asking = false}/>
+  }
+}
+
+// This isn't dialog.confirm, for two reasons. Chromium passes an Escape that isn't prevented to
+// both dialogs, which asks again. And a click's handler would clear a field that isn't a number
+// yet, which a submit doesn't.
+view AskToDiscard(on.discard, on.keep) {
+  <dialog.AlertDialog
+    aria-label="Discard what you've entered?"
+    on.keydown.escape.prevent={on.keep()}
+    on.close={on.keep()}
+  >
+    <form on.submit={on.keep()}>
+      <h2>"Discard what you've entered?"</h2>
+      <footer>
+        <button autofocus>"Keep editing"</button>
+        <button type="button" class="danger" on.click={on.discard()}>"Discard"</button>
       </footer>
     </form>
   </dialog.AlertDialog>

@@ -147,7 +147,9 @@ test "what isn't a number yet is an entry too" {
   tab = open_form(:part)
   tab.type("Pack price ($)", "about 70")
   tab.press("escape")
-  tab.click("Keep editing")
+  way = each("click", "enter", "escape")
+  if way == "click" { tab.click("Keep editing") } else { tab.press(way) }
+  expect not tab.is_visible("Keep editing") and tab.is_focused("Pack price ($)")
   expect tab.value("Pack price ($)") == "about 70"
 }
 

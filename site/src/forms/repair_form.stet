@@ -17,7 +17,8 @@ pub view RepairForm(car: CarId, id: RepairId? = none, on.close) {
   var was = if id is some(known) { club.list.repairs[known] } else { blank_repair(car) }
   var title = @was.title
   var urgency = @was.urgency
-  var lines = first_lines(@was)
+  var lines_were = first_lines(@was)
+  var lines = @lines_were
   var problem: Text? = none
 
   fn save() {
@@ -43,6 +44,7 @@ pub view RepairForm(car: CarId, id: RepairId? = none, on.close) {
   <FormDialog
     title="A repair for the {club.list.cars[car].model}"
     remove_label={id.map(_ => "Remove repair")}
+    is_changed={@lines != @lines_were}
     on.save={save()}
     on.remove={if id is some(known) { club.remove_repair(known) }}
     on.close={on.close()}
