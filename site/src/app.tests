@@ -1,4 +1,4 @@
-import test_tabs { css, open_tab, role }
+import test_tabs { BrowserTab, css, open_tab, role }
 import ./reading { complete, gauges, score }
 
 with test_tabs
@@ -20,6 +20,20 @@ test "packing a repair adds what it quoted, and taking it out gives that back" {
   expect gauges(tab) == ["20.06 kg of 23 kg", "$534.69 of $650.00"]
   tab.click("Take out Replace the clutch for Odalys")
   expect gauges(tab) == ["11.86 kg of 23 kg", "$369.69 of $650.00"]
+}
+
+test "the first price includes the baggage fee and says so, and the next one doesn't" {
+  tab = open_tab("/")
+  tab.click("More")
+  tab.click("Empty the suitcase")
+  expect price_of(tab, "Replace the clutch") == ["+$230.00 with the baggage fee · +8.2 kg"]
+  tab.click("Pack Replace the clutch for Odalys")
+  expect gauges(tab) == ["11.7 kg of 23 kg", "$230.00 of $650.00"]
+  expect price_of(tab, "Left headlamp") == ["+$48.00 · +2.8 kg"]
+}
+
+fn price_of(tab: BrowserTab, title: Str) -> List<Text> {
+  tab.texts(css(`.repair:has([aria-label^="Pack ` + title + `"]) .quote`))
 }
 
 test "going over a limit is warned of before, and shown after" {
