@@ -34,6 +34,7 @@ The order is saved in the browser, where it outlasts a power cut. The last hundr
 
 **Suggestions stay within both limits.**
 - The empty case counts toward the weight, and the baggage fee toward the budget.
+- The price beside **Pack** is what the total will rise by. In an empty suitcase that includes the baggage fee, and it says so.
 - Packing by hand may go over a limit. The page and the printout then say so.
 - The search has a limit on its steps, which a list of about thirty waiting repairs can reach. The page then says that a better mix may exist, both for additions and for repacking from empty.
 
@@ -90,6 +91,7 @@ These are only tested.
 - Where the odd cents go, and that a slip has just one line for each share. Every slip is compared with a plain version of the bill, after generated steps. The page also draws a bill with the forms' largest price, weight and quantity.
 - Exactly which repair gets contested pieces. That's compared with a plain version of the suitcase, after generated steps.
 - That a suggestion is found whenever one exists, and is the best when it says so. It's compared with every possible choice on generated clubs of seven repairs, and with a worked-out best on clubs of about thirty one-part repairs.
+- That the price beside **Pack** is what the bill rises by, on generated clubs.
 - That a repacking is offered just when it does better, or the suitcase is over a limit.
 - How good a search is when it's cut short, and that the page says so. On twenty clubs of some 125 one-part repairs, it has to complete the most possible, and on generated ones to come within three of that. On three lists of 120 mixed repairs, whose best isn't known, it has to do as well as it does today.
 - That names match whatever their capitals, accents and extra spaces, that ñ tells members apart but not parts, and that mending them changes nothing else.

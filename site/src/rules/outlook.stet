@@ -27,14 +27,15 @@ pub fn unused_parts(order: Order) -> List<PartId> {
   order.wishlist.parts.keys().filter(part => order.unused_packs(part) > 0)
 }
 
-// What packing for a repair would add to the suitcase.
-pub data Quote { cents: Int, grams: Int, is_too_heavy: Bool, is_too_dear: Bool }
+// What packing for a repair would add to the totals. The first pack brings the baggage fee.
+pub data Quote { cents: Int, has_fee: Bool, grams: Int, is_too_heavy: Bool, is_too_dear: Bool }
 
 pub fn quote(order: Order, repair: RepairId) -> Quote {
   var after = copy order
   after.pack_for([repair])
   Quote {
-    cents: totals.parts_cents(after) - totals.parts_cents(order),
+    cents: totals.spent(after) - totals.spent(order),
+    has_fee: totals.fee(after) > totals.fee(order),
     grams: totals.grams(after) - totals.grams(order),
     is_too_heavy: totals.grams(after) > order.trip.max_grams,
     is_too_dear: totals.spent(after) > order.trip.budget,

@@ -11,6 +11,7 @@ test "a quote is what the totals rise by" (seed: u32, is_empty: Bool, fee: Cents
     after.pack_for([repair])
     quoted = quote(before, repair)
     expect quoted.cents == billed(after) - billed(before)
+    expect quoted.has_fee == (fee > 0 and before.packs.all((_, count) => count == 0))
     expect quoted.grams == totals.grams(after) - totals.grams(before)
   }
 }

@@ -133,7 +133,9 @@ view WhenWaiting(id: RepairId, name: Str) {
   live quote = outlook.quote(club.current, id)
 
   <small class="quote">
-    "+{money(@quote.cents)} · +{weight(@quote.grams)}"
+    "+{money(@quote.cents)}"
+    if @quote.has_fee { " with the baggage fee" }
+    " · +{weight(@quote.grams)}"
     if @quote.is_too_heavy { <span class="danger">" · too heavy"</span> }
     if @quote.is_too_dear { <span class="danger">" · over budget"</span> }
   </small>
