@@ -17,6 +17,7 @@ test "a smaller, cheaper pack changes the totals, and no longer does for two car
   tab.click("Save")
   expect gauges(tab) == ["11.06 kg of 23 kg", "$336.89 of $650.00"]
   expect score(tab) == "3 of 12 repairs complete"
+  expect tab.is_visible("No longer complete: Yusniel's “Tune-up”.")
 }
 
 test "a part can't take another's name" {
