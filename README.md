@@ -25,6 +25,7 @@ The order is saved in the browser, where it outlasts a power cut. The last hundr
 **A repair is complete only when all its pieces are packed and promised to it.**
 - A repair is promised all that it needs, or nothing. Spare pieces go to the most urgent repair that they can finish, and in a tie to the one listed first.
 - A promise stands when a more urgent repair turns up, unless someone presses **Reassign pieces**. When a pack comes out, the more urgent repairs keep theirs.
+- Saving a part or a repair, adding or taking out a pack, and reassigning pieces each tell which repairs became complete, and which stopped being so.
 - No more packs go in than the listed repairs could use. To bring extras, list them as a repair.
 
 **A repair takes its leftovers with it.**

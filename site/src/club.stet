@@ -40,7 +40,8 @@ pub fn has_saved() -> Bool {
   @saved.found is not none or @earlier.found is not none
 }
 
-fn change_shelf<E>(make_change: pure fn(edit Shelf) fails E) fails E {
+// Returns the order that was changed, which may be newer than the one that this tab was showing.
+fn change_shelf<E>(make_change: pure fn(edit Shelf) fails E) -> ignorable Order fails E {
   offer_undo.stop()
   before = @saved.change(it => {
     was = copy it
@@ -49,16 +50,15 @@ fn change_shelf<E>(make_change: pure fn(edit Shelf) fails E) fails E {
   })
 
   if before != @saved.value { @history.record(before) }
+  before.current
 }
 
-fn change<E>(make_change: pure fn(edit Order) fails E) fails E {
+fn change<E>(make_change: pure fn(edit Order) fails E) -> ignorable Order fails E {
   change_shelf(it => make_change(edit it.current))
 }
 
 // For a change whose effect on the repairs may be out of sight, or may fall on someone else.
-fn change_and_tell(make_change: pure fn(edit Order)) {
-  before = copy @current
-  change(it => make_change(edit it))
+fn tell_effects(before: Order) {
   tell("Now complete", outlook.gained(before, @current))
   tell("No longer complete", outlook.gained(@current, before))
 }
@@ -67,7 +67,7 @@ fn tell(news: Str, repairs: [RepairId]) {
   if not repairs.is_empty() { toasts.show("{news}: {words.repairs(@list, repairs)}.") }
 }
 
-fn change_list<E>(make_change: pure fn(edit Wishlist) fails E) fails E {
+fn change_list<E>(make_change: pure fn(edit Wishlist) fails E) -> ignorable Order fails E {
   change(it => {
     var revised = copy it.wishlist
     make_change(edit revised)
@@ -100,13 +100,13 @@ pub fn redo_change() {
 }
 
 pub fn edit_trip(typed: Edit<Trip>) { change(it => it.trip = edits.trip(typed, it.trip)) }
-pub fn add_pack(part: PartId) { change_and_tell(it => it.add_pack(part)) }
-pub fn remove_pack(part: PartId) { change_and_tell(it => it.remove_pack(part)) }
+pub fn add_pack(part: PartId) { tell_effects(change(it => it.add_pack(part))) }
+pub fn remove_pack(part: PartId) { tell_effects(change(it => it.remove_pack(part))) }
 pub fn take_out_unused() { change(it => it.take_out_unused()) }
 pub fn empty_suitcase() { change(it => it = Order(it.trip, it.wishlist)) }
 pub fn pack_for(repair: RepairId) { change(it => it.pack_for([repair])) }
 pub fn take_out(repair: RepairId) { change(it => it.take_out(repair)) }
-pub fn put_first(repair: RepairId) { change_and_tell(it => it.put_first(repair)) }
+pub fn put_first(repair: RepairId) { tell_effects(change(it => it.put_first(repair))) }
 
 // A suggestion is only good for the order that it was made for, which another tab may have changed.
 pub fn accept(suggestion: Suggestion) {
@@ -127,7 +127,8 @@ pub fn remove_car(id: CarId) {
 }
 
 pub fn put_part(id: PartId, typed: Edit<Part>) {
-  change_list(it => it.put_part(id, edits.part(typed, it.parts.get(id) else typed.was)))
+  before = change_list(it => it.put_part(id, edits.part(typed, it.parts.get(id) else typed.was)))
+  tell_effects(before)
 }
 
 pub fn remove_part(id: PartId) {
@@ -139,10 +140,12 @@ pub fn remove_part(id: PartId) {
 }
 
 pub fn put_repair(id: RepairId, typed: Edit<Repair>, new_parts: Map<PartId, Part>) {
-  change_list(it => {
+  before = change_list(it => {
     for part_id, part in new_parts { it.put_part(part_id, part) }
     it.put_repair(id, edits.repair(typed, it.repairs.get(id) else typed.was))
   })
+
+  tell_effects(before)
 }
 
 pub fn remove_repair(id: RepairId) {

@@ -64,7 +64,11 @@ pub fn stays_off_road(order: Order, car: CarId) -> Bool {
 
 // The repairs that are complete in `after` but not in `before`, most urgent first.
 pub fn gained(before: Order, after: Order) -> List<RepairId> {
-  before.waiting().filter(repair => after.complete.has(repair))
+  claim every repair: RepairId {
+    result.has(repair) == (after.complete.has(repair) and not before.complete.has(repair))
+  }
+
+  after.wishlist.by_urgency().filter(it => after.complete.has(it) and not before.complete.has(it))
 }
 
 // How many cars draw on this part's multipacks. A part that's sold singly isn't shared.
