@@ -68,7 +68,10 @@ pub fn gained(before: Order, after: Order) -> List<RepairId> {
     result.has(repair) == (after.complete.has(repair) and not before.complete.has(repair))
   }
 
-  after.wishlist.by_urgency().filter(it => after.complete.has(it) and not before.complete.has(it))
+  listed = after.wishlist.by_urgency()
+  prove every repair in after.complete { after.wishlist.repairs.keys().has(repair) }
+  prove every repair in after.complete { listed.has(repair) }
+  listed.filter(repair => after.complete.has(repair) and not before.complete.has(repair))
 }
 
 // How many cars draw on this part's multipacks. A part that's sold singly isn't shared.
