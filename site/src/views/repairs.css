@@ -47,6 +47,7 @@ h4 { margin: 0; font: 600 1rem var(--font-sans) }
 .repair h4, .repair > footer > :first-child { margin-inline-end: auto }
 .repair > header button { margin-inline: -0.25rem -0.35rem }
 .badge { flex: none }
+.quote { flex: 1 1 8rem }
 small { color: var(--muted-foreground) }
 
 ul { display: grid; gap: 0.15rem; margin: 0; padding: 0 }

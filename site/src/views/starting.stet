@@ -19,7 +19,9 @@ pub view MoreMenu() {
     <MenuItem on.click={@is_starting = true}>"Start a new order"</MenuItem>
     if club.kept is some(kept) {
       <MenuItem on.click={club.bring_back()}>
-        "Bring back {kept.trip.club}, with {kept.wishlist.repairs.size.with_noun("repair", "repairs")}"
+        <span class="kept">
+          "Bring back {kept.trip.club}, with {kept.wishlist.repairs.size.with_noun("repair", "repairs")}"
+        </span>
       </MenuItem>
     }
   </Menu>

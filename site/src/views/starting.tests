@@ -106,6 +106,15 @@ test "a new order keeps the one that another tab saved unheard, or that an earli
   expect offered(tab) == ["Bring back Club, with 3 repairs"]
 }
 
+test "a long club name fits in the menu on a small phone" {
+  tab = open_tab("/")
+  tab.resize(340, 700)
+  start_order(tab, "Asociación de Amigos del Almendrón de La Habana y Matanzas")
+  start_order(tab, "Los Clásicos")
+  tab.click("More")
+  expect tab.count(css(".kept")) == 1 and not tab.overflows_horizontally(role(:menu))
+}
+
 test "two tabs share the kept order" {
   (first, second) = (open_tab("/"), open_tab("/"))
   first.click("Pack Left headlamp for Odalys")
