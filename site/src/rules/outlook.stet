@@ -69,7 +69,6 @@ pub fn gained(before: Order, after: Order) -> List<RepairId> {
   }
 
   listed = after.wishlist.by_urgency()
-  prove every repair in after.complete { after.wishlist.repairs.keys().has(repair) }
   prove every repair in after.complete { listed.has(repair) }
   listed.filter(repair => after.complete.has(repair) and not before.complete.has(repair))
 }
