@@ -30,7 +30,7 @@ The order is saved in the browser, where it outlasts a power cut. The last hundr
 
 **A repair takes its leftovers with it.**
 - When a complete repair is removed, alone or with its car, or is edited to take less and stays complete, its freed pieces first go to any waiting repairs that they finish. Then the packs that the change has left finishing nothing come out. One Undo reverses it all.
-- Packs that already finished nothing stay, since someone chose them. So do the packs of a repair that an edit makes incomplete. Either kind still comes out once no listed repair could use it.
+- Packs that already finished nothing stay, since someone chose them. So do the packs of a repair that an edit makes incomplete, and those that a change of pack size leaves over. Any pack still comes out once no listed repair could use it.
 - Whenever any pack finishes nothing, **Buy and pay** and the printout name its part above the buying list.
 
 **Suggestions stay within both limits.**
@@ -67,7 +67,7 @@ These are proved for every order, including one that's read from a link, a file 
 - **Reassign pieces** completes a repair whose pieces are all packed. Another loses out only if one of its parts won't go round that repair and the complete ones that are at least as urgent as itself.
 - After an edit, such as a corrected price, a complete repair stays complete, unless it was removed, it now needs more, or one of its parts now comes in smaller packs.
 - Removing a repair or a car costs no other repair its pieces, and leaves no more packs of any part that finish nothing. Nor does an edit leave more, unless it makes a repair incomplete or changes the size of that part's packs.
-- An edit or a removal takes out no pack that would have finished a waiting repair. A pack that's still wanted comes out only if a complete repair has freed that part, and then as many packs of it finish nothing as did before.
+- An edit or a removal takes out no pack that would have finished a waiting repair. A pack that's still wanted comes out only if a complete repair that took that part was removed, or takes less of it and stays complete. Then as many packs of it finish nothing as did before.
 
 *Suggestions*
 - The order that a suggestion leads to is within the weight limit and the budget. That holds because the search's answer is checked on every call, which panics if it doesn't fit.
@@ -90,7 +90,7 @@ The proofs cover the calls in site/src/rules that return. Apart from dividing an
 
 These are only tested.
 - Where the odd cents go, and that a slip has just one line for each share. Every slip is compared with a plain version of the bill, after generated steps. The page also draws a bill with the forms' largest price, weight and quantity.
-- Exactly which repair gets contested pieces. That's compared with a plain version of the suitcase, after generated steps.
+- Exactly which repair gets contested pieces, including those that a removal frees. That's compared with a plain version of the suitcase, after generated steps.
 - That a suggestion is found whenever one exists, and is the best when it says so. It's compared with every possible choice on generated clubs of seven repairs, and with a worked-out best on clubs of about thirty one-part repairs.
 - That the price beside **Pack** is what the bill rises by, on generated clubs.
 - That a repacking is offered just when it does better, or the suitcase is over a limit.

@@ -385,9 +385,12 @@ pub fn Order.revise(edit self, take list: Wishlist) {
   // A pack that's still wanted comes out only as a leftover, so those that were chosen stay.
   claim every part: PartId {
     is_trimmed(list, old @packs, @packs, part)
-      or (is_freed(old self, self, part)
-        and @packs_of(part) < old @packs_of(part)
-        and @unopened(part) == old @unopened(part))
+      or (@packs_of(part) < old @packs_of(part)
+        and @unopened(part) == old @unopened(part)
+        and any repair in old @complete {
+          list.need(repair, part) < (old @wishlist).need(repair, part)
+            and @complete.has(repair) == list.repairs.has(repair)
+        })
   }
 
   // No pack comes out that would have finished a waiting repair.
