@@ -425,6 +425,11 @@ pub fn Order.revise(edit self, take list: Wishlist) {
     the_steady_have_enough(self, list, steady, repair)
   }
 
+  // With this step, the claim about removals is proved without a long search.
+  prove every repair, _ in list.repairs {
+    if list.is_cut_from(@wishlist) { asks_no_more(@wishlist, list, repair) }
+  }
+
   var revised = rebuild(@trip, list, @packs, queue)
   prove every repair, _ in revised.wishlist.repairs {
     revised.complete.has(repair)
