@@ -16,7 +16,7 @@ The first visit shows a made-up club. Try it, and then choose **Start your own o
 - **Repairs.** Add each member's car and its repairs, with their parts and urgency. Pick a part that's already listed to share its packs. Pack a repair at a time, or take the suggestion, which aims for the most repairs or for the most urgent ones. If it finds that starting from empty would do better, the page offers that too.
 - **Parts.** Put packs in or take them out one at a time, and correct prices and weights.
 - **Buy and pay.** Print the traveler's buying list, and a slip for each member.
-- **Share.** Send the order as a link or a file. That's a copy, and copies aren't merged, so members take turns.
+- **Share.** Send the order as a link or a file. Members list their repairs in their own copies and send those back. Open each one, choose **Merge**, and tick what to take from it.
 
 The order is saved in the browser, where it outlasts a power cut. The last hundred changes can be undone until the page is reloaded or another tab changes it. If two tabs edit the same thing, each saves only the fields that were changed in it, and where both changed one field, the later save stands. After one visit, the page opens without a connection.
 
@@ -46,12 +46,26 @@ The order is saved in the browser, where it outlasts a power cut. The last hundr
 - Two people of one name need different names here, such as "Raúl Díaz" and "Raúl Peña", or they share a slip. While the name in the car form matches a member who has other cars, the form says whose slip the car will go on, and names those cars.
 - Money is in dollars.
 
+**A merge takes only what's ticked.**
+- It shows a line for each car or repair that the copy adds, changes or lacks, grouped by member, and one for each of your parts that differs. A car that changed hands goes under the copy's owner, with its repairs.
+- **The page can't know which copy is newer,** so nothing is ticked at first. A repair that the copy lacks may be one that its member removed, or one that you've added since.
+- A ticked line makes that thing agree with the copy. A removed car takes its repairs with it. A ticked repair brings its car and its parts if you lack them. No other part comes in, none is removed, and yours keep their figures unless their own lines are ticked. Quantities are in pieces.
+- New things are listed after yours, in the copy's order. A part's name that would clash is numbered, as in "Plugs (2)". The trip, the limits, the suitcase and the kept order stay yours.
+- The whole merge is one edit, under the rules above, and one Undo reverses it. A complete repair stays complete, unless a ticked line removes it, makes it need more, or shrinks one of its parts' packs.
+- Before you confirm, the page shows which repairs become complete or stop being so, the new weight and total, any limit that's exceeded, and each portion that changes. Confirming gives exactly that.
+- If another tab changes the order meanwhile, the page says so, and shows the new result before anything is merged. A line whose tick would undo that tab's work is unticked.
+
+**Merging a copy again never adds anything twice.**
+- A car, repair or part that both copies got from one order, or from an earlier merge, is the same even if it was renamed. The example counts as one order, in every browser.
+- Of the rest, parts match by name, cars by member and model, and repairs by car and title. Models and titles match as parts' names do, and twins pair off in listed order. A confirmed merge remembers all that it matched, ticked or not, and that goes with the order into its links and files.
+- A member who matches one of yours keeps your spelling, which isn't shown as a difference. Another spelling of a model, a title or a part's name is shown.
+
 **The last order that was replaced is kept.**
 - After **Start a new order** or **Replace mine**, the **More** menu offers to bring it back, even after a reload or a power cut. That swaps the two, so neither is lost. Undo reverses a replacement or a swap whole, including which order is kept.
 - The example isn't kept if nothing was ever saved. Nor does an order with no cars and no parts take the place of one that's kept, except in a swap.
 - The kept order never goes into a link or a file.
 
-**A half-filled form isn't lost at a stroke.** Once anything has been entered in a form, Escape asks before discarding it, as a reload does. Cancel, and Escape on an untouched form, close it at once.
+**A half-filled form isn't lost at a stroke.** Once anything has been entered in a form, or while anything is ticked in a merge, Escape asks before discarding it, as a reload does. Cancel, and Escape on an untouched form, close it at once.
 
 **Lists have no limit.** On a desktop, a click takes about 0.1 s with 120 repairs, 0.5 s with 240 and 2.5 s with 480.
 
