@@ -30,7 +30,7 @@ The order is saved in the browser, where it outlasts a power cut. The last hundr
 
 **A repair takes its leftovers with it.**
 - When a complete repair is removed, alone or with its car, or is edited to take less and stays complete, its freed pieces first go to any waiting repairs that they finish. Then the packs that the change has left finishing nothing come out. One Undo reverses it all.
-- Packs that already finished nothing stay, since someone chose them. So do the packs of a repair that an edit makes incomplete, and those that a change of pack size leaves over. Any pack still comes out once no listed repair could use it.
+- Packs that already finished nothing stay, since someone chose them. So do the packs of a repair that an edit makes incomplete, and those that a change of pack size leaves over, even if the same edit removes another repair that took that part. Any pack still comes out once no listed repair could use it.
 - Whenever any pack finishes nothing, **Buy and pay** and the printout name its part above the buying list.
 
 **Suggestions stay within both limits.**

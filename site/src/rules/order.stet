@@ -386,11 +386,18 @@ pub fn Order.revise(edit self, take list: Wishlist) {
   claim every part: PartId {
     is_trimmed(list, old @packs, @packs, part)
       or (@packs_of(part) < old @packs_of(part)
-        and @unopened(part) == old @unopened(part)
+        and @unopened(part) >= old @unopened(part)
+        and (@unopened(part) == old @unopened(part) or is_shaken(old self, self, part))
         and any repair in old @complete {
           list.need(repair, part) < (old @wishlist).need(repair, part)
             and @complete.has(repair) == list.repairs.has(repair)
         })
+  }
+
+  // Nor do the pieces of a repair that the edit has made incomplete.
+  claim every part: PartId {
+    is_trimmed(list, old @packs, @packs, part)
+      or left_over(list, @packs, @complete, part) >= stranded_pieces(old self, self, part)
   }
 
   // No pack comes out that would have finished a waiting repair.
@@ -450,12 +457,13 @@ pub fn Order.revise(edit self, take list: Wishlist) {
   self = revised
 }
 
-// Of each part that a repair has freed, leaves no more packs finishing nothing than did before.
+// Of each part that a repair has freed, takes out the packs that finish nothing because of that.
 fn Order.take_out_leftovers(edit self, before: Order) {
   claim @trip == old @trip and identical(@wishlist, old @wishlist) and @complete == old @complete
   claim every part: PartId {
-    if is_freed(before, self, part) and old @unopened(part) > before.unopened(part) {
-      @packs_of(part) < old @packs_of(part) and @unopened(part) == before.unopened(part)
+    spec allowed = staying(before, old self, part)
+    if is_freed(before, self, part) and old @unopened(part) > allowed {
+      @packs_of(part) < old @packs_of(part) and @unopened(part) == allowed
     } else {
       @packs_of(part) == old @packs_of(part) and @unopened(part) == old @unopened(part)
     }
@@ -465,18 +473,67 @@ fn Order.take_out_leftovers(edit self, before: Order) {
   for part, _ in @wishlist.parts {
     invariant every id: PartId {
       if @wishlist.parts.has(id) and not _rest.has(id) and is_freed(before, self, id) {
-        packs.get(id) == @packs_of(id) - max(0, @unopened(id) - before.unopened(id))
+        packs.get(id) == @packs_of(id) - max(0, @unopened(id) - staying(before, self, id))
       } else {
         packs.get(id) == @packs.get(id)
       }
     }
 
     if is_freed(before, self, part) {
-      packs[part] = @packs_of(part) - max(0, @unused_packs(part) - before.unused_packs(part))
+      leftovers = max(0, @unused_packs(part) - packs_that_stay(before, self, part))
+      packs[part] = @packs_of(part) - leftovers
     }
   }
 
   @packs = packs
+}
+
+// How many packs may be left finishing nothing: those that already did or that a change of size
+// leaves over, and those of the repairs that the edit has made incomplete.
+fn packs_that_stay(before: Order, after: Order, part: PartId) -> Int {
+  proved require after.wishlist.parts.has(part)
+  claim result == staying(before, after, part)
+
+  size = after.wishlist.parts[part].pack_size
+  held = after.wishlist.total_need(after.complete, part)
+  lost = before.complete.sum(repair => {
+    is_lost = after.wishlist.repairs.has(repair) and not after.complete.has(repair)
+    if is_lost { before.wishlist.need(repair, part) } else { 0 }
+  })
+
+  resized = before.packs_of(part) - before.wishlist.total_need(before.complete, part).ceil_div(size)
+  max(before.unused_packs(part), resized) + (held + lost).ceil_div(size) - held.ceil_div(size)
+}
+
+spec fn staying(before: Order, after: Order, part: PartId) -> Int {
+  claim result >= before.unopened(part)
+  claim is_shaken(before, after, part) or result == before.unopened(part)
+
+  sold = after.wishlist.parts.get(part) else return before.unopened(part)
+  held = after.complete.sum(repair => after.wishlist.need(repair, part))
+  held_before = before.complete.sum(repair => before.wishlist.need(repair, part))
+  max(before.unopened(part), before.packs_of(part) - held_before.ceil_div(sold.pack_size))
+    + (held + stranded_pieces(before, after, part)).ceil_div(sold.pack_size)
+    - held.ceil_div(sold.pack_size)
+}
+
+// The pieces that were promised to the repairs which are still listed, but no longer complete.
+spec fn stranded_pieces(before: Order, after: Order, part: PartId) -> Int {
+  before.complete.sum(repair => {
+    is_lost = after.wishlist.repairs.has(repair) and not after.complete.has(repair)
+    if is_lost { before.wishlist.need(repair, part) } else { 0 }
+  })
+}
+
+// Whether the part's packs have changed size, or a listed repair that took it has become
+// incomplete.
+spec fn is_shaken(before: Order, after: Order, part: PartId) -> Bool {
+  before.wishlist.parts.get(part)?.pack_size != after.wishlist.parts.get(part)?.pack_size
+    or any repair in before.complete {
+      before.wishlist.need(repair, part) > 0
+        and after.wishlist.repairs.has(repair)
+        and not after.complete.has(repair)
+    }
 }
 
 // Whether a complete repair that took this part was removed, or takes less and is still complete.
