@@ -30,12 +30,21 @@ pub data Part { name: Text, pack_size: Pieces, cents: Cents, grams: Grams, shop:
 
 pub data Repair { car: CarId, title: Text, urgency: Urgency, needs: Map<PartId, Pieces> }
 
+// Two members who each list the same thing give it different ids. These lead from the id that it
+// has in another copy to the one that it has here, once a merge has matched the two.
+pub data Aliases {
+  cars: Map<CarId, CarId> = Map(),
+  parts: Map<PartId, PartId> = Map(),
+  repairs: Map<RepairId, RepairId> = Map(),
+}
+
 pub type Refusal = unknown_car | unknown_part | no_parts | part_in_use | name_taken
 
 pub type Wishlist {
   pub readonly cars: Map<CarId, Car>,
   pub readonly parts: Map<PartId, Part>,
   pub readonly repairs: Map<RepairId, Repair>,
+  pub aliases: Aliases = Aliases {},
 }
   claim every _, repair in @repairs { @cars.has(repair.car) }
   // A repair with no parts would count as complete in an empty suitcase.
@@ -65,6 +74,8 @@ pub data SavedWishlist {
   cars: Map<CarId, Car>,
   parts: Map<PartId, Part>,
   repairs: Map<RepairId, Repair>,
+  // An order that has none is saved just as it was before there were merges.
+  aliases: Aliases? = none,
 }
 
 pub Wishlist is Json
@@ -72,11 +83,13 @@ pub Wishlist is Json
 // Names that clash are mended as a list is read, since refusing it would lose the club's order.
 pub Wishlist is StandIn {
   fn stand_in(self) -> SavedWishlist {
-    SavedWishlist { cars: @cars, parts: @parts, repairs: @repairs }
+    aliases = if @aliases == (Aliases {}) { none } else { some(@aliases) }
+    SavedWishlist { cars: @cars, parts: @parts, repairs: @repairs, aliases }
   }
 
   fn from_stand_in(take saved: SavedWishlist) -> Wishlist? {
     var list = Wishlist { cars: Map(), parts: told_apart(saved.parts), repairs: Map() }
+    if saved.aliases is some(aliases) { list.aliases = aliases }
     for id, car in saved.cars { list.put_car(id, car) }
     for id, repair in saved.repairs {
       list.put_repair(id, repair) catch _ { return none }
@@ -94,12 +107,7 @@ fn told_apart(parts: Map<PartId, Part>) -> Map<PartId, Part> {
   for id, part in parts {
     invariant have_own_names(named) and every _, it in named { taken.has(name_key(it.name)) }
 
-    var name = copy part.name, number = 1
-    while taken.has(name_key(name)) {
-      number += 1
-      name = "{part.name} ({number})"
-    }
-
+    name = untaken(part.name, taken)
     taken.add(name_key(name))
     named[id] = Part { ..part, name }
   }
@@ -107,14 +115,30 @@ fn told_apart(parts: Map<PartId, Part>) -> Map<PartId, Part> {
   named
 }
 
+// The name, with a number if its key is one of those that are taken.
+fn untaken(name: Text, taken: Set<Text>) -> Text {
+  claim not taken.has(name_key(result))
+  claim taken.has(name_key(name)) or result == name
+
+  var free = copy name, number = 1
+  while taken.has(name_key(free)) {
+    invariant taken.has(name_key(name)) or free == name
+
+    number += 1
+    free = "{name} ({number})"
+  }
+
+  free
+}
+
 pub fn Wishlist.new() -> Wishlist { Wishlist { cars: Map(), parts: Map(), repairs: Map() } }
 
 // People type the same name with and without its capitals and accents, and with spaces or marks
 // that don't show.
-fn name_key(name: Str) -> Text { unicode.words(text_search.fold(shown(name))).join(" ") }
+pub fn name_key(name: Str) -> Text { unicode.words(text_search.fold(shown(name))).join(" ") }
 
 // The same for a member's name, in which ñ is a letter of its own: Peña isn't Pena.
-fn member_key(name: Str) -> Text {
+pub fn member_key(name: Str) -> Text {
   spelled = shown(name).replace("Ñ", "ñ").replace("N\u{303}", "ñ").replace("n\u{303}", "ñ")
   folded = spelled.split_text("ñ").list().map(piece => text_search.fold(piece)).join("ñ")
   unicode.words(folded).join(" ")
@@ -148,6 +172,12 @@ pub fn Wishlist.car_of(self, repair: RepairId) -> read Car { @cars[@repairs[repa
 pub fn Wishlist.cars_of(self, name: Str) -> List<CarId> {
   key = member_key(name)
   @cars.keys().filter(id => member_key(@cars[id].owner) == key)
+}
+
+// How this list spells a member's name. A name that's new to it stays as it is.
+pub fn Wishlist.spelling_of(self, name: Text) -> Text {
+  key = member_key(name)
+  @members().first_where(member => member_key(member) == key) else name
 }
 
 pub fn Wishlist.part_named(self, name: Str) -> PartId? {

@@ -68,6 +68,19 @@ test "saved text with a repair for an unknown car isn't read" {
   expect read_edited(`"car":1`, `"car":9`) is none
 }
 
+test "the ids that things have in other copies are saved, and an older list has none" {
+  var list = small_wishlist()
+  before = json.encode(list)
+  expect not before.contains("aliases") and json.try_decode<Wishlist>(before) == list
+  list.aliases = Aliases {
+    cars: Map.of_pairs([(CarId(7), ford)]),
+    parts: Map.of_pairs([(PartId(8), pump)]),
+    repairs: Map.of_pairs([(RepairId(9), ford_tune_up)]),
+  }
+
+  expect json.decode<Wishlist>(json.encode(list)).aliases == list.aliases
+}
+
 const spellings: List<Text> = ["Ana", "ana", "Aná (2)", "ANA (3)", "Eva", "Ana  (2)"]
 type Spelling = Int where 0 <= it < 6
 
