@@ -258,6 +258,11 @@ pub fn Wishlist.put_car(edit self, id: CarId, take car: Car) {
   @cars[id] = car
 }
 
+// As put_car, but it never respells a member who's listed.
+pub fn Wishlist.take_car(edit self, id: CarId, car: Car) {
+  @cars[id] = Car { ..car, owner: @spelling_of(car.owner) }
+}
+
 pub fn Wishlist.put_part(edit self, id: PartId, take part: Part) {
   claim fails == any other, listed in old @parts {
     other != id and name_key(listed.name) == name_key(part.name)
@@ -271,6 +276,41 @@ pub fn Wishlist.put_part(edit self, id: PartId, take part: Part) {
   }
 
   @parts[id] = part
+}
+
+// Adds or replaces these parts all at once, so that two can swap names. One whose name would clash
+// is numbered.
+pub fn Wishlist.take_parts(edit self, parts: Map<PartId, Part>) {
+  claim identical(self, Wishlist { ..old self, parts: @parts })
+  claim every id: PartId {
+    if parts.get(id) is some(part) {
+      @parts.has(id) and Part { ..@parts[id], name: part.name } == part
+    } else {
+      @parts.get(id) == (old @parts).get(id)
+    }
+  }
+
+  var named = @parts.filter((id, _) => not parts.has(id))
+  var taken = Set.of(named.map((_, part) => name_key(part.name)))
+
+  // Those that clash go last, so that a number never takes a name that another of them wants.
+  queue = parts.keys().sorted_by(id => taken.has(name_key(parts[id].name)))
+  for at, id in queue {
+    invariant have_own_names(named) and every _, it in named { taken.has(name_key(it.name)) }
+    invariant every it: PartId {
+      if queue[..at].has(it) {
+        named.has(it) and Part { ..named[it], name: parts[it].name } == parts[it]
+      } else {
+        named.get(it) == if parts.has(it) { none } else { @parts.get(it) }
+      }
+    }
+
+    name = untaken(parts[id].name, taken)
+    taken.add(name_key(name))
+    named[id] = Part { ..parts[id], name }
+  }
+
+  @parts = Map.of(@parts.keys() + parts.keys(), id => (id, named[id]))
 }
 
 pub fn Wishlist.put_repair(edit self, id: RepairId, take repair: Repair) {
