@@ -1,6 +1,5 @@
 // A classic car club's shared order of parts, which has to fit in one suitcase.
 import site
-import widgets/dialog
 import widgets/shortcuts
 import widgets/tabs
 import widgets/toasts
@@ -9,6 +8,7 @@ import ./club
 import ./views/masthead { Masthead }
 import ./views/papers { Papers }
 import ./views/parts { Parts }
+import ./views/received { Received }
 import ./views/repairs { Repairs }
 import ./views/starting { Welcome }
 import ./views/suggestions { Suggestions }
@@ -48,7 +48,7 @@ view Page() {
     <Ticker/>
     // The browser's own Print gives the papers too, whichever screen is open.
     <div class="print-only"><Papers/></div>
-    <dialog.ConfirmDialog/>
+    <Received/>
     <toasts.ToastList/>
     <tooltips.Tooltips/>
   </div>

@@ -114,6 +114,17 @@ pub fn accept(suggestion: Suggestion) {
   change(it => if it == seen { it = suggestion.after })
 }
 
+// A merge is only good for the order that it was shown on. If another tab has changed that, this
+// merges nothing and returns false.
+pub fn merge(seen: Order, after: Order) -> Bool {
+  before = change(it => if it == seen { it = after })
+  if before != seen { return false }
+
+  // If nothing changed, the toast's Undo would reverse the change before this.
+  if after != seen { offer_undo("The copy was merged.") }
+  true
+}
+
 // Ids are random, so that two tabs don't give the same one to different things.
 pub fn new_id() -> Int { Random.below(1 << 40) }
 

@@ -4,12 +4,15 @@ import browser
 import codec
 import json
 import router
-import widgets/dialog
 import widgets/toasts
 import ./club
 import ./rules/order { Order }
 
 const marker = "order="
+
+// An order that has come in is first offered, and may then be merged.
+pub var offered: Order? = none
+pub var merging: Order? = none
 
 pub fn link_to(shared: Order) -> Text {
   stream =
@@ -33,6 +36,8 @@ fn read_link(code: Str) -> Order? {
 task open_link {
   restart on router.fragment()
 
+  // Going Back, or on to another link, declines an offer.
+  @offered = none
   fragment = router.fragment()
   code = fragment.strip_prefix(marker) else return
   if await read_link(code) is some(received) {
@@ -63,19 +68,21 @@ pub action open_file(file: File) {
   }
 }
 
-// Asks first if there's any work here to lose.
+// Asks first if there's any work here to lose, and waits until the order has been dealt with.
 fn offer(received: Order) {
+  await until @merging is none
   has_saved = club.has_saved()
   if received == club.current { return toasts.show("You already have that order.") }
-  repairs = received.wishlist.repairs.size.with_noun("repair", "repairs")
-  is_wanted = not has_saved
-    or await dialog.confirm(
-      "Open the order from {received.trip.club}?",
-      detail: "It lists {repairs}, and replaces the order in this browser.",
-      accept: "Replace mine",
-      decline: "Keep mine",
-    )
-  if is_wanted {
-    club.start_over(received, "Opened the order from {received.trip.club}.")
-  }
+  @offered = received
+  if not has_saved { replace_mine() }
+  await until @offered is none and @merging is none
 }
+
+pub fn replace_mine() {
+  received = @offered.take() else return
+  club.start_over(received, "Opened the order from {received.trip.club}.")
+}
+
+pub fn keep_mine() { @offered = none }
+pub fn begin_merge() { @merging = @offered.take() }
+pub fn end_merge() { @merging = none }

@@ -12,6 +12,8 @@ pub view FormDialog(
   title: Str,
   remove_label: Str? = none,
   is_changed: Bool = false,
+  save_label: Str = "Save",
+  can_save: Bool = true,
   on.save,
   on.remove,
   on.close,
@@ -40,7 +42,7 @@ pub view FormDialog(
           <button type="button" class="ghost danger remove" on.click={on.remove()}>{label}</button>
         }
         <button type="button" on.click={on.close()}>"Cancel"</button>
-        <button class="primary">"Save"</button>
+        <button class="primary" disabled={not can_save}>{save_label}</button>
       </footer>
     </form>
   </dialog.AlertDialog>

@@ -32,7 +32,7 @@ pub view ShareDialog(on.close) {
     <div class="stack">
       <h2>"Share the order"</h2>
       <p>
-        "A link or a file holds a copy of the order as it is now. Take turns: each member adds their repairs, and passes on a new one."
+        "A link or a file holds a copy of the order as it is now. Each member adds their repairs and sends one back, for you to open and merge."
       </p>
       <label>"Link" <input readonly value={@link}/></label>
       <div class="row">

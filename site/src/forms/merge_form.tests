@@ -1,0 +1,299 @@
+import json
+import test_tabs { BrowserTab, becomes_true, css, open_blank_tab, open_tab, role }
+import ../example
+import ../reading { complete, gauges, offered, owed, score }
+import ../rules/order { Trip }
+import ../rules/wishlist { Car, CarId, Part, PartId, Pieces, Repair, RepairId, Wishlist }
+
+with test_tabs
+
+// The example, with Left headlamp packed.
+fn my_order() -> Order {
+  var order = example.example_order()
+  order.pack_for([repair_called(order.wishlist, "Left headlamp")])
+  order
+}
+
+fn my_tab() -> BrowserTab {
+  tab = open_tab("/")
+  tab.click("Pack Left headlamp for Odalys")
+  tab
+}
+
+fn edited<E>(take order: Order, make_change: fn(edit Wishlist) fails E) -> Order fails E {
+  var list = copy order.wishlist
+  make_change(edit list)
+  order.revise(list)
+  order
+}
+
+fn repair_called(list: Wishlist, title: Str) -> RepairId {
+  list.repairs.keys().first_where(id => list.repairs[id].title == title) else panic("it's listed")
+}
+
+fn part_called(list: Wishlist, name: Str) -> PartId {
+  list.part_named(name) else panic("it's listed")
+}
+
+fn change_part(edit list: Wishlist, name: Str, make_change: fn(edit Part)) {
+  id = part_called(list, name)
+  var part = copy list.parts[id]
+  make_change(edit part)
+  list.put_part(id, part)
+}
+
+fn add_repair(edit list: Wishlist, id: Int, owner: Str, title: Text, items: [(Str, Pieces)]) {
+  needs = Map.of(items, ((name, pieces)) => (part_called(list, name), pieces))
+  list.put_repair(RepairId(id), Repair {
+    car: list.cars_of(owner)[0],
+    title,
+    urgency: :soon,
+    needs,
+  })
+}
+
+fn open_merge(tab: BrowserTab, received: Order) {
+  tab.add_file("copy.json", "application/json", json.encode(received))
+  tab.click("Share")
+  tab.type(css("input[type=file]"), "copy.json")
+  tab.click("Merge")
+}
+
+fn lines(tab: BrowserTab) -> List<Text> { tab.texts(css(".difference")) }
+fn ticked(tab: BrowserTab) -> List<Text> { tab.texts(css("dialog label:has(:checked)")) }
+fn saved(tab: BrowserTab) -> Order { json.decode<Order>(tab.stored(:unsent, "order") else "") }
+
+// The score, the weight and the total.
+fn summary(tab: BrowserTab) -> Text {
+  figures = gauges(tab).map(gauge => Text(gauge.cut_text(" of ").0))
+  ([Text(score(tab).cut_text(" repairs").0)] + figures[..]).join(", ")
+}
+
+fn link_from(tab: BrowserTab) -> Text {
+  tab.click("Share")
+  expect becomes_true(5s, () => tab.is_enabled("Copy the link"))
+  link = "/#{tab.value("Link").cut('#').1 else ""}"
+  tab.click("Close")
+  link
+}
+
+fn open_link(tab: BrowserTab, link: Str) {
+  tab.visit(link)
+  expect becomes_true(5s, () => tab.is_visible("Keep mine"))
+  tab.click("Merge")
+}
+
+const nothing_to_merge =
+  "There's nothing to merge. This copy's cars, repairs and parts agree with yours."
+
+test "a member's repair comes back by link without her packs, and only once" {
+  set_time_limit(2m)
+  tab = my_tab()
+  hers = open_tab(link_from(tab), browser: "Odalys")
+  expect becomes_true(5s, () => summary(hers) == "6 of 12, 14.66 kg, $417.69")
+  hers.click("Add a repair to Odalys's 1954 Chevrolet 3100")
+  for (field, text) in [
+    ("What needs doing", "Horn"),
+    ("Part 1", "Relay"),
+    ("Pieces in a pack", "2"),
+    ("Pack price ($)", "15"),
+    ("Pack weight (g)", "120"),
+  ] {
+    hers.type(field, text)
+  }
+
+  hers.click("Save")
+  hers.click("Pack Horn for Odalys")
+  link = link_from(hers)
+
+  open_link(tab, link)
+  expect lines(tab) == [
+    "Add “Horn” 1954 Chevrolet 3100 · Needed soon · 1 × Relay Relay is a new part, at $15.00 and 120 g for 1 pack of 2.",
+  ]
+  expect ticked(tab) == [] and tab.is_disabled("Merge") and not tab.is_visible(nothing_to_merge)
+  tab.click("Odalys")
+  tab.click("Merge")
+  expect summary(tab) == "6 of 13, 14.66 kg, $417.69" and not tab.address().contains("order=")
+  expect saved(tab).packs_of(part_called(saved(tab).wishlist, "Relay")) == 0
+  open_link(tab, link)
+  expect lines(tab) == [] and tab.is_visible(nothing_to_merge)
+}
+
+fn with_relay(edit list: Wishlist, id: Int, name: Text, cents: wishlist.Cents) {
+  list.put_part(PartId(id), Part { name, pack_size: 2, cents, grams: 120 })
+}
+
+fn from_odalys() -> Order {
+  edited(my_order(), list => {
+    with_relay(edit list, 100, "Relay", 1500)
+    add_repair(edit list, 100, "Odalys", "Horn", [("Relay", 1)])
+  })
+}
+
+fn from_lazaro() -> Order {
+  edited(my_order(), list => {
+    with_relay(edit list, 200, "RELAY", 1600)
+    add_repair(edit list, 200, "Lázaro", "Right headlamp", [("Sealed-beam headlamps", 1)])
+    add_repair(edit list, 201, "Lázaro", "Wipers", [("Relay", 1)])
+  })
+}
+
+fn merge_in(tab: BrowserTab, received: Order, line: Str) {
+  open_merge(tab, received)
+  tab.click(line)
+  tab.click("Merge")
+}
+
+test "two members who each listed a relay share one, at the first price" {
+  tab = my_tab()
+  merge_in(tab, from_odalys(), "Odalys")
+  open_merge(tab, from_lazaro())
+  expect tab.texts(css("legend")) == ["Odalys", "Lázaro", "Parts"]
+  expect lines(tab) == [
+    "Remove “Horn” The copy lacks this repair of the 1954 Chevrolet 3100.",
+    "Add “Right headlamp” 1958 Plymouth Belvedere · Needed soon · 1 × Sealed-beam headlamps",
+    "Add “Wipers” 1958 Plymouth Belvedere · Needed soon · 1 × Relay",
+    "Change Relay Name: Relay in mine, RELAY in the copy Pack price: $15.00 in mine, $16.00 in the copy",
+  ]
+  tab.click("Lázaro")
+  tab.click("Merge")
+  expect summary(tab) == "7 of 15, 14.66 kg, $417.69" and owed(tab).has("Lázaro $16.08")
+  expect saved(tab).wishlist.parts.values()[14..] == from_odalys().wishlist.parts.values()[14..]
+  tab.click(role(:tab, "Repairs"))
+  tab.click("Pack Horn for Odalys")
+  expect summary(tab) == "9 of 15, 14.78 kg, $432.69"
+  expect owed(tab)[3..] == ["Odalys $23.88", "Lázaro $23.88"]
+
+  // His relay is still the club's, though he renames it.
+  tab.reload()
+  open_merge(
+    tab,
+    edited(from_lazaro(), list => change_part(edit list, "Relay", it => it.name = "Relé")),
+  )
+  expect tab.texts(css(".difference label")) == ["Remove “Horn”", "Change Relay"]
+}
+
+fn from_caridad() -> Order {
+  edited(my_order(), list => {
+    list.remove_repair(repair_called(list, "Stop the overheating"))
+    add_repair(edit list, 300, "Caridad", "Change the pump", [("Water pump", 1)])
+  })
+}
+
+test "a removed repair's pump finishes a new one, its other packs come out, and one Undo reverses it" {
+  tab = my_tab()
+  open_merge(tab, from_caridad())
+  tab.click("Caridad")
+  tab.click("Merge")
+  expect summary(tab) == "6 of 12, 14.1 kg, $389.80" and owed(tab).has("Caridad $165.36")
+  packs = ["Water pump", "Fan belts", "Hose clamps"].map(
+    name => saved(tab).packs_of(part_called(my_order().wishlist, name))
+  )
+  expect packs == [1, 0, 0]
+  tab.click(css(each(".toast button:not([aria-label])", ".tools [aria-label=Undo]")))
+  expect saved(tab) == my_order() and summary(tab) == "6 of 12, 14.66 kg, $417.69"
+}
+
+fn from_marisol() -> Order {
+  var order = edited(my_order(), list => {
+    change_part(edit list, "Water pump", it => it.cents = 11_000)
+    change_part(edit list, "Spark plugs", it => it.pack_size = 8)
+  })
+
+  order.trip.budget = 90_000
+  order.pack_for([repair_called(order.wishlist, "Replace the clutch")])
+  order
+}
+
+test "only a copy's parts are offered, Escape asks, and Cancel changes nothing" {
+  tab = my_tab()
+  open_merge(tab, from_marisol())
+  expect lines(tab) == [
+    "Change Spark plugs Pieces in a pack: 24 in mine, 8 in the copy",
+    "Change Water pump Pack price: $98.00 in mine, $110.00 in the copy",
+  ]
+  tab.click("Change Water pump")
+  tab.click("Change Spark plugs")
+  tab.press("escape")
+  tab.click("Keep editing")
+  expect ticked(tab) == ["Change Spark plugs", "Change Water pump"]
+  tab.click("Cancel")
+  expect saved(tab) == my_order() and tab.count(css("dialog")) == 0
+}
+
+test "Escape closes an offer, or a merge in which nothing is ticked" {
+  tab = my_tab()
+  open_merge(tab, from_marisol())
+  for _ in 0..each(0, 2) { tab.click("Change Water pump") }
+  tab.press("escape")
+  expect tab.count(css("dialog")) == 0
+  tab.click("Share")
+  tab.type(css("input[type=file]"), "copy.json")
+  expect tab.is_visible("Replace mine")
+  tab.press("escape")
+  expect saved(tab) == my_order() and tab.count(css("dialog")) == 0
+}
+
+test "a renamed repair is a change, and one that needs more takes nobody's pieces" {
+  tab = my_tab()
+  open_merge(tab, edited(my_order(), list => {
+    id = repair_called(list, "Cure the misfire")
+    var knock = Repair { ..list.repairs[id], title: "Cure the knock", urgency: :off_road }
+    knock.needs[part_called(list, "Spark plugs")] = 20
+    list.put_repair(id, knock)
+    change_part(edit list, "Spark plugs", it => it.name = "Bujías")
+  }))
+
+  expect tab.texts(css(".difference > *")) == [
+    "Change “Cure the misfire”",
+    "1955 Buick Special",
+    "Title: Cure the misfire in mine, Cure the knock in the copy",
+    "Urgency: Needed soon in mine, Off the road in the copy",
+    "Spark plugs: 8 in mine, 20 in the copy",
+    "Change Spark plugs",
+    "Name: Spark plugs in mine, Bujías in the copy",
+  ]
+  tab.click("Raúl")
+  tab.click("Merge")
+  expect summary(tab) == "5 of 12, 14.66 kg, $417.69" and complete(tab).has("Tune-up")
+  expect owed(tab).has("Yusniel $201.52") and owed(tab).has("Raúl $0.00")
+  expect saved(tab).wishlist.parts == my_order().wishlist.parts
+}
+
+fn los_clasicos() -> Order {
+  var list = Wishlist()
+  list.put_car(CarId(701), Car {
+    owner: "raul",
+    model: "1955 buick special",
+    paint: :palm,
+    body: :sedan,
+  })
+
+  list.put_car(CarId(702), Car { owner: "Peña", model: "Dodge", paint: :mango, body: :pickup })
+  for at, name in ["spark plugs", "ignition points", "hose clamps", "fan belts"] {
+    list.put_part(PartId(700 + at), Part { name, pack_size: 1, cents: 100, grams: 10 })
+  }
+
+  add_repair(edit list, 701, "raul", "cure the misfire", [
+    ("spark plugs", 8), ("ignition points", 1),
+  ])
+  add_repair(edit list, 702, "raul", "Radiator hose", [("hose clamps", 2)])
+  add_repair(edit list, 703, "Peña", "New belt", [("fan belts", 1)])
+  Order(Trip { ..example.trip, club: "Los Clásicos" }, list)
+}
+
+test "an unrelated order is matched by names, and a repair brings its car" {
+  tab = my_tab()
+  open_merge(tab, los_clasicos())
+  expect tab.texts(css(".difference label")).filter(line => line.starts_with("Add"))
+    == ["Add “Radiator hose”", "Add the Dodge", "Add “New belt”"]
+  tab.click("Add “Radiator hose”")
+  tab.click("Add “New belt”")
+  expect ticked(tab) == ["Add “Radiator hose”", "Peña", "Add the Dodge", "Add “New belt”"]
+  expect tab.texts(css(".follows")) == ["It comes with its ticked repair."]
+  tab.click("Merge")
+  expect summary(tab) == "8 of 14, 14.66 kg, $417.69"
+  expect (saved(tab).wishlist.cars.size, saved(tab).wishlist.parts.size) == (7, 14)
+  expect owed(tab).filter(slip => slip.starts_with("R") or slip.starts_with("r")) == ["Raúl $50.91"]
+  expect owed(tab).has("Peña $10.50") and saved(tab).trip == example.trip and offered(tab) == []
+}
