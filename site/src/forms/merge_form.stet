@@ -5,6 +5,7 @@ import ../rules/merge { Subject, Ticks }
 import ../rules/order { Order }
 import ./frame { FormDialog }
 import ./merge_line { MergeLine, is_shown_ticked }
+import ./merge_result { MergeResult }
 
 pub view MergeForm(received: Order, on.close) {
   live comparison = differences.compare(club.list, received.wishlist)
@@ -77,5 +78,8 @@ pub view MergeForm(received: Order, on.close) {
         </fieldset>
       }
     </div>
+    if not @ticks.is_empty() {
+      <MergeResult before={club.current} after={@after} theirs={@comparison.theirs} ticks={@ticks}/>
+    }
   </FormDialog>
 }

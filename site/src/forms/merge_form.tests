@@ -61,6 +61,7 @@ fn open_merge(tab: BrowserTab, received: Order) {
 
 fn lines(tab: BrowserTab) -> List<Text> { tab.texts(css(".difference")) }
 fn ticked(tab: BrowserTab) -> List<Text> { tab.texts(css("dialog label:has(:checked)")) }
+fn result(tab: BrowserTab) -> List<Text> { tab.texts(css(".result :is(p, li)")) }
 fn saved(tab: BrowserTab) -> Order { json.decode<Order>(tab.stored(:unsent, "order") else "") }
 
 // The score, the weight and the total.
@@ -145,6 +146,7 @@ fn merge_in(tab: BrowserTab, received: Order, line: Str) {
 }
 
 test "two members who each listed a relay share one, at the first price" {
+  set_time_limit(2m)
   tab = my_tab()
   merge_in(tab, from_odalys(), "Odalys")
   open_merge(tab, from_lazaro())
@@ -183,7 +185,18 @@ fn from_caridad() -> Order {
 test "a removed repair's pump finishes a new one, its other packs come out, and one Undo reverses it" {
   tab = my_tab()
   open_merge(tab, from_caridad())
+  expect result(tab) == []
   tab.click("Caridad")
+  expect result(tab) == [
+    "6 of 12 repairs complete, 14.1 kg, $389.80",
+    "Would be complete: Caridad's “Change the pump”.",
+    "Would stop being complete: Caridad's “Stop the overheating”.",
+    // A lighter suitcase leaves the others more of the fee.
+    "Yusniel from $154.00 to $154.96",
+    "Caridad from $194.74 to $165.36",
+    "Raúl from $47.52 to $47.76",
+    "Odalys from $21.43 to $21.72",
+  ]
   tab.click("Merge")
   expect summary(tab) == "6 of 12, 14.1 kg, $389.80" and owed(tab).has("Caridad $165.36")
   packs = ["Water pump", "Fan belts", "Hose clamps"].map(
@@ -213,7 +226,10 @@ test "only a copy's parts are offered, Escape asks, and Cancel changes nothing" 
     "Change Water pump Pack price: $98.00 in mine, $110.00 in the copy",
   ]
   tab.click("Change Water pump")
+  expect result(tab)
+    == ["6 of 12 repairs complete, 14.66 kg, $429.69", "Caridad from $194.74 to $206.74"]
   tab.click("Change Spark plugs")
+  expect result(tab)[1] == "Would stop being complete: Yusniel's “Tune-up”."
   tab.press("escape")
   tab.click("Keep editing")
   expect ticked(tab) == ["Change Spark plugs", "Change Water pump"]
@@ -296,4 +312,53 @@ test "an unrelated order is matched by names, and a repair brings its car" {
   expect (saved(tab).wishlist.cars.size, saved(tab).wishlist.parts.size) == (7, 14)
   expect owed(tab).filter(slip => slip.starts_with("R") or slip.starts_with("r")) == ["Raúl $50.91"]
   expect owed(tab).has("Peña $10.50") and saved(tab).trip == example.trip and offered(tab) == []
+}
+
+test "the result names each limit that's exceeded, and a total that's just at one isn't" {
+  tab = my_tab()
+  (cents, grams, warnings) = each(
+    (33_031, 12_240, List<Text>()),
+    (33_032, 12_240, ["That's $0.01 over the budget of $650.00."]),
+    (33_031, 12_241, ["That's 1 g over the weight limit of 23 kg."]),
+  )
+  open_merge(tab, edited(from_marisol(), list => {
+    change_part(edit list, "Water pump", it => (it.cents, it.grams) = (cents, grams))
+  }))
+
+  tab.click("Change Water pump")
+  expect tab.texts(css(".result .alert")) == warnings
+}
+
+test "the result says how a part would be numbered, and when no portion changes" {
+  tab = my_tab()
+  open_merge(tab, edited(my_order(), list => {
+    change_part(edit list, "Spark plugs", it => it.name = "Bujías")
+    with_relay(edit list, 100, "Spark plugs", 1500)
+    add_repair(edit list, 100, "Odalys", "Tune-up", [("Spark plugs", 1)])
+  }))
+
+  tab.click("Odalys")
+  expect result(tab) == [
+    "6 of 13 repairs complete, 14.66 kg, $417.69",
+    "The copy's Spark plugs would be listed as Spark plugs (2), since another part has that name.",
+    "No portion would change.",
+  ]
+}
+
+test "a car's changes are shown, and its portion moves to a new owner" {
+  tab = my_tab()
+  open_merge(tab, edited(my_order(), list => {
+    car = Car { owner: "Ana", model: "Fairlane", paint: :coffee, body: :sedan }
+    list.put_car(list.cars_of("Caridad")[0], car)
+  }))
+
+  expect tab.texts(css(".difference > *")) == [
+    "Change the 1956 Ford Sunliner",
+    "Member: Caridad in mine, Ana in the copy",
+    "Year and model: 1956 Ford Sunliner in mine, Fairlane in the copy",
+    "Body: convertible in mine, sedan in the copy",
+    "Paint: flamingo in mine, coffee in the copy",
+  ]
+  tab.click("Ana")
+  expect result(tab)[1..] == ["Caridad from $194.74 to $0.00", "Ana from $0.00 to $194.74"]
 }

@@ -1,4 +1,5 @@
 // Where a repair stands, and what would happen if someone acted on it.
+import ./bill { Portion }
 import ./order { Order }
 import ./totals
 import ./wishlist { CarId, PartId, RepairId }
@@ -71,6 +72,20 @@ pub fn gained(before: Order, after: Order) -> List<RepairId> {
   listed = after.wishlist.by_urgency()
   prove every repair in after.complete { listed.has(repair) }
   listed.filter(repair => after.complete.has(repair) and not before.complete.has(repair))
+}
+
+pub data PortionChange { key member: Text, from: Int, to: Int }
+
+// Each member who pays more or less on the second bill. One who has no slip pays nothing.
+pub fn portion_changes(before: [Portion], after: [Portion]) -> List<PortionChange> {
+  members = Set.of(before.map(portion => portion.member) + after.map(portion => portion.member))
+  members
+    .map(member => PortionChange { member, from: owed(before, member), to: owed(after, member) })
+    .filter(change => change.from != change.to)
+}
+
+fn owed(portions: [Portion], member: Text) -> Int {
+  portions.sum(portion => if portion.member == member { portion.total() } else { 0 })
 }
 
 // How many cars draw on this part's multipacks. A part that's sold singly isn't shared.
