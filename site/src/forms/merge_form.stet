@@ -78,6 +78,13 @@ pub view MergeForm(received: Order, on.close) {
         </fieldset>
       }
     </div>
+    if club.current != @seen {
+      <p class="alert warning" role="alert">
+        "Another tab has changed the order, and nothing has been merged yet. "
+        if @ticks.size < @made.size { "The lines that it affected are no longer ticked. " }
+        "Look over what's shown now."
+      </p>
+    }
     if not @ticks.is_empty() {
       <MergeResult before={club.current} after={@after} theirs={@comparison.theirs} ticks={@ticks}/>
     }

@@ -1,8 +1,9 @@
 import json
-import test_tabs { BrowserTab, becomes_true, css, open_blank_tab, open_tab, role }
+import test_tabs { BrowserTab, becomes_true, css, open_tab, role, wait }
 import ../example
 import ../reading { complete, gauges, offered, owed, score }
 import ../rules/order { Trip }
+import ../rules/shelf { Shelf }
 import ../rules/wishlist { Car, CarId, Part, PartId, Pieces, Repair, RepairId, Wishlist }
 
 with test_tabs
@@ -361,4 +362,94 @@ test "a car's changes are shown, and its portion moves to a new owner" {
   ]
   tab.click("Ana")
   expect result(tab)[1..] == ["Caridad from $194.74 to $0.00", "Ana from $0.00 to $194.74"]
+}
+
+fn without_caridad() -> Order {
+  edited(my_order(), list => list.remove_car(list.cars_of("Caridad")[0]))
+}
+
+fn notices(tab: BrowserTab) -> List<Text> { tab.texts(css("dialog .alert.warning")) }
+
+test "a car that another tab adds during a merge is kept" {
+  set_time_limit(2m)
+  (tab, other) = (my_tab(), open_tab("/"))
+  open_merge(tab, without_caridad())
+  other.click("Add a car")
+  other.type("Member", "Ana")
+  other.type("Year and model", "Dodge")
+  other.click("Save")
+  expect becomes_true(5s, () => tab.is_visible("Remove the Dodge"))
+  tab.click("Caridad")
+  tab.click("Merge")
+  for _ in 0..2 {
+    expect summary(tab) == "4 of 10, 10.2 kg, $291.80"
+    expect owed(tab).has("Odalys $75.16") and owed(tab).has("Ana $0.00")
+    tab.reload()
+  }
+}
+
+test "a removed car's repairs show that they go with it" {
+  tab = my_tab()
+  open_merge(tab, without_caridad())
+  tab.click("Remove the 1956 Ford Sunliner")
+  expect ticked(tab).size == 4 and tab.is_disabled("Remove “New headlamps”")
+  expect tab.texts(css(".follows")) == ["It's removed with its car.", "It's removed with its car."]
+  tab.click("Remove the 1956 Ford Sunliner")
+  expect ticked(tab) == [] and tab.count(css(".follows")) == 0
+}
+
+test "another tab's change is shown before anything is merged, even if this tab hadn't heard" {
+  (tab, is_heard) = (my_tab(), each(true, false))
+  open_merge(tab, without_caridad())
+  tab.click("Caridad")
+  expect result(tab)[0] == "4 of 10 repairs complete, 10.2 kg, $291.80" and notices(tab) == []
+  var latest = my_order()
+  latest.pack_for([repair_called(latest.wishlist, "Replace the clutch")])
+  tab.store(:unsent, "order", json.encode(latest), is_heard: is_heard)
+  if not is_heard { tab.click("Merge") }
+  expect saved(tab) == latest and result(tab)[0] == "5 of 10 repairs complete, 18.4 kg, $456.80"
+  expect notices(tab) == [
+    "Another tab has changed the order, and nothing has been merged yet. Look over what's shown now.",
+  ]
+  tab.click("Merge")
+  expect summary(tab) == "5 of 10, 18.4 kg, $456.80"
+  tab.click(css(".tools [aria-label=Undo]"))
+  expect saved(tab) == latest
+}
+
+test "a car isn't removed with a repair that another tab has added since it was ticked" {
+  (tab, is_heard) = (my_tab(), each(true, false))
+  open_merge(tab, without_caridad())
+  tab.click("Caridad")
+  latest =
+    edited(my_order(), list => add_repair(edit list, 900, "Caridad", "Belt", [("Fan belts", 1)]))
+  tab.store(:unsent, "order", json.encode(latest), is_heard: is_heard)
+  if not is_heard { tab.click("Merge") }
+  expect ticked(tab) == ["Remove “Stop the overheating”", "Remove “New headlamps”"]
+  expect notices(tab)[0].contains("The lines that it affected are no longer ticked.")
+  tab.click("Merge")
+  expect complete(tab).has("Belt") and saved(tab).wishlist.repairs.size == 11
+}
+
+test "a merge leaves the kept order alone" {
+  tab = open_tab("/")
+  tab.store(:unsent, "order", json.encode(Shelf { current: my_order(), kept: los_clasicos() }))
+  merge_in(tab, from_odalys(), "Odalys")
+  expect summary(tab) == "6 of 13, 14.66 kg, $417.69"
+  expect json.decode<Shelf>(tab.stored(:unsent, "order") else "").kept == los_clasicos()
+}
+
+test "a link that's opened during a merge waits its turn, and Back declines it" {
+  set_time_limit(2m)
+  link = link_from(open_tab("/", browser: "sender"))
+  tab = my_tab()
+  open_merge(tab, from_odalys())
+  tab.click("Odalys")
+  tab.visit(link)
+  wait(1s)
+  expect not tab.is_visible("Keep mine") and ticked(tab) == ["Odalys", "Add “Horn”"]
+  tab.click("Merge")
+  expect becomes_true(5s, () => tab.is_visible("Keep mine"))
+  tab.back()
+  expect tab.count(css("dialog")) == 0 and summary(tab) == "6 of 13, 14.66 kg, $417.69"
 }
