@@ -40,8 +40,9 @@ pub view MergeForm(received: Order, on.close) {
         "The page can't know which copy is newer, so tick what you want from this one."
       </p>
     }
-    // A tick that's been taken back is nothing to lose, so the form mustn't hear it as typing.
-    <div class="groups" on.input={event.stop_propagation()}>
+    // A tick that's been taken back is nothing to lose, so the form mustn't hear it as typing. And
+    // Enter on a tick mustn't confirm, since the result may be out of sight below.
+    <div class="groups" on.input={event.stop_propagation()} on.keydown.enter.prevent={}>
       for group in @groups {
         <fieldset>
           <legend>

@@ -453,3 +453,20 @@ test "a link that's opened during a merge waits its turn, and Back declines it" 
   tab.back()
   expect tab.count(css("dialog")) == 0 and summary(tab) == "6 of 13, 14.66 kg, $417.69"
 }
+
+test "long names fit a small phone, a tick doesn't move the lines, and Enter doesn't confirm" {
+  tab = my_tab()
+  tab.resize(340, 1400)
+  (owner, title, name) = ("M".repeat(60), "T".repeat(60), "P".repeat(60))
+  open_merge(tab, edited(my_order(), list => {
+    list.put_car(CarId(100), Car { owner, model: title, paint: :palm, body: :sedan })
+    change_part(edit list, "Spark plugs", it => (it.name, it.shop) = (name, name))
+    add_repair(edit list, 100, owner, title, [(name, 1)])
+  }))
+
+  before = tab.bounding_box(css("fieldset:first-child legend"))
+  tab.click(owner)
+  expect tab.bounding_box(css("fieldset:first-child legend")) == before
+  tab.press("enter")
+  expect result(tab).size > 2 and not tab.overflows_horizontally(css("dialog"))
+}

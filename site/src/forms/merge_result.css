@@ -2,3 +2,4 @@
 h3, p, ul { margin: 0 }
 ul { padding: 0; list-style: none }
 li { display: flex; flex-wrap: wrap; justify-content: space-between; gap: 0 1rem; font-variant-numeric: tabular-nums }
+.figures { white-space: nowrap }

@@ -23,7 +23,8 @@ pub view MergeResult(before: Order, after: Order, theirs: Aligned, ticks: Ticks)
     <h3>"After the merge"</h3>
     <p>
       <b>
-        "{after.complete.size} of {after.wishlist.repairs.size.with_noun("repair", "repairs")} complete, {weight(@grams)}, {money(@spent)}"
+        "{after.complete.size} of {after.wishlist.repairs.size.with_noun("repair", "repairs")} complete, "
+        <span class="figures">"{weight(@grams)}, {money(@spent)}"</span>
       </b>
     </p>
     if not @gained.is_empty() {
