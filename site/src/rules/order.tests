@@ -204,6 +204,29 @@ fn Plain.change_repairs(edit self, list: Wishlist) {
   }
 }
 
+// Removes a repair in an edit that does more besides, as a merge may. Of the parts that it took,
+// the packs come out that neither the complete repairs nor those that have just lost out had a
+// claim on, short of as many as would have finished nothing with no change but their size.
+fn Plain.remove_among_changes(edit self, list: Wishlist) {
+  before = copy self
+  @revise(list)
+  @offer(@by_urgency(list.repairs.keys()))
+  lost = before.complete.filter(id => list.repairs.has(id) and not @complete.has(id))
+  for part, sold in list.parts {
+    had = Map.of(before.complete, id => (id, before.list.repairs[id].needs.get(part) else 0))
+    is_freed = had.any((id, pieces) => {
+      not lost.has(id) and (list.repairs.get(id)?.needs.get(part) else 0) < pieces
+    })
+
+    resized = (before.packs[part] * sold.pack_size - had.values().sum()) / sold.pack_size
+    while is_freed
+        and (@spare(part, @complete) - lost.sum(id => had[id])) / sold.pack_size
+          > max(before.unopened(part), resized) {
+      @packs[part] -= 1
+    }
+  }
+}
+
 type Pick = Int where 0 <= it < 6
 
 type Move =
@@ -218,6 +241,8 @@ type Move =
   | swap_part
   | remove_repair
   | remove_car
+  | remove_and_resize
+  | remove_and_change
 
 data Step { move: Move, repair: Pick, part: Pick, pieces: Pick }
 
@@ -276,6 +301,20 @@ fn take_step(edit order: Order, edit plain: Plain, step: Step) {
       list.remove_repair(id)
       order.revise(list)
       plain.change_repairs(list)
+    }
+    :remove_and_resize | :remove_and_change => {
+      other = list.repairs.keys()[step.pieces % list.repairs.size]
+      if step.move == :remove_and_resize {
+        list.put_part(part, Part { ..list.parts[part], pack_size: step.pieces + 1 })
+      } else {
+        var repair = copy list.repairs[other]
+        repair.needs[part] = step.repair + 1
+        list.put_repair(other, repair)
+      }
+
+      list.remove_repair(id)
+      order.revise(list)
+      plain.remove_among_changes(list)
     }
     :remove_car => {
       list.remove_car(list.repairs[id].car)
