@@ -26,11 +26,17 @@ pub view MergeLine(comparison: Comparison, line: Subject, ticks: Ticks, on.tick:
     </label>
     for i, note in @wording.notes key i { <small class="muted">{note}</small> }
     for i, field in @wording.fields.filter(it => it.mine != it.theirs) key i {
-      <small>"{field.label}: "<b>{field.mine}</b>" in mine, "<b>{field.theirs}</b>" in the copy"</small>
+      <small>
+        "{field.label}: "<b>{field.mine}</b>" in mine, "<b>{field.theirs}</b>" in the copy"
+      </small>
     }
     if comparison.follows(line, ticks) {
       <small class="follows">
-        if line is :car(_) { "It comes with its ticked repair." } else { "It's removed with its car." }
+        if line is :car(_) {
+          "It comes with its ticked repair."
+        } else {
+          "It's removed with its car."
+        }
       </small>
     }
   </div>
@@ -42,7 +48,8 @@ pub fn is_shown_ticked(comparison: Comparison, line: Subject, ticks: Ticks) -> B
 
 // A repair that the copy has on another car can still be ticked, which saves it by moving it.
 fn is_forced(comparison: Comparison, line: Subject, ticks: Ticks) -> Bool {
-  comparison.follows(line, ticks) and not (line is :repair(id) and comparison.theirs.repairs.has(id))
+  comparison.follows(line, ticks)
+    and not (line is :repair(id) and comparison.theirs.repairs.has(id))
 }
 
 fn car_wording(comparison: Comparison, id: CarId) -> Wording {
@@ -138,4 +145,6 @@ fn pieces_of(repair: Repair, part: PartId) -> Text {
   repair.needs.get(part).map(pieces => "{pieces}") else "none"
 }
 
-fn shop_of(part: Part) -> Text { if part.shop.is_empty() { "none" } else { "“{part.shop}”" } }
+fn shop_of(part: Part) -> Text {
+  if part.shop.is_empty() { "none" } else { "“{part.shop}”" }
+}

@@ -53,7 +53,10 @@ pub view MergeResult(before: Order, after: Order, theirs: Aligned, ticks: Ticks)
     } else {
       <ul aria-label="Portions that change">
         for change in @changes {
-          <li><span>"{change.member} "</span><span>"from {money(change.from)} to "<b>{money(change.to)}</b></span></li>
+          <li>
+            <span>"{change.member} "</span>
+            <span>"from {money(change.from)} to "<b>{money(change.to)}</b></span>
+          </li>
         }
       </ul>
     }

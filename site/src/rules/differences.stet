@@ -1,7 +1,7 @@
 // The lines that a merge offers to tick: one for each thing in which a copy differs from my order.
 import ./matching { Aligned }
 import ./merge { Subject, Ticks }
-import ./wishlist { CarId, RepairId, Wishlist }
+import ./wishlist { CarId, PartId, RepairId, Wishlist }
 
 pub data Comparison { mine: Wishlist, theirs: Aligned }
 
@@ -50,13 +50,21 @@ fn Comparison.car_of(self, repair: RepairId) -> CarId {
 
 // The car and the parts that the copy's repair takes, and that I lack.
 pub fn Comparison.brought_by(self, id: RepairId) -> List<Subject> {
-  repair = @theirs.repairs.get(id) else return []
-  var brought = List<Subject>()
-  if not @mine.cars.has(repair.car) { brought.push(:car(repair.car)) }
-  for part, _ in repair.needs {
-    if not @mine.parts.has(part) { brought.push(:part(part)) }
+  claim every car: CarId {
+    result.has(:car(car)) == (not @mine.cars.has(car) and @theirs.repairs.get(id)?.car == car)
   }
 
+  claim every part: PartId {
+    result.has(:part(part))
+      == (not @mine.parts.has(part)
+        and @theirs.repairs.has(id)
+        and @theirs.repairs[id].needs.has(part))
+  }
+
+  repair = @theirs.repairs.get(id) else return []
+  var brought =
+    repair.needs.keys().filter(part => not @mine.parts.has(part)).map(part => Subject.part(part))
+  if not @mine.cars.has(repair.car) { brought.push(:car(repair.car)) }
   brought
 }
 
@@ -76,6 +84,32 @@ pub fn Comparison.follows(self, subject: Subject, ticks: Ticks) -> Bool {
 
 // Of the ticks that were made on `seen`, those that would undo nothing which has been done since.
 pub fn Comparison.still_ticked(self, seen: Comparison, ticks: Ticks) -> Ticks {
+  claim every subject in result { ticks.has(subject) }
+  claim every id: CarId {
+    not result.has(:car(id)) or @mine.cars.get(id) == seen.mine.cars.get(id)
+  }
+
+  claim every id: RepairId {
+    not result.has(:repair(id)) or @mine.repairs.get(id) == seen.mine.repairs.get(id)
+  }
+
+  claim every id, repair in @mine.repairs {
+    not result.has(:car(repair.car))
+      or @theirs.cars.has(repair.car)
+      or some(repair) == seen.mine.repairs.get(id)
+  }
+
+  // Nothing that has been removed since comes back with a repair.
+  claim every id, repair in @theirs.repairs {
+    not result.has(:repair(id)) or @mine.cars.has(repair.car) or not seen.mine.cars.has(repair.car)
+  }
+
+  claim every id, repair in @theirs.repairs {
+    every part, _ in repair.needs {
+      not result.has(:repair(id)) or @mine.parts.has(part) or not seen.mine.parts.has(part)
+    }
+  }
+
   ticks.filter(subject => @differs(subject) and @is_as_seen(seen, subject))
 }
 
@@ -84,10 +118,31 @@ fn Comparison.is_as_seen(self, seen: Comparison, subject: Subject) -> Bool {
     :car(id) => @mine.cars.get(id) == seen.mine.cars.get(id)
       and @theirs.cars.has(id) == seen.theirs.cars.has(id)
       and (@theirs.cars.has(id)
-        or @mine.repairs.all((other, it) => it.car != id or seen.mine.repairs.get(other) == it))
+        or @mine.repairs.all(
+          (other, it) => it.car != id or some(it) == seen.mine.repairs.get(other)
+        ))
     :repair(id) => @mine.repairs.get(id) == seen.mine.repairs.get(id)
       and @theirs.repairs.has(id) == seen.theirs.repairs.has(id)
       and @brought_by(id).all(thing => seen.brought_by(id).has(thing))
     :part(id) => @mine.parts.get(id) == seen.mine.parts.get(id)
+  }
+}
+
+// What another tab has added, changed or removed since the ticks were made stays so in the merge.
+pub proof fn other_work_is_kept(now: Comparison, seen: Comparison, ticks: Ticks, after: Wishlist) {
+  require merge.follows_ticks(now.mine, now.theirs, now.still_ticked(seen, ticks), after)
+  claim every id, car in now.mine.cars {
+    seen.mine.cars.get(id) == car or after.cars.get(id) == car
+  }
+
+  claim every id, part in now.mine.parts {
+    seen.mine.parts.get(id) == part or after.parts.get(id) == part
+  }
+
+  claim every id, _ in seen.mine.cars { now.mine.cars.has(id) or not after.cars.has(id) }
+  claim every id, _ in seen.mine.parts { now.mine.parts.has(id) or not after.parts.has(id) }
+  claim every id: RepairId {
+    now.mine.repairs.get(id) == seen.mine.repairs.get(id)
+      or identical(after.repairs.get(id), now.mine.repairs.get(id))
   }
 }

@@ -5,7 +5,7 @@ import ./fixtures {
   repair_of, small_wishlist,
 }
 import ./order { Order }
-import ./wishlist { Car, Part, PartId, Repair, SavedWishlist }
+import ./wishlist { Car, Part, Repair, SavedWishlist }
 
 const dodge = CarId(3)
 const relay = PartId(3)
@@ -227,6 +227,32 @@ test "a merge lists what a plain version does, in the same order" (seed: u32) {
     expect after.parts[id] == Part { ..part, name }
     expect if is_clash { name.starts_with("{part.name} (") } else { name == part.name }
   }
+}
+
+test "every difference has one line, under the owner of its car" (seed: u32) {
+  (order, received, _) = drawn_merge(seed)
+  (mine, theirs) = (order.wishlist, plain_aligned(order.wishlist, received))
+  var owners_by_car = Map<CarId, Text>(), expected = Map<Subject, Text>()
+  for cars in [mine.cars, theirs.cars] {
+    for id, car in cars {
+      owners_by_car[id] = car.owner
+      if mine.cars.get(id) != theirs.cars.get(id) { expected[:car(id)] = car.owner }
+    }
+  }
+
+  for repairs in [mine.repairs, theirs.repairs] {
+    for id, repair in repairs {
+      if mine.repairs.get(id) != theirs.repairs.get(id) {
+        expected[:repair(id)] = owners_by_car[repair.car]
+      }
+    }
+  }
+
+  comparison = compare(mine, received)
+  found = comparison.groups().flat_map(group => group.lines.map(line => (line, group.member)))
+  expect found.size == expected.size and Map.of_pairs(found) == expected
+  changed = mine.parts.filter((id, part) => (theirs.parts.get(id) else part) != part)
+  expect comparison.part_lines() == changed.map((id, _) => Subject.part(id))
 }
 
 fn is_addition(comparison: Comparison, line: Subject) -> Bool {

@@ -11,6 +11,7 @@ pub type Aligned {
   // My aliases, and those that a merge of this copy adds.
   pub readonly aliases: Aliases,
 }
+  claim every _, repair in @repairs { @cars.has(repair.car) }
 
 pub fn align(mine: Wishlist, theirs: Wishlist) -> Aligned {
   // What I lack goes by the id that it has in the copy. So once it has come in, it's never new
@@ -37,24 +38,19 @@ pub fn align(mine: Wishlist, theirs: Wishlist) -> Aligned {
   (known, told) = (mine.aliases, theirs.aliases)
   car_ids = pair_off(car_names(mine), car_names(theirs), known.cars, told.cars)
   part_ids = pair_off(part_names(mine), part_names(theirs), known.parts, told.parts)
-  repair_ids = pair_off(
-    map_values(mine.repairs, repair => (repair.car, name_key(repair.title))),
-    map_values(theirs.repairs, repair => (car_ids[repair.car], name_key(repair.title))),
-    known.repairs,
-    told.repairs,
-  )
-
-  cars = map_values(theirs.cars, car => Car { ..car, owner: mine.spelling_of(car.owner) })
-  repairs = map_values(theirs.repairs, repair => Repair {
-    ..repair,
-    car: car_ids[repair.car],
-    needs: renumbered(repair.needs, part_ids),
-  })
-
+  prove is_pairing(mine.cars, theirs.cars, car_ids)
+  prove is_pairing(mine.parts, theirs.parts, part_ids)
+  repairs = with_my_ids(theirs.repairs, car_ids, part_ids)
+  repair_ids =
+    pair_off(repair_names(mine.repairs), repair_names(repairs), known.repairs, told.repairs)
+  prove is_pairing(mine.repairs, repairs, repair_ids)
+  cars = renumbered(mine.cars, with_my_spelling(theirs.cars, mine), car_ids)
+  prove every id, _ in theirs.cars { cars.has(car_ids[id]) }
+  prove every _, repair in repairs { cars.has(repair.car) }
   Aligned {
-    cars: renumbered(cars, car_ids),
-    parts: renumbered(theirs.parts, part_ids),
-    repairs: renumbered(repairs, repair_ids),
+    cars,
+    parts: renumbered(mine.parts, theirs.parts, part_ids),
+    repairs: renumbered(mine.repairs, repairs, repair_ids),
     aliases: Aliases {
       cars: remembered(known.cars, told.cars, car_ids),
       parts: remembered(known.parts, told.parts, part_ids),
@@ -63,11 +59,42 @@ pub fn align(mine: Wishlist, theirs: Wishlist) -> Aligned {
   }
 }
 
+fn with_my_spelling(cars: Map<CarId, Car>, mine: Wishlist) -> Map<CarId, Car> {
+  claim every id: CarId { result.get(id)?.model == cars.get(id)?.model }
+
+  map_values(cars, car => Car { ..car, owner: mine.spelling_of(car.owner) })
+}
+
+fn with_my_ids(
+  repairs: Map<RepairId, Repair>,
+  cars: Map<CarId, CarId>,
+  parts: Map<PartId, PartId>,
+) -> Map<RepairId, Repair> {
+  claim every id: RepairId { result.get(id)?.title == repairs.get(id)?.title }
+  claim every id, repair in result { repairs.has(id) and cars.get(repairs[id].car) == repair.car }
+
+  map_values(repairs, repair => Repair {
+    ..repair,
+    car: cars[repair.car],
+    needs: Map.of(repair.needs.keys(), part => (parts[part], repair.needs[part])),
+  })
+}
+
+fn repair_names(repairs: Map<RepairId, Repair>) -> Map<RepairId, (CarId, Text)> {
+  claim every id: RepairId { result.has(id) == repairs.has(id) }
+
+  map_values(repairs, repair => (repair.car, name_key(repair.title)))
+}
+
 fn car_names(list: Wishlist) -> Map<CarId, (Text, Text)> {
+  claim every id: CarId { result.has(id) == list.cars.has(id) }
+
   map_values(list.cars, car => (member_key(car.owner), name_key(car.model)))
 }
 
 fn part_names(list: Wishlist) -> Map<PartId, Text> {
+  claim every id: PartId { result.has(id) == list.parts.has(id) }
+
   map_values(list.parts, part => name_key(part.name))
 }
 
@@ -78,9 +105,7 @@ fn pair_off<Id: Key + Copy, Name: Equal>(
   my_aliases: Map<Id, Id>,
   their_aliases: Map<Id, Id>,
 ) -> Map<Id, Id> {
-  claim every id: Id { result.has(id) == theirs.has(id) }
-  claim every id, paired in result { paired == id or (mine.has(paired) and not mine.has(id)) }
-  claim is_one_to_one(result)
+  claim is_pairing(mine, theirs, result)
 
   var pairs = Map.of(theirs.keys().filter(id => mine.has(id)), id => (id, id))
   var unpaired = mine.keys().filter(id => not theirs.has(id))
@@ -90,6 +115,8 @@ fn pair_off<Id: Key + Copy, Name: Equal>(
     + their_aliases.map((my_id, their_id) => (their_id, my_id))
     + their_aliases.filter_map((third, their_id) => (their_id, try my_aliases.get(third)))
   for (their_id, my_id) in earlier {
+    invariant are_pairs(mine, theirs, pairs, unpaired)
+
     if theirs.has(their_id) and not pairs.has(their_id) and unpaired.has(my_id) {
       pairs[their_id] = my_id
       unpaired.retain(id => id != my_id)
@@ -97,6 +124,9 @@ fn pair_off<Id: Key + Copy, Name: Equal>(
   }
 
   for their_id, name in theirs {
+    invariant are_pairs(mine, theirs, pairs, unpaired)
+    invariant every id, _ in theirs { _rest.has(id) or pairs.has(id) }
+
     if pairs.has(their_id) { continue }
     my_id = unpaired.first_where(id => mine[id] == name) else their_id
     pairs[their_id] = my_id
@@ -104,6 +134,31 @@ fn pair_off<Id: Key + Copy, Name: Equal>(
   }
 
   pairs
+}
+
+spec fn is_pairing<Id: Key + Copy, T>(
+  mine: Map<Id, T>,
+  theirs: Map<Id, T>,
+  ids: Map<Id, Id>,
+) -> Bool {
+  are_pairs(mine, theirs, ids, []) and every id, _ in theirs { ids.has(id) }
+}
+
+// Whether what we share is paired with itself, and nothing of mine is paired twice.
+spec fn are_pairs<Id: Key + Copy, Name>(
+  mine: Map<Id, Name>,
+  theirs: Map<Id, Name>,
+  pairs: Map<Id, Id>,
+  unpaired: [Id],
+) -> Bool {
+  is_one_to_one(pairs)
+    and (every id, _ in theirs { not mine.has(id) or pairs.get(id) == id })
+    and (every id in unpaired { mine.has(id) and not theirs.has(id) })
+    and every id, paired in pairs {
+      theirs.has(id)
+        and not unpaired.has(paired)
+        and (paired == id or (mine.has(paired) and not theirs.has(paired)))
+    }
 }
 
 spec fn is_one_to_one<Id: Key + Copy>(ids: Map<Id, Id>) -> Bool {
@@ -130,8 +185,21 @@ fn remembered<Id: Key + Copy>(
   aliases
 }
 
-fn renumbered<Id: Key + Copy, T: Copy>(things: Map<Id, T>, ids: Map<Id, Id>) -> Map<Id, T> {
-  Map.of(things.keys(), id => (ids[id], things[id]))
+// Their things, under the ids that they've been paired with.
+fn renumbered<Id: Key + Copy, T: Copy>(
+  mine: Map<Id, T>,
+  theirs: Map<Id, T>,
+  ids: Map<Id, Id>,
+) -> Map<Id, T> {
+  proved require is_pairing(mine, theirs, ids)
+  claim every id, thing in theirs { identical(result.get(ids[id]), some(thing)) }
+  claim every id, thing in theirs { not mine.has(id) or identical(result.get(id), some(thing)) }
+  claim every id, thing in result { mine.has(id) or identical(theirs.get(id), some(thing)) }
+  claim every _, thing in result {
+    any _, was in theirs { identical(thing, was) }
+  }
+
+  Map.of(theirs.keys(), id => (ids[id], theirs[id]))
 }
 
 fn map_values<Id: Key + Copy, T, U>(things: Map<Id, T>, f: fn(T) -> U) -> Map<Id, U> {

@@ -1,7 +1,7 @@
 // Takes what's been ticked from a member's copy into my order.
 import ./matching { Aligned }
 import ./order { Order }
-import ./wishlist { CarId, PartId, RepairId, Wishlist }
+import ./wishlist { CarId, Part, PartId, Repair, RepairId, Wishlist, is_same_car }
 
 // What a line is about. Ticking it makes that thing agree with the copy.
 pub type Subject = car(CarId) | repair(RepairId) | part(PartId)
@@ -9,36 +9,149 @@ pub type Ticks = Set<Subject>
 
 // The whole merge is one edit, so the pieces that it frees can finish a repair that it brings.
 pub fn merged(mine: Order, theirs: Aligned, ticks: Ticks) -> Order {
+  claim follows_ticks(mine.wishlist, theirs, ticks, result.wishlist)
+
+  // The trip and the suitcase stay mine: no pack goes in.
+  claim result.trip == mine.trip
+  claim every part: PartId { result.packs_of(part) <= mine.packs_of(part) }
+
+  claim every id in mine.complete {
+    result.complete.has(id) or is_hurt_by_tick(mine.wishlist, theirs, ticks, id)
+  }
+
   var after = copy mine
   after.revise(merged_list(mine.wishlist, theirs, ticks))
   after
 }
 
 fn merged_list(mine: Wishlist, theirs: Aligned, ticks: Ticks) -> Wishlist {
+  claim follows_ticks(mine, theirs, ticks, result)
+
   repairs = theirs.repairs.filter((id, _) => ticks.has(:repair(id)))
+  cars = theirs.cars.filter((id, _) => {
+    ticks.has(:car(id)) or (not mine.cars.has(id) and repairs.any((_, it) => it.car == id))
+  })
+
+  parts = theirs.parts.filter((id, _) => {
+    if mine.parts.has(id) { ticks.has(:part(id)) } else { repairs.any((_, it) => it.needs.has(id)) }
+  })
+
+  prove every id: CarId {
+    cars.has(id) == (theirs.cars.has(id) and is_car_taken(mine, theirs, ticks, id))
+  }
+
+  prove every id: PartId {
+    parts.has(id) == (theirs.parts.has(id) and is_part_taken(mine, theirs, ticks, id))
+  }
+
   var list = copy mine
   list.aliases = theirs.aliases
-  for id, car in theirs.cars {
-    is_brought = not mine.cars.has(id) and repairs.any((_, repair) => repair.car == id)
-    if is_brought or ticks.has(:car(id)) { list.take_car(id, car) }
-  }
+  list.take_cars(cars)
+  list.take_parts(parts)
+  put_repairs(edit list, repairs)
 
-  list.take_parts(theirs.parts.filter((id, _) => {
-    if mine.parts.has(id) { ticks.has(:part(id)) } else { repairs.any((_, it) => it.needs.has(id)) }
-  }))
+  // This goes last, so that a repair which has moved to another car doesn't go with its old one.
+  list.remove_all(
+    mine.cars.keys().filter(id => ticks.has(:car(id)) and not theirs.cars.has(id)),
+    mine.repairs.keys().filter(id => ticks.has(:repair(id)) and not theirs.repairs.has(id)),
+  )
+
+  prove cars_follow(mine, theirs, ticks, list)
+  prove parts_follow(mine, theirs, ticks, list)
+  prove repairs_follow(mine, theirs, ticks, list)
+  list
+}
+
+fn put_repairs(edit list: Wishlist, repairs: Map<RepairId, Repair>) {
+  claim identical(list.cars, old list.cars) and identical(list.parts, old list.parts)
+  claim every id: RepairId {
+    identical(
+      list.repairs.get(id),
+      if repairs.has(id) { repairs.get(id) } else { (old list).repairs.get(id) },
+    )
+  }
 
   for id, repair in repairs {
+    invariant identical(list.cars, old list.cars) and identical(list.parts, old list.parts)
+    invariant every it: RepairId {
+      is_done = repairs.has(it) and not _rest.has(it)
+      identical(
+        list.repairs.get(it),
+        if is_done { repairs.get(it) } else { (old list).repairs.get(it) },
+      )
+    }
+
     list.put_repair(id, repair) catch _ { panic("a repair's car and parts have come before it") }
   }
+}
 
-  // These go last, so that a repair which has moved to another car doesn't go with its old one.
-  for id, _ in mine.repairs {
-    if ticks.has(:repair(id)) and not theirs.repairs.has(id) { list.remove_repair(id) }
+// Whether each car, part and repair is the copy's if it's ticked or brought, and else is as it was.
+pub spec fn follows_ticks(mine: Wishlist, theirs: Aligned, ticks: Ticks, after: Wishlist) -> Bool {
+  cars_follow(mine, theirs, ticks, after)
+    and parts_follow(mine, theirs, ticks, after)
+    and repairs_follow(mine, theirs, ticks, after)
+}
+
+spec fn cars_follow(mine: Wishlist, theirs: Aligned, ticks: Ticks, after: Wishlist) -> Bool {
+  every id: CarId {
+    if is_car_taken(mine, theirs, ticks, id) {
+      is_same_car(after.cars.get(id), theirs.cars.get(id))
+    } else {
+      after.cars.get(id) == mine.cars.get(id)
+    }
   }
+}
 
-  for id, _ in mine.cars {
-    if ticks.has(:car(id)) and not theirs.cars.has(id) { list.remove_car(id) }
+spec fn is_car_taken(mine: Wishlist, theirs: Aligned, ticks: Ticks, id: CarId) -> Bool {
+  ticks.has(:car(id))
+    or (not mine.cars.has(id)
+      and any other, repair in theirs.repairs { ticks.has(:repair(other)) and repair.car == id })
+}
+
+// A part that's taken may have been numbered.
+spec fn parts_follow(mine: Wishlist, theirs: Aligned, ticks: Ticks, after: Wishlist) -> Bool {
+  every id: PartId {
+    if theirs.parts.get(id) is some(part) and is_part_taken(mine, theirs, ticks, id) {
+      after.parts.has(id) and Part { ..after.parts[id], name: part.name } == part
+    } else {
+      after.parts.get(id) == mine.parts.get(id)
+    }
   }
+}
 
-  list
+spec fn is_part_taken(mine: Wishlist, theirs: Aligned, ticks: Ticks, id: PartId) -> Bool {
+  if mine.parts.has(id) { return ticks.has(:part(id)) }
+  any other, repair in theirs.repairs { ticks.has(:repair(other)) and repair.needs.has(id) }
+}
+
+spec fn repairs_follow(mine: Wishlist, theirs: Aligned, ticks: Ticks, after: Wishlist) -> Bool {
+  every id: RepairId {
+    if ticks.has(:repair(id)) {
+      identical(after.repairs.get(id), theirs.repairs.get(id))
+    } else if is_on_removed_car(mine, theirs, ticks, id) {
+      not after.repairs.has(id)
+    } else {
+      identical(after.repairs.get(id), mine.repairs.get(id))
+    }
+  }
+}
+
+spec fn is_on_removed_car(mine: Wishlist, theirs: Aligned, ticks: Ticks, id: RepairId) -> Bool {
+  mine.repairs.get(id) is some(repair)
+    and ticks.has(:car(repair.car))
+    and not theirs.cars.has(repair.car)
+}
+
+// Whether a ticked line removes the repair, makes it need more, or shrinks one of its parts' packs.
+spec fn is_hurt_by_tick(mine: Wishlist, theirs: Aligned, ticks: Ticks, id: RepairId) -> Bool {
+  is_ticked = ticks.has(:repair(id))
+  repair = (if is_ticked { theirs.repairs.get(id) } else { mine.repairs.get(id) }) else return true
+  (not is_ticked and is_on_removed_car(mine, theirs, ticks, id))
+    or any part, pieces in repair.needs {
+      pieces > mine.need(id, part)
+        or (ticks.has(:part(part))
+          and mine.parts.get(part) is some(was)
+          and theirs.parts.get(part) is some(now)
+          and now.pack_size < was.pack_size)
+    }
 }

@@ -3,7 +3,6 @@ import ./fixtures {
   small_order, small_wishlist,
 }
 import ./matching { align }
-import ./wishlist { Car, Part, Repair }
 
 const dodge = CarId(3)
 const belts = PartId(3)

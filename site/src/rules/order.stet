@@ -469,6 +469,11 @@ fn Order.take_out_leftovers(edit self, before: Order) {
     }
   }
 
+  claim every part: PartId {
+    @packs_of(part) == old @packs_of(part)
+      or left_over(@wishlist, @packs, @complete, part) >= stranded_pieces(before, self, part)
+  }
+
   var packs = copy @packs
   for part, _ in @wishlist.parts {
     invariant every id: PartId {
@@ -501,8 +506,18 @@ fn packs_that_stay(before: Order, after: Order, part: PartId) -> Int {
     if is_lost { before.wishlist.need(repair, part) } else { 0 }
   })
 
-  resized = before.packs_of(part) - before.wishlist.total_need(before.complete, part).ceil_div(size)
-  max(before.unused_packs(part), resized) + (held + lost).ceil_div(size) - held.ceil_div(size)
+  prove lost == stranded_pieces(before, after, part)
+  held_before = before.wishlist.total_need(before.complete, part)
+  resized = before.packs_of(part) - packs_holding(held_before, size)
+  max(before.unused_packs(part), resized)
+    + packs_holding(held + lost, size)
+    - packs_holding(held, size)
+}
+
+fn packs_holding(pieces: Int, pack_size: wishlist.Pieces) -> Int {
+  claim result == pieces.ceil_div(pack_size)
+
+  pieces.ceil_div(pack_size)
 }
 
 spec fn staying(before: Order, after: Order, part: PartId) -> Int {

@@ -78,13 +78,34 @@ pub data PortionChange { key member: Text, from: Int, to: Int }
 
 // Each member who pays more or less on the second bill. One who has no slip pays nothing.
 pub fn portion_changes(before: [Portion], after: [Portion]) -> List<PortionChange> {
+  claim every change in result {
+    change.from == due(before, change.member)
+      and change.to == due(after, change.member)
+      and change.from != change.to
+  }
+
+  claim every portion in before + after {
+    due(before, portion.member) == due(after, portion.member)
+      or any change in result { change.member == portion.member }
+  }
+
   members = Set.of(before.map(portion => portion.member) + after.map(portion => portion.member))
   members
     .map(member => PortionChange { member, from: owed(before, member), to: owed(after, member) })
     .filter(change => change.from != change.to)
 }
 
+spec fn due(portions: [Portion], member: Text) -> Int {
+  portions.sum(it => if it.member == member {
+    it.charges.sum(charge => charge.cents) + it.fee
+  } else {
+    0
+  })
+}
+
 fn owed(portions: [Portion], member: Text) -> Int {
+  claim result == due(portions, member)
+
   portions.sum(portion => if portion.member == member { portion.total() } else { 0 })
 }
 

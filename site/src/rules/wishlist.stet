@@ -176,6 +176,11 @@ pub fn Wishlist.cars_of(self, name: Str) -> List<CarId> {
 
 // How this list spells a member's name. A name that's new to it stays as it is.
 pub fn Wishlist.spelling_of(self, name: Text) -> Text {
+  claim member_key(result) == member_key(name)
+  claim every _, car in @cars {
+    car.owner == result or member_key(car.owner) != member_key(name)
+  }
+
   key = member_key(name)
   @members().first_where(member => member_key(member) == key) else name
 }
@@ -258,9 +263,35 @@ pub fn Wishlist.put_car(edit self, id: CarId, take car: Car) {
   @cars[id] = car
 }
 
-// As put_car, but it never respells a member who's listed.
-pub fn Wishlist.take_car(edit self, id: CarId, car: Car) {
-  @cars[id] = Car { ..car, owner: @spelling_of(car.owner) }
+// Adds or replaces these cars. Unlike put_car, it never respells a member who's listed.
+pub fn Wishlist.take_cars(edit self, cars: Map<CarId, Car>) {
+  claim identical(self, Wishlist { ..old self, cars: @cars })
+  claim every id: CarId {
+    if cars.has(id) {
+      is_same_car(@cars.get(id), cars.get(id))
+    } else {
+      @cars.get(id) == (old @cars).get(id)
+    }
+  }
+
+  for id, car in cars {
+    invariant identical(self, Wishlist { ..old self, cars: @cars })
+    invariant every it: CarId {
+      if cars.has(it) and not _rest.has(it) {
+        is_same_car(@cars.get(it), cars.get(it))
+      } else {
+        @cars.get(it) == (old @cars).get(it)
+      }
+    }
+
+    @cars[id] = Car { ..car, owner: @spelling_of(car.owner) }
+  }
+}
+
+// The two may spell the owner's name differently.
+pub spec fn is_same_car(a: Car?, b: Car?) -> Bool {
+  (some(car), some(other)) = (a, b) else return a == b
+  Car { ..car, owner: other.owner } == other and member_key(car.owner) == member_key(other.owner)
 }
 
 pub fn Wishlist.put_part(edit self, id: PartId, take part: Part) {
@@ -337,6 +368,25 @@ pub fn Wishlist.remove_repair(edit self, id: RepairId) {
   claim @is_cut_from(old self)
 
   @repairs.retain((other, _) => other != id)
+}
+
+// Removes these cars with their repairs, and these repairs besides.
+pub fn Wishlist.remove_all(edit self, cars: [CarId], repairs: [RepairId]) {
+  claim identical(@parts, old @parts)
+  claim every id: CarId {
+    @cars.get(id) == if cars.has(id) { none } else { (old @cars).get(id) }
+  }
+
+  claim every id: RepairId {
+    if (old @repairs).get(id) is some(repair) and not repairs.has(id) and not cars.has(repair.car) {
+      identical(@repairs.get(id), some(repair))
+    } else {
+      not @repairs.has(id)
+    }
+  }
+
+  @repairs.retain((id, repair) => not repairs.has(id) and not cars.has(repair.car))
+  @cars.retain((id, _) => not cars.has(id))
 }
 
 // Whether this list has the other's parts, and some of its repairs, just as they are there.
