@@ -72,7 +72,6 @@ fn put_repairs(edit list: Wishlist, repairs: Map<RepairId, Repair>) {
   }
 
   for id, repair in repairs {
-    invariant identical(list.cars, old list.cars) and identical(list.parts, old list.parts)
     invariant every it: RepairId {
       is_done = repairs.has(it) and not _rest.has(it)
       identical(

@@ -122,8 +122,6 @@ fn untaken(name: Text, taken: Set<Text>) -> Text {
 
   var free = copy name, number = 1
   while taken.has(name_key(free)) {
-    invariant taken.has(name_key(name)) or free == name
-
     number += 1
     free = "{name} ({number})"
   }
@@ -275,7 +273,6 @@ pub fn Wishlist.take_cars(edit self, cars: Map<CarId, Car>) {
   }
 
   for id, car in cars {
-    invariant identical(self, Wishlist { ..old self, cars: @cars })
     invariant every it: CarId {
       if cars.has(it) and not _rest.has(it) {
         is_same_car(@cars.get(it), cars.get(it))
