@@ -490,6 +490,14 @@ fn Order.take_out_leftovers(edit self, before: Order) {
     }
   }
 
+  // Without this step, the claim about stranded pieces takes a long search.
+  prove every part, _ in @wishlist.parts {
+    (packs.get(part) else 0) == @packs_of(part)
+      or left_over(@wishlist, packs, @complete, part) >= stranded_pieces(before, self, part)
+  } by {
+    enough_packs_stay(before, self, packs, part)
+  }
+
   @packs = packs
 }
 
@@ -612,6 +620,17 @@ proof fn trimming_finishes_nothing(order: Order, offered: Packs, repair: RepairI
   if not order.complete.has(repair) and is_covered(list, offered, order.complete, repair) {
     trimming_leaves_enough(list, offered, order.packs, order.complete + [repair], repair)
   }
+}
+
+proof fn enough_packs_stay(before: Order, after: Order, packs: Packs, part: PartId) {
+  require after.wishlist.parts.has(part)
+
+  spec opened = after.packs_of(part) - after.unopened(part)
+  claim if (packs.get(part) else 0) == opened + staying(before, after, part) {
+    left_over(after.wishlist, packs, after.complete, part) >= stranded_pieces(before, after, part)
+  }
+
+  prove before.unopened(part) >= 0
 }
 
 proof fn only_freeing_leaves_more(before: Order, after: Order, part: PartId) {
