@@ -53,7 +53,7 @@ The order is saved in the browser, where it outlasts a power cut. The last hundr
 - New things are listed after yours, in the copy's order. A part's name that would clash is numbered, as in "Plugs (2)". The trip, the limits, the suitcase and the kept order stay yours.
 - The whole merge is one edit, under the rules above, and one Undo reverses it. A complete repair stays complete, unless a ticked line removes it, makes it need more, or shrinks one of its parts' packs.
 - Before you confirm, the page shows which repairs become complete or stop being so, the new weight and total, any limit that's exceeded, and each portion that changes. Confirming gives exactly that.
-- If another tab changes the order meanwhile, the page says so, and shows the new result before anything is merged. A line whose tick would undo that tab's work is unticked.
+- If another tab changes the order meanwhile, the page says so, and shows the new result before anything is merged. A line is unticked if it would undo what that tab did to a car, a repair or a part.
 
 **Merging a copy again never adds anything twice.**
 - A car, repair or part that both copies got from one order, or from an earlier merge, is the same even if it was renamed. The example counts as one order, in every browser.
@@ -67,7 +67,7 @@ The order is saved in the browser, where it outlasts a power cut. The last hundr
 
 **A half-filled form isn't lost at a stroke.** Once anything has been entered in a form, or while anything is ticked in a merge, Escape asks before discarding it, as a reload does. Cancel, and Escape on an untouched form, close it at once.
 
-**Lists have no limit.** On a desktop, a click takes about 0.1 s with 120 repairs, 0.5 s with 240 and 2.5 s with 480.
+**Lists have no limit.** On a desktop, a click takes about 0.1 s with 120 repairs, 0.5 s with 240 and 2.5 s with 480. With 480, a merge takes about 0.6 s to open, and a tick 0.1 s.
 
 ## What's proved, and what's tested
 
@@ -81,7 +81,7 @@ These are proved for every order, including one that's read from a link, a file 
 - **Reassign pieces** completes a repair whose pieces are all packed. Another loses out only if one of its parts won't go round that repair and the complete ones that are at least as urgent as itself.
 - After an edit, such as a corrected price, a complete repair stays complete, unless it was removed, it now needs more, or one of its parts now comes in smaller packs.
 - Removing a repair or a car costs no other repair its pieces, and leaves no more packs of any part that finish nothing. Nor does an edit leave more, unless it makes a repair incomplete or changes the size of that part's packs.
-- An edit or a removal takes out no pack that would have finished a waiting repair. A pack that's still wanted comes out only if a complete repair that took that part was removed, or takes less of it and stays complete. Then as many packs of it finish nothing as did before.
+- An edit or a removal takes out no pack that would have finished a waiting repair. A pack that's still wanted comes out only if a complete repair that took that part was removed, or takes less of it and stays complete. Then as many packs of it finish nothing as did before, or more if the same edit resized them or made a repair that took it incomplete. The pieces that such a repair had stay in the suitcase.
 
 *Suggestions*
 - The order that a suggestion leads to is within the weight limit and the budget. That holds because the search's answer is checked on every call, which panics if it doesn't fit.
@@ -93,6 +93,16 @@ These are proved for every order, including one that's read from a link, a file 
 - Each charge counts that member's own pieces, and is less than a cent and a gram from their exact share of those packs. Each share of the fee is less than a cent from the exact share for the grams on that slip.
 - The parts that are found for the warning are just those with a pack that no complete repair opens.
 - Every pack, and the fee, has someone to pay it, so dividing an amount never panics.
+
+*Merging*
+
+What's above holds after a merge too, so no piece is promised twice, and the portions add up. These take as given which of the copy's things are the same as yours, apart from the last.
+- A ticked car or repair ends as the copy has it, apart from the spelling of the member, and a ticked part of yours takes the copy's figures. Nothing else changes, except that a removed car takes its repairs, and a ticked repair brings the car and the parts that you lack.
+- The trip stays as it was, and no pack goes in.
+- A complete repair stays complete, unless a ticked line removes it, makes it need more, or shrinks one of its parts' packs.
+- The ticks that still stand after another tab's change undo nothing that it did to a car, a repair or a part.
+- The portions that are found to change are just those that differ between the two bills, each with both amounts.
+- What both copies hold under one id is always matched, and what you lack comes in under the copy's id. So what a merge has added isn't added again while it's listed.
 
 *The kept order*
 - Replacing an order keeps it unchanged, unless the page says that it's the unsaved example, or it's blank and another is kept. In those cases the kept one stays as it was. A swap exchanges the two, and changes neither.
@@ -110,13 +120,15 @@ These are only tested.
 - That a repacking is offered just when it does better, or the suitcase is over a limit.
 - How good a search is when it's cut short, and that the page says so. On twenty clubs of some 125 one-part repairs, it has to complete the most possible, and on generated ones to come within three of that. On three lists of 120 mixed repairs, whose best isn't known, it has to do as well as it does today.
 - That names match whatever their capitals, accents and extra spaces, that ñ tells members apart but not parts, and that mending them changes nothing else.
+- Matching by name, which lines a merge offers and under whom, whose spelling is kept, a merged part's name, and the order of what's new. They're compared with a plain version, on generated pairs of orders. So is which packs come out when one edit does several things.
+- That what a merge has matched by name stays matched after a renaming, and that another tab's change leaves the other ticks standing.
 - That when two tabs change different fields of one thing, both changes last. That's tried for every field of every form.
 - That the kept order comes back exactly after a reload, that the page knows when nothing was ever saved, and that a link or a file holds only the current order. The page is compared with a plain version of the rule, after generated steps that include Undo and reloads.
-- What the page shows and prints, its forms, Undo, sharing and two tabs at once.
-- Opening without a connection, and keeping a change and the replaced order when the browser is killed. Scripts in test/ drive Chromium at the built site.
+- What the page shows and prints, its forms, Undo, sharing and two tabs at once, and that a merge gives what it showed.
+- Opening without a connection, merging a long list from an old link, and keeping a change and the replaced order when the browser is killed. Scripts in test/ drive Chromium at the built site.
 
 ## The code
 
-site/src/rules has the rules and their claims, with no vars or views. site/src/club.stet holds the order, site/src/views draws it, and site/src/forms edits it. The order and the kept one are saved as one value in the storage area `:unsent`. The earliest releases used `:local`, which is still read until the first change, so to go back to one of those, carry the order over as a file. A release from before orders were kept drops the kept one at its first change, and takes Peña and Pena for one member.
+site/src/rules has the rules and their claims, with no vars or views. site/src/club.stet holds the order, site/src/views draws it, and site/src/forms edits it. The order and the kept one are saved as one value in the storage area `:unsent`. The earliest releases used `:local`, which is still read until the first change, so to go back to one of those, carry the order over as a file. A release from before orders were kept drops the kept one at its first change, and takes Peña and Pena for one member. One from before merges still reads a merged order, but forgets what was matched by name, which is saved as the wishlist's `aliases`.
 
-The page uses Stet's look, data_table, undo, uploads, icons, dialog, toasts, tabs, menus, tooltips, shortcuts and combobox. It leaves three that might have fitted. A repair's parts aren't a MultiSelect, since each needs a quantity, and a new one needs a price and a weight. A member's slip isn't a data_table, since it's a receipt, with a total and no columns to sort. Escape's question is an AlertDialog of its own and not `dialog.confirm`, whose button clears a half-typed number, and which a repeated Escape doesn't close.
+The page uses Stet's look, data_table, undo, uploads, icons, dialog, toasts, tabs, menus, tooltips, shortcuts and combobox. It leaves some that might have fitted. A repair's parts aren't a MultiSelect, since each needs a quantity, and a new one needs a price and a weight. A member's slip isn't a data_table, since it's a receipt, with a total and no columns to sort. Escape's question is an AlertDialog of its own and not `dialog.confirm`, whose button clears a half-typed number, and which a repeated Escape doesn't close. So is the offer of a link or a file, which has three answers. A merge's lines aren't a diff_view, which compares text and has nothing to tick, or a data_table, since they have no columns in common and one tick can decide another.
