@@ -34,14 +34,21 @@ The order is saved in the browser, where it outlasts a power cut. The last hundr
 - Whenever any pack finishes nothing, **Buy and pay** and the printout name its part above the buying list.
 
 **Suggestions stay within both limits.**
-- The empty case counts toward the weight, and the baggage fee toward the budget.
-- The price beside **Pack** is what the total will rise by. In an empty suitcase that includes the baggage fee, and it says so.
+- The empty case counts toward the weight, and the baggage fee and the sales tax toward the budget.
+- The price beside **Pack** is what the total will rise by, tax included. In an empty suitcase that includes the baggage fee, and it says so.
 - Packing by hand may go over a limit. The page and the printout then say so.
 - The search has a limit on its steps, which a list of about thirty waiting repairs can reach. The page then says that a better mix may exist, both for additions and for repacking from empty.
+
+**One rate of sales tax covers every part, whatever its shop.**
+- It's set in **Trip and limits**, from 0 to 25%, with up to three decimals. It's 0 in the example, in a new order's form, and in orders from before there was a rate.
+- The tax is that percentage of the price of all the packs in the suitcase, to the nearest cent, with half a cent going up. The baggage fee isn't taxed. The total spent includes the tax, and parts' own prices and lines don't.
+- The buying list has a line for the tax, and so does each slip that has parts. At a rate of 0 there's no such line.
+- Changing the rate never changes what's packed, or which repairs are complete, even if it takes the order over its budget.
 
 **The portions add up exactly to the total spent.**
 - A part's packs are divided by the pieces that each member takes, so spares are paid for in proportion. Packs that finish nothing yet are divided among those who are waiting for that part.
 - The fee is divided by weight, and an empty suitcase has none. Odd cents go to the shares that lost the most in rounding.
+- A slip has the tax on that member's parts, to the nearest cent, whenever those amounts add up to the order's tax. When they don't, the fewest slips are rounded the other way, beginning with those nearest to half a cent. In a tie, the member who's listed first pays the odd cent.
 - Members and parts are known by their names, whatever the capitals, accents or extra spaces. In a member's name, though, ñ is a letter of its own, however it's typed, so Peña isn't Pena. If a saved or shared order spells a member two ways, it's read with the first spelling. If it has two parts of one name, the later is numbered, as in "Plugs (2)".
 - Two people of one name need different names here, such as "Raúl Díaz" and "Raúl Peña", or they share a slip. While the name in the car form matches a member who has other cars, the form says whose slip the car will go on, and names those cars.
 - Money is in dollars.
@@ -50,7 +57,7 @@ The order is saved in the browser, where it outlasts a power cut. The last hundr
 - It shows a line for each car or repair that the copy adds, changes or lacks, grouped by member, and one for each of your parts that differs. A car that changed hands goes under the copy's owner, with its repairs.
 - **The page can't know which copy is newer,** so nothing is ticked at first. A repair that the copy lacks may be one that its member removed, or one that you've added since.
 - A ticked line makes that thing agree with the copy. A removed car takes its repairs with it. A ticked repair brings its car and its parts if you lack them. No other part comes in, none is removed, and yours keep their figures unless their own lines are ticked. Quantities are in pieces.
-- New things are listed after yours, in the copy's order. A part's name that would clash is numbered, as in "Plugs (2)". The trip, the limits, the suitcase and the kept order stay yours.
+- New things are listed after yours, in the copy's order. A part's name that would clash is numbered, as in "Plugs (2)". The trip, the limits, the tax rate, the suitcase and the kept order stay yours.
 - The whole merge is one edit, under the rules above, and one Undo reverses it. A complete repair stays complete, unless a ticked line removes it, makes it need more, or shrinks one of its parts' packs.
 - Before you confirm, the page shows which repairs become complete or stop being so, the new weight and total, any limit that's exceeded, and each portion that changes. Confirming gives exactly that.
 - If another tab changes the order meanwhile, the page says so, and shows the new result before anything is merged. A line is unticked if it would undo what that tab did to a car, a repair or a part.
