@@ -26,6 +26,7 @@ pub fn trip(typed: Edit<Trip>, latest: Trip) -> Trip {
     case_grams: newest(was.case_grams, now.case_grams, latest.case_grams),
     budget: newest(was.budget, now.budget, latest.budget),
     fee: newest(was.fee, now.fee, latest.fee),
+    tax_rate: newest(was.tax_rate, now.tax_rate, latest.tax_rate),
   }
 }
 

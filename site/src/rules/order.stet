@@ -1,9 +1,10 @@
 // The club's order: what it wants, what's in the suitcase, and which repairs that completes.
 import json { Json }
 import ./promises { Packs, can_keep, goes_round, hand_out, is_covered, leads, left_over }
+import ./tax { TaxRate }
 import ./wishlist { Cents, Grams, PartId, RepairId, Wishlist, fewer_need_less }
 
-// `max_grams` includes the empty case, and `budget` includes the baggage fee.
+// `max_grams` includes the empty case, and `budget` includes the baggage fee and the sales tax.
 pub data Trip {
   club: Text,
   traveler: Text,
@@ -11,7 +12,11 @@ pub data Trip {
   case_grams: CaseGrams,
   budget: Cents,
   fee: Cents,
+  tax_rate: TaxRate = 0,
 }
+
+// A trip with no tax is saved just as it was before there was a rate.
+pub Trip is Json { omits_defaults = true }
 
 pub type CaseGrams = Int where 0 <= it <= 1_000_000
 

@@ -349,3 +349,11 @@ test "an order is read and written just as the first release saved it" {
   expect json.try_decode<Order>(first_release) == order
   expect json.encode(order) == first_release.trim()
 }
+
+test "a rate is saved with the trip, and one that's out of range isn't read" {
+  var order = small_order()
+  order.trip.tax_rate = 8875
+  text = json.encode(order)
+  expect json.try_decode<Order>(text) == order
+  expect json.try_decode<Order>(text.replace("8875", each("-1", "25001", "8.875"))) is none
+}

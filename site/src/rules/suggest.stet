@@ -2,6 +2,7 @@
 // whether they fit.
 import ./order { Order }
 import ./search { Job, Load, Need, Stock }
+import ./tax
 import ./totals
 import ./wishlist { PartId, RepairId, Wishlist }
 
@@ -81,11 +82,13 @@ fn value(list: Wishlist, repair: RepairId, goal: Goal) -> Int {
   }
 }
 
-// The fee is set aside even if the suitcase is empty, since the first pack will bring it.
+// The fee is set aside even if the suitcase is empty, since the first pack will bring it. So is the
+// tax, which is rounded once for the whole suitcase, so the search works in shelf prices.
 fn room(order: Order) -> Load {
+  for_parts = tax.price_within(order.trip.budget - order.trip.fee, order.trip.tax_rate)
   Load {
     grams: order.trip.max_grams - totals.grams(order),
-    cents: order.trip.budget - order.trip.fee - totals.parts_cents(order),
+    cents: for_parts - totals.parts_cents(order),
   }
 }
 

@@ -4,6 +4,7 @@ import ./fixtures {
   random_order, repair_of, small_order, small_trip,
 }
 import ./order { Trip }
+import ./tax { TaxRate }
 import ./wishlist { Part, Urgency }
 
 fn suggested(order: Order, goal: Goal) -> List<RepairId> {
@@ -18,6 +19,17 @@ test "a suggestion may reach a limit exactly, but not pass it by a cent or a gra
   expect suggested(order, :most_repairs).size == 2
   (order.trip.budget, order.trip.max_grams) = (13_000, 3999)
   expect suggested(order, :most_repairs).size == 2
+}
+
+test "a suggestion leaves room for the tax, as it's rounded at the till" {
+  // The three repairs' parts cost $110, so these taxes are $7.15, $7.1544 and $7.1555.
+  (rate, total) = each((6500, 13_715), (6504, 13_715), (6505, 13_716))
+  var order = small_order()
+  if each(false, true) { order.pack_for([ford_overhaul]) }
+  (order.trip.tax_rate, order.trip.budget) = (rate, total)
+  expect suggested(order, :most_repairs).size == 3
+  order.trip.budget = total - 1
+  expect suggested(order, :most_repairs).size < 3
 }
 
 test "two repairs fit by sharing a pack, though they wouldn't with one each" {
@@ -55,8 +67,9 @@ fn merit(order: Order, goal: Goal) -> List<Int> {
   first + counts + [-totals.spent(order), -totals.grams(order)]
 }
 
-test "no other set of repairs beats the suggestion" (seed: u32, goal: Goal) {
-  order = random_order(seed, 7)
+test "no other set of repairs beats the suggestion" (seed: u32, goal: Goal, rate: TaxRate) {
+  var order = random_order(seed, 7)
+  order.trip.tax_rate = each(0, rate)
   waiting = order.waiting()
   var best = merit(order, goal)
   for subset in 0..(1 << waiting.size) {
@@ -74,8 +87,10 @@ test "a repacking is offered just when it beats the suitcase, or that's over a l
   seed: u32,
   packed: u8,
   goal: Goal,
+  rate: TaxRate,
 ) {
   var order = random_order(seed, 7)
+  order.trip.tax_rate = each(0, rate)
   order.pack_for(order.waiting().filter(repair => (Int(packed) >> Int(repair)) % 2 == 1))
   fresh = additions(Order(order.trip, order.wishlist), goal)
 

@@ -1,5 +1,6 @@
 // What the suitcase weighs and costs.
 import ./order { Order }
+import ./tax
 
 pub fn parts_grams(order: Order) -> Int {
   claim result == weight_packed(order)
@@ -18,6 +19,12 @@ pub fn fee(order: Order) -> Int {
   if is_empty(order) { 0 } else { order.trip.fee }
 }
 
+pub fn sales_tax(order: Order) -> Int {
+  claim result == tax.due(price_packed(order), order.trip.tax_rate)
+
+  tax.on_price(parts_cents(order), order.trip.tax_rate)
+}
+
 // What the airline's scale will show.
 pub fn grams(order: Order) -> Int {
   claim result == order.trip.case_grams + weight_packed(order)
@@ -28,7 +35,7 @@ pub fn grams(order: Order) -> Int {
 pub fn spent(order: Order) -> Int {
   claim result == money_spent(order)
 
-  parts_cents(order) + fee(order)
+  parts_cents(order) + sales_tax(order) + fee(order)
 }
 
 pub fn fits(order: Order) -> Bool {
@@ -37,15 +44,19 @@ pub fn fits(order: Order) -> Bool {
   grams(order) <= order.trip.max_grams and spent(order) <= order.trip.budget
 }
 
-// The claims use these three in place of the functions above, so that a slip in one is caught.
+// The claims use these four in place of the functions above, so that a slip in one is caught.
 pub spec fn weight_packed(order: Order) -> Int {
   parts = order.wishlist.parts
   parts.keys().sum(part => (order.packs.get(part) else 0) * parts[part].grams)
 }
 
-pub spec fn money_spent(order: Order) -> Int {
+pub spec fn price_packed(order: Order) -> Int {
   parts = order.wishlist.parts
-  bought = parts.keys().sum(part => (order.packs.get(part) else 0) * parts[part].cents)
+  parts.keys().sum(part => (order.packs.get(part) else 0) * parts[part].cents)
+}
+
+pub spec fn money_spent(order: Order) -> Int {
+  bought = price_packed(order) + tax.due(price_packed(order), order.trip.tax_rate)
   if weight_packed(order) == 0 { bought } else { bought + order.trip.fee }
 }
 

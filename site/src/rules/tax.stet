@@ -1,0 +1,29 @@
+// The shops' sales tax.
+
+// A rate counts thousandths of a percent, so 6.5% is 6500.
+pub type TaxRate = Int where 0 <= it <= 25_000
+
+const hundred_percent = 100_000
+
+// The tax on a price, to the nearest cent, with half a cent going up.
+pub fn on_price(cents: Int, rate: TaxRate) -> Int {
+  require cents >= 0
+  claim result == due(cents, rate)
+
+  cents.mul_div(rate, hundred_percent, :half_up) else never
+}
+
+// The claims use this in place of the function above, so that a slip in it is caught.
+pub spec fn due(cents: Int, rate: Int) -> Int { (cents * rate + 50_000) / 100_000 }
+
+// The highest price that this money covers, together with its tax. It's negative if the money is.
+pub fn price_within(money: Int, rate: TaxRate) -> Int {
+  claim every cents: Size { (cents <= result) == (cents + due(cents, rate) <= money) }
+
+  // Anything under half a cent too much is rounded away.
+  (money * hundred_percent + hundred_percent / 2 - 1).floor_div(hundred_percent + rate)
+}
+
+expect [on_price(16_500, 6500), on_price(16_499, 6500), on_price(16_500, 0)] == [1073, 1072, 0]
+expect [price_within(17_573, 6500), price_within(17_572, 6500)] == [16_500, 16_499]
+expect [price_within(0, 25_000), price_within(-1, 25_000)] == [0, -1]
