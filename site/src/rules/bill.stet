@@ -1,5 +1,6 @@
 // Divides what's spent among the members.
 import ./order { Order }
+import ./tax { TaxRate }
 import ./totals
 import ./wishlist { PartId, RepairId, Wishlist }
 
@@ -15,22 +16,23 @@ pub type Charge {
   // Nobody is charged for a part that they take none of, and nobody is paid to take one.
   claim @pieces > 0 and @cents >= 0 and @grams >= 0
 
-pub data Portion { member: Text, charges: List<Charge> = [], fee: Int = 0 }
+pub data Portion { member: Text, charges: List<Charge> = [], tax: Int = 0, fee: Int = 0 }
 
 pub fn Portion.parts_cents(self) -> Int { @charges.sum(charge => charge.cents) }
 pub fn Portion.grams(self) -> Int { @charges.sum(charge => charge.grams) }
 
 pub fn Portion.total(self) -> Int {
-  claim result == @charges.sum(charge => charge.cents) + @fee
+  claim result == @charges.sum(charge => charge.cents) + @tax + @fee
 
-  @parts_cents() + @fee
+  @parts_cents() + @tax + @fee
 }
 
 // The packs that complete repairs draw on are divided by the pieces that each member takes, spares
 // and all. Any further packs are divided among those who are still waiting for that part. The
-// baggage fee is divided by weight.
+// baggage fee is divided by weight, and each member pays the tax on their own parts.
 pub fn portions(order: Order) -> List<Portion> {
-  claim charged(result) + result.sum(portion => portion.fee) == totals.money_spent(order)
+  claim charged(result) + result.sum(portion => portion.tax) + result.sum(portion => portion.fee)
+    == totals.money_spent(order)
 
   // Each member has one slip.
   claim order.wishlist.are_members(names(result))
@@ -80,6 +82,7 @@ pub fn portions(order: Order) -> List<Portion> {
 
   prove carried(bill) == totals.weight_packed(order)
   charge_fee(edit bill, totals.fee(order))
+  charge_tax(edit bill, order.trip.tax_rate)
   bill
 }
 
@@ -224,6 +227,11 @@ fn charge_fee(edit bill: List<Portion>, fee: Size) {
 
   shares = split(fee, bill.map(portion => portion.grams()))
   for i, share in shares { bill[i].fee = share }
+}
+
+fn charge_tax(edit bill: List<Portion>, rate: TaxRate) {
+  shares = tax.shares(bill.map(portion => portion.parts_cents()), rate)
+  for i, share in shares { bill[i].tax = share }
 }
 
 type Whole = Decimal(0)

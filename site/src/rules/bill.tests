@@ -3,6 +3,7 @@ import ./fixtures {
   chevy_tune_up, ford_overhaul, ford_tune_up, plugs, random_order, small_order, small_trip,
   small_wishlist,
 }
+import ./tax { TaxRate }
 import ./wishlist { CarId, Part }
 
 fn parts_and_fees(order: Order) -> List<(Int, Int)> {
@@ -49,6 +50,38 @@ test "the fee is still paid if the only pack is free, and has fewer grams than m
   var order = Order(small_trip, list)
   order.add_pack(plugs)
   expect parts_and_fees(order) == [(0, 0), (0, 2000)]
+}
+
+test "the slips' taxes add up to the order's, though rounding each alone wouldn't" {
+  (rate, expected) = each(
+    (6000, [135, 345]),  // These are exact.
+    (6200, [140, 356]),  // 139.5 and 356.5 would both go up, but the whole is 496.
+    (6060, [136, 349]),  // 136.35 and 348.45 would both go down, but the whole is 484.8.
+  )
+  var order = small_order()
+  order.trip.tax_rate = rate
+  order.pack_for([chevy_tune_up, ford_overhaul])
+  expect portions(order).map(portion => portion.tax) == expected
+  expect totals.spent(order) == 10_000 + expected.sum()
+}
+
+// Each price's own tax to the nearest cent. While those don't add up, the one that's nearest to
+// half a cent is rounded the other way.
+fn plain_taxes(prices: [Int], rate: TaxRate) -> List<Int> {
+  var taxes = prices.map(cents => (2 * cents * rate + 100_000) / 200_000)
+  loop {
+    missing = (2 * prices.sum() * rate + 100_000) / 200_000 - taxes.sum()
+    if missing == 0 { return taxes }
+    queue =
+      List.filled_by(prices.size, i => i).sorted_by(i => taxes[i] * 100_000 - prices[i] * rate)
+    if missing > 0 { taxes[queue[0]] += 1 } else { taxes[queue[queue.size - 1]] -= 1 }
+  }
+}
+
+// A round rate makes ties common.
+test "any number of members are taxed as in the plain version" (prices: List<u16>, drawn: TaxRate) {
+  (cents, rate) = (prices.map(it => Int(it)), each(drawn, 10_000, 25_000))
+  expect tax.shares(cents, rate) == plain_taxes(cents, rate)
 }
 
 // Rounds each share down, and then gives one odd unit at a time to whoever is furthest behind.
@@ -99,6 +132,8 @@ fn plain_bill(order: Order) -> List<Portion> {
   fee = if order.packs.any((_, count) => count > 0) { order.trip.fee } else { 0 }
   weights = bill.map(slip => slip.charges.sum(charge => charge.grams))
   for i, share in plain_split(fee, weights) { bill[i].fee = share }
+  prices = bill.map(slip => slip.charges.sum(charge => charge.cents))
+  for i, share in plain_taxes(prices, order.trip.tax_rate) { bill[i].tax = share }
   bill
 }
 
@@ -116,8 +151,10 @@ type Step =
 test "after any steps, the bill is the plain one and adds up, and the order can be saved" (
   seed: u32,
   steps: List<Step>,
+  rate: TaxRate,
 ) {
   var order = random_order(seed, 6)
+  order.trip.tax_rate = each(0, rate)
   for step in steps {
     match step {
       :add(n) => order.add_pack(PartId(n))

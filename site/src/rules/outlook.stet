@@ -97,7 +97,7 @@ pub fn portion_changes(before: [Portion], after: [Portion]) -> List<PortionChang
 
 spec fn due(portions: [Portion], member: Text) -> Int {
   portions.sum(it => if it.member == member {
-    it.charges.sum(charge => charge.cents) + it.fee
+    it.charges.sum(charge => charge.cents) + it.tax + it.fee
   } else {
     0
   })

@@ -1,10 +1,11 @@
 import ./bill
 import ./fixtures { random_order }
+import ./tax { TaxRate }
 import ./wishlist { Cents }
 
-test "a quote is what the totals rise by" (seed: u32, is_empty: Bool, fee: Cents) {
+test "a quote is what the totals rise by" (seed: u32, is_empty: Bool, fee: Cents, rate: TaxRate) {
   var before = random_order(seed, 6)
-  before.trip.fee = fee
+  (before.trip.fee, before.trip.tax_rate) = (fee, each(0, rate))
   if is_empty { before = Order(before.trip, before.wishlist) }
   for repair in before.waiting() {
     var after = copy before

@@ -24,6 +24,23 @@ pub fn price_within(money: Int, rate: TaxRate) -> Int {
   (money * hundred_percent + hundred_percent / 2 - 1).floor_div(hundred_percent + rate)
 }
 
+// Divides the tax on the sum of these prices. Rounding each price's own tax could gain or lose some
+// cents, so each is rounded down, and the odd cents go to those that lost the most by that.
+pub fn shares(prices: [Int], rate: TaxRate) -> List<Int> {
+  proved require prices.all(cents => cents >= 0)
+  claim result.size == prices.size and result.sum() == due(prices.sum(), rate)
+
+  var taxes = prices.map(cents => cents.mul_div(rate, hundred_percent, :floor) else never)
+  var lost = prices.map(cents => cents % hundred_percent * rate % hundred_percent)
+  for _ in taxes.sum()..on_price(prices.sum(), rate) {
+    most = lost.find(lost.max() else never) else never
+    taxes[most] += 1
+    lost[most] -= hundred_percent
+  }
+
+  taxes
+}
+
 expect [on_price(16_500, 6500), on_price(16_499, 6500), on_price(16_500, 0)] == [1073, 1072, 0]
 expect [price_within(17_573, 6500), price_within(17_572, 6500)] == [16_500, 16_499]
 expect [price_within(0, 25_000), price_within(-1, 25_000)] == [0, -1]
