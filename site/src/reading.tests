@@ -1,4 +1,4 @@
-// Reads the page's main figures back, for the page tests.
+// Reads the page's main figures back, and takes the steps that several page tests share.
 import test_tabs { BrowserTab, css, role }
 
 pub fn score(tab: BrowserTab) -> Text { tab.texts(css(".score")).join("") }
@@ -17,4 +17,11 @@ pub fn offered(tab: BrowserTab) -> List<Text> {
 pub fn owed(tab: BrowserTab) -> List<Text> {
   tab.click(role(:tab, "Buy and pay"))
   tab.texts(css(".slip :is(h3, .total dd)")).chunks(2).map(slip => slip.join(" "))
+}
+
+// Enters a rate in Trip and limits, and tries to save it.
+pub fn set_tax(tab: BrowserTab, rate: Str) {
+  tab.click("Trip and limits")
+  tab.type("Sales tax (%)", rate)
+  tab.click("Save")
 }

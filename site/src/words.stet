@@ -1,14 +1,18 @@
 // How amounts and lists are written on the page. Nothing is rounded, so the figures add up.
+import ./rules/tax { TaxRate }
 import ./rules/wishlist { RepairId, Wishlist }
 
 type Dollars = Decimal(2)
 type Kilos = Decimal(3)
+pub type Percent = Decimal(3)
 
 pub fn money(cents: Int) -> Text { "${Dollars.units(cents).text().with_commas()}" }
 
 pub fn weight(grams: Int) -> Text {
   if grams < 1000 { "{grams} g" } else { "{Kilos.units(grams).text().without_trailing_zeros()} kg" }
 }
+
+pub fn percent(rate: TaxRate) -> Text { Percent.units(rate).text().without_trailing_zeros() }
 
 pub fn packs(count: Int, pack_size: Int) -> Text {
   if pack_size == 1 { "{count}" } else { "{count.with_noun("pack", "packs")} of {pack_size}" }
@@ -25,4 +29,5 @@ pub fn repairs(list: Wishlist, ids: [RepairId]) -> Text {
 
 expect money(123_405) == "$1,234.05"
 expect [weight(999), weight(20_000), weight(1050)] == ["999 g", "20 kg", "1.05 kg"]
+expect [percent(0), percent(1), percent(6500), percent(20_000)] == ["0", "0.001", "6.5", "20"]
 expect [listed(["Ana"]), listed(["Ana", "Eva", "Raúl"])] == ["Ana", "Ana, Eva and Raúl"]

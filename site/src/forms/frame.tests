@@ -17,6 +17,7 @@ fn entries(form: Form) -> List<Entry> {
       :text("Empty case (kg)", "2"),
       :text("Budget ($)", "400"),
       :text("Baggage fee ($)", "40"),
+      :text("Sales tax (%)", "6.5"),
     ]
     :car => [
       :text("Member", "Ana"),

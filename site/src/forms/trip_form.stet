@@ -1,10 +1,19 @@
-// Who's flying, and the limits on weight and money.
+// Who's flying, and the limits on weight and money, and the rate of sales tax.
 import ../rules/edits { Edit }
 import ../rules/order { Trip }
+import ../rules/tax { TaxRate }
+import ../words { Percent }
 import ./frame { Dollars, FormDialog, NameField, Price, PriceField }
 
 type Kilos = Decimal(3)
 type Weight = Kilos where 0 <= it <= 1000, "Enter from 0 to 1,000 kg."
+
+// The field is tied to text. Tied to a number, it would refuse "six" without giving the range, and
+// a Spanish browser would refuse 8.875, which could be thousands there. No rate is in thousands.
+fn read_rate(typed: Str) -> TaxRate? {
+  percent = try Percent.read(typed.trim().replace(",", "."))
+  TaxRate.of(percent.units)
+}
 
 pub view TripForm(title: Str, trip: Trip, on.save: Edit<Trip>, on.close) {
   var was = trip
@@ -14,11 +23,17 @@ pub view TripForm(title: Str, trip: Trip, on.save: Edit<Trip>, on.close) {
   var case_weight: Weight? = Kilos.units(trip.case_grams)
   var budget: Price? = Dollars.units(trip.budget)
   var fee: Price? = Dollars.units(trip.fee)
+  var rate = words.percent(trip.tax_rate)
   var problem: Text? = none
 
   fn save() {
     (some(most), some(empty), some(money), some(charge)) =
       (@max_weight, @case_weight, @budget, @fee) else return
+    tax_rate = read_rate(@rate) else {
+      @problem = "Enter a sales tax from 0 to 25%, with up to three decimals."
+      return
+    }
+
     if empty >= most {
       @problem = "The weight limit has to be more than the empty case weighs."
     } else if charge > money {
@@ -31,6 +46,7 @@ pub view TripForm(title: Str, trip: Trip, on.save: Edit<Trip>, on.close) {
         case_grams: empty.units,
         budget: money.units,
         fee: charge.units,
+        tax_rate,
       }
 
       on.save(Edit { was: @was, now })
@@ -54,9 +70,10 @@ pub view TripForm(title: Str, trip: Trip, on.save: Edit<Trip>, on.close) {
     <div class="fields">
       <PriceField label="Budget ($)" price={edit @budget}/>
       <PriceField label="Baggage fee ($)" price={edit @fee}/>
+      <label>"Sales tax (%)" <input inputmode="decimal" value={edit @rate}/></label>
     </div>
     <small class="muted">
-      "The case counts toward the weight limit, and the fee toward the budget."
+      "The case counts toward the weight limit, and the fee and the tax toward the budget."
     </small>
     if @problem is some(message) { <p class="alert danger" role="alert">{message}</p> }
   </FormDialog>

@@ -15,7 +15,7 @@ pub view Summary() {
     <Suitcase/>
     <Gauge
       label="Weight"
-      parts={totals.parts_grams(@order)}
+      used={totals.grams(@order)}
       overhead={@order.trip.case_grams}
       overhead_label="empty case"
       limit={@order.trip.max_grams}
@@ -23,7 +23,7 @@ pub view Summary() {
     />
     <Gauge
       label="Money"
-      parts={totals.parts_cents(@order)}
+      used={totals.spent(@order)}
       overhead={totals.fee(@order)}
       overhead_label="baggage fee"
       limit={@order.trip.budget}
@@ -47,25 +47,24 @@ pub view Ticker() {
 
 view Gauge(
   label: Str,
-  parts: Int,
+  used: Int,
   overhead: Int,
   overhead_label: Str,
   limit: Int,
   write: fn(Int) -> Text,
 ) {
-  live used = parts + overhead
-  live full = F64(max(max(@used, limit), 1))
+  live full = F64(max(max(used, limit), 1))
 
-  <div class="gauge" class.over={@used > limit}>
+  <div class="gauge" class.over={used > limit}>
     <b>{label}</b>
-    <span class="used"><b>{write(@used)}</b>" of {write(limit)}"</span>
+    <span class="used"><b>{write(used)}</b>" of {write(limit)}"</span>
     <div class="bar" aria-hidden="true">
       <div class="overhead" style.width="{(100.0 * F64(overhead) / @full).round()}%"></div>
-      <div style.width="{(100.0 * F64(parts) / @full).round()}%"></div>
+      <div style.width="{(100.0 * F64(used - overhead) / @full).round()}%"></div>
     </div>
     <small>"with the {write(overhead)} {overhead_label}"</small>
     <small class="left">
-      if @used > limit { "{write(@used - limit)} over" } else { "{write(limit - @used)} left" }
+      if used > limit { "{write(used - limit)} over" } else { "{write(limit - used)} left" }
     </small>
   </div>
 }
