@@ -14,6 +14,8 @@ pub fn weight(grams: Int) -> Text {
 
 pub fn percent(rate: TaxRate) -> Text { Percent.units(rate).text().without_trailing_zeros() }
 
+pub fn sales_tax(rate: TaxRate) -> Text { "Sales tax at {percent(rate)}%" }
+
 pub fn packs(count: Int, pack_size: Int) -> Text {
   if pack_size == 1 { "{count}" } else { "{count.with_noun("pack", "packs")} of {pack_size}" }
 }

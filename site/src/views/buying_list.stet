@@ -69,6 +69,11 @@ pub view BuyingList(portions: [Portion]) {
       <dt>"Parts, weighing {weight(totals.parts_grams(@order))}"</dt>
       <dd>{money(totals.parts_cents(@order))}</dd>
     </div>
+    if @order.trip.tax_rate > 0 {
+      <div>
+        <dt>{words.sales_tax(@order.trip.tax_rate)}</dt><dd>{money(totals.sales_tax(@order))}</dd>
+      </div>
+    }
     <div><dt>"Baggage fee"</dt><dd>{money(totals.fee(@order))}</dd></div>
     <div class="total"><dt>"Total spent"</dt><dd>{money(totals.spent(@order))}</dd></div>
   </dl>

@@ -58,6 +58,8 @@ view UnusedPacks() {
 }
 
 view Slip(portion: Portion) {
+  live rate = club.current.trip.tax_rate
+
   <article class="slip">
     <h3>{portion.member}</h3>
     <dl class="sums">
@@ -72,6 +74,9 @@ view Slip(portion: Portion) {
           </dt>
           <dd>{money(charge.cents)}</dd>
         </div>
+      }
+      if @rate > 0 and not portion.charges.is_empty() {
+        <div class="muted"><dt>{words.sales_tax(@rate)}</dt><dd>{money(portion.tax)}</dd></div>
       }
       <div class="muted">
         <dt>"Baggage fee for {weight(portion.grams())}"</dt><dd>{money(portion.fee)}</dd>

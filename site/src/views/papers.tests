@@ -1,5 +1,6 @@
 import json
 import test_tabs { BrowserTab, css, open_tab, role }
+import ../reading { gauges, owed, score, set_tax }
 import ../rules/fixtures { chevy, ford, repair_of, small_trip, small_wishlist }
 import ../rules/order { Order, Trip }
 import ../rules/wishlist { Part, PartId, RepairId }
@@ -82,13 +83,17 @@ test "the largest numbers that the forms take still give a bill, at every visit"
     list.put_repair(RepairId(-id), repair_of(ford, :soon, [(PartId(id), 3333)]))
   }
 
-  var huge = Order(Trip { ..small_trip, budget: 10_000_000, fee: 9_999_999 }, list)
+  (tax_rate, ana, raul) = each(
+    (0, "$19,998,074,999.99", "$6,666,025,000.00"),
+    (25_000, "$24,997,574,999.99", "$8,332,525,000.00"),
+  )
+  var huge = Order(Trip { ..small_trip, budget: 10_000_000, fee: 9_999_999, tax_rate }, list)
   huge.pack_for(list.repairs.keys().filter(id => Int(id).abs() >= 10))
   tab = open_tab("/")
   tab.store(:unsent, "order", json.encode(huge))
   tab.reload()
   tab.click(role(:tab, "Buy and pay"))
-  expect tab.texts(css(".slip .total dd")) == ["$19,998,074,999.99", "$6,666,025,000.00"]
+  expect tab.texts(css(".slip .total dd")) == [ana, raul]
 }
 
 test "a saved order that spells a member two ways gives them one slip" {
@@ -124,4 +129,50 @@ fn warnings(tab: BrowserTab, is_printed: Bool) -> List<Text> {
   found = tab.texts(css(".paper > header + .alert"))
   if is_printed { tab.set_printing(false) } else { tab.click(role(:tab, "Parts")) }
   found
+}
+
+test "the buying list has the tax between the parts and the fee, on the screen and in print" {
+  set_time_limit(2m)
+  tab = open_tab("/")
+  set_tax(tab, "6")
+  expect score(tab) == "4 of 12 repairs complete"
+  expect gauges(tab) == ["11.86 kg of 23 kg", "$387.97 of $650.00"]
+  if each(false, true) { tab.set_printing(true) } else { tab.click(role(:tab, "Buy and pay")) }
+  expect tab.texts(css(".spending div")) == [
+    "Parts, weighing 8.36 kg $304.69",
+    "Sales tax at 6% $18.28",
+    "Baggage fee $65.00",
+    "Total spent $387.97",
+  ]
+  expect tab.texts(css("tbody tr:has(.to-buy)")).last()
+    == "Spark plugs for Yusniel and Raúl 1 pack of 24 Hialeah Auto Supply 1.25 kg $52.80"
+}
+
+test "each slip with parts has its tax above the fee, and one Undo takes every tax line away" {
+  tab = open_tab("/")
+  set_tax(tab, "6")
+  expect owed(tab)
+    == ["Yusniel $168.22", "Caridad $168.12", "Raúl $51.63", "Odalys $0.00", "Lázaro $0.00"]
+  expect tab.texts(css(".slip dl > div", showing: "Sales tax"))
+    == ["Sales tax at 6% $8.15", "Sales tax at 6% $7.55", "Sales tax at 6% $2.58"]
+  expect tab.texts(css(".slip"))[2..4] == [
+    "Raúl 8 × Spark plugs $30.17 1 × Ignition points $12.75 Sales tax at 6% $2.58 Baggage fee for 789 g $6.13 To pay $51.63",
+    "Odalys Baggage fee for 0 g $0.00 To pay $0.00",
+  ]
+  expect tab.texts(css(".tally")) == ["The portions add up to $387.97."]
+  tab.click("Undo")
+  expect gauges(tab)[1] == "$369.69 of $650.00" and not tab.screen().contains("Sales tax")
+}
+
+test "an empty suitcase has no tax, and half a cent goes up" {
+  tab = open_tab("/")
+  set_tax(tab, "6.50")
+  tab.click("More")
+  tab.click("Empty the suitcase")
+  expect gauges(tab)[1] == "$0.00 of $650.00"
+  tab.click("Pack Replace the clutch for Odalys")
+  expect owed(tab).filter(slip => not slip.ends_with("$0.00")) == ["Odalys $240.73"]
+  expect tab.texts(css(".sums > div", showing: "Sales tax"))
+    == ["Sales tax at 6.5% $10.73", "Sales tax at 6.5% $10.73"]
+  expect tab.texts(css(".spending .total")) == ["Total spent $240.73"]
 }
