@@ -1,5 +1,5 @@
-import test_tabs { BrowserTab, TabStorageArea, becomes_true, css, open_tab }
-import ./reading { offered, score }
+import test_tabs { BrowserTab, TabStorageArea, becomes_true, css, open_tab, role }
+import ./reading { gauges, offered, score, set_tax }
 import ./rules/fixtures { random_order, small_order }
 import ./rules/shelf { Shelf }
 
@@ -99,4 +99,41 @@ test "the kept order goes into neither a link nor a file" {
 
   expect sent[0] == sent[1] and sent[0].0.starts_with(marker)
   expect sent[0].1 == json.encode(shelf.current)
+}
+
+fn tax_and_total(tab: BrowserTab) -> List<Text> {
+  tab.click(role(:tab, "Buy and pay"))
+  tab.texts(css(".spending div"))[1..].filter(line => not line.starts_with("Baggage fee"))
+}
+
+test "the rate outlasts a reload, and goes with a link" {
+  set_time_limit(2m)
+  expected: List<Text> = ["Sales tax at 8.875% $31.30", "Total spent $448.99"]
+  tab = open_tab("/")
+  set_tax(tab, "8.875")
+  tab.click("Pack Left headlamp for Odalys")
+  expect tax_and_total(tab) == expected
+  tab.reload()
+  expect tax_and_total(tab) == expected
+  tab.click("Share")
+  expect becomes_true(5s, () => tab.is_enabled("Copy the link"))
+  other = open_tab("/#{tab.value("Link").cut('#').1 else ""}", browser: "other")
+  expect becomes_true(5s, () => score(other) == "6 of 12 repairs complete")
+  expect tax_and_total(other) == expected
+}
+
+// The last release without a rate saved this file of the example.
+const before_tax: Str = embed "example_before_tax.json"
+
+test "a file from before there was a rate opens at 0, whatever mine was" {
+  tab = open_tab("/")
+  set_tax(tab, "6")
+  tab.add_file("order.json", "application/json", before_tax)
+  tab.click("Share")
+  tab.type(css("input[type=file]"), "order.json")
+  tab.click("Replace mine")
+  expect gauges(tab) == ["11.86 kg of 23 kg", "$369.69 of $650.00"]
+  expect tax_and_total(tab) == ["Total spent $369.69"]
+  tab.click("Trip and limits")
+  expect tab.value("Sales tax (%)") == "0"
 }

@@ -1,7 +1,7 @@
 import json
 import test_tabs { BrowserTab, becomes_true, css, open_tab, role, wait }
 import ../example
-import ../reading { complete, gauges, offered, owed, score }
+import ../reading { complete, gauges, offered, owed, score, set_tax }
 import ../rules/order { Trip }
 import ../rules/shelf { Shelf }
 import ../rules/wishlist { Car, CarId, Part, PartId, Pieces, Repair, RepairId, Wishlist }
@@ -236,6 +236,22 @@ test "only a copy's parts are offered, Escape asks, and Cancel changes nothing" 
   expect ticked(tab) == ["Change Spark plugs", "Change Water pump"]
   tab.click("Cancel")
   expect saved(tab) == my_order() and tab.count(css("dialog")) == 0
+}
+
+test "a merge is priced at my rate of tax, which stays" {
+  tab = my_tab()
+  set_tax(tab, "6")
+  expect summary(tab) == "6 of 12, 14.66 kg, $438.85"
+  var theirs =
+    edited(my_order(), list => change_part(edit list, "Water pump", it => it.cents = 11_000))
+  theirs.trip.tax_rate = 8875
+  open_merge(tab, theirs)
+  expect lines(tab) == ["Change Water pump Pack price: $98.00 in mine, $110.00 in the copy"]
+  tab.click("Change Water pump")
+  expect result(tab)
+    == ["6 of 12 repairs complete, 14.66 kg, $451.57", "Caridad from $204.21 to $216.93"]
+  tab.click("Merge")
+  expect saved(tab).trip.tax_rate == 6000 and summary(tab) == "6 of 12, 14.66 kg, $451.57"
 }
 
 test "Escape closes an offer, or a merge in which nothing is ticked" {
