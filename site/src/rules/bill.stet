@@ -54,6 +54,17 @@ pub fn portions(order: Order) -> List<Portion> {
     }
   }
 
+  // The slips' taxes add up to what the till adds, and each is that on the member's own parts.
+  claim result.sum(portion => portion.tax)
+    == tax.due(totals.price_packed(order), order.trip.tax_rate)
+  claim are_taxed_on_own_parts(result, order.trip.tax_rate)
+
+  // Nobody pays tax where there is none, or on parts that cost them nothing, and nobody gets any
+  // back.
+  claim every portion in result {
+    portion.tax >= 0 and (portion.tax == 0 or (order.trip.tax_rate > 0 and price_of(portion) > 0))
+  }
+
   // Nobody is paid by the club, and nobody pays a fee who has nothing in the suitcase.
   claim every portion in result {
     portion.fee >= 0 and (portion.fee == 0 or not portion.charges.is_empty())
@@ -95,6 +106,17 @@ spec fn carried(bill: [Portion]) -> Int {
 }
 
 spec fn names(bill: [Portion]) -> [Text] { bill.map(portion => portion.member) }
+
+spec fn price_of(portion: Portion) -> Int { portion.charges.sum(charge => charge.cents) }
+
+// Each tax is less than a cent from the exact one, and is the nearest cent if all those add up.
+spec fn are_taxed_on_own_parts(bill: [Portion], rate: Int) -> Bool {
+  adds_up = bill.sum(portion => tax.due(price_of(portion), rate)) == tax.due(charged(bill), rate)
+  every portion in bill {
+    tax.is_near(portion.tax, price_of(portion), rate)
+      and (portion.tax == tax.due(price_of(portion), rate) or not adds_up)
+  }
+}
 
 spec fn are_by_pieces(order: Order, bill: [Portion]) -> Bool {
   every portion in bill {
@@ -230,8 +252,20 @@ fn charge_fee(edit bill: List<Portion>, fee: Size) {
 }
 
 fn charge_tax(edit bill: List<Portion>, rate: TaxRate) {
-  shares = tax.shares(bill.map(portion => portion.parts_cents()), rate)
+  claim names(bill) == names(old bill) and charged(bill) == charged(old bill)
+  claim bill.sum(portion => portion.fee) == (old bill).sum(portion => portion.fee)
+  claim bill.size == (old bill).size
+    and every i, portion in bill { portion == Portion { ..(old bill)[i], tax: portion.tax } }
+
+  claim bill.sum(portion => portion.tax) == tax.due(charged(bill), rate)
+  claim are_taxed_on_own_parts(bill, rate)
+
+  prices = bill.map(portion => portion.parts_cents())
+  shares = tax.shares(prices, rate)
   for i, share in shares { bill[i].tax = share }
+  prove prices == bill.map(portion => price_of(portion))
+  prove shares == bill.map(portion => portion.tax)
+  prove prices.sum() == charged(bill)
 }
 
 type Whole = Decimal(0)
