@@ -40,7 +40,7 @@ The order is saved in the browser, where it outlasts a power cut. The last hundr
 - The search has a limit on its steps, which a list of about thirty waiting repairs can reach. The page then says that a better mix may exist, both for additions and for repacking from empty.
 
 **One rate of sales tax covers every part, whatever its shop.**
-- It's set in **Trip and limits**, from 0 to 25%, with up to three decimals. It's 0 in the example, in a new order's form, and in orders from before there was a rate.
+- It's set in **Trip and limits**, from 0 to 25%, with up to three decimals after a point or a comma. It's 0 in the example, in a new order's form, and in orders from before there was a rate.
 - The tax is that percentage of the price of all the packs in the suitcase, to the nearest cent, with half a cent going up. The baggage fee isn't taxed. The total spent includes the tax, and parts' own prices and lines don't.
 - The buying list has a line for the tax, and so does each slip that has parts. At a rate of 0 there's no such line.
 - Changing the rate never changes what's packed, or which repairs are complete, even if it takes the order over its budget.
@@ -91,11 +91,13 @@ These are proved for every order, including one that's read from a link, a file 
 - An edit or a removal takes out no pack that would have finished a waiting repair. A pack that's still wanted comes out only if a complete repair that took that part was removed, or takes less of it and stays complete. Then as many packs of it finish nothing as did before, or more if the same edit resized them or made a repair that took it incomplete. The pieces that such a repair had stay in the suitcase.
 
 *Suggestions*
-- The order that a suggestion leads to is within the weight limit and the budget. That holds because the search's answer is checked on every call, which panics if it doesn't fit.
+- The order that a suggestion leads to is within the weight limit and, with its tax, the budget. That holds because the search's answer is checked on every call, which panics if it doesn't fit.
 - A suggested addition completes at least one more repair, and takes no pack out.
 
 *The bill*
-- The members' charges for parts and their shares of the fee add up to the price of the packs plus the fee. None is negative.
+- The members' charges for parts, their taxes and their shares of the fee add up to the price of the packs plus the tax and the fee. None is negative.
+- The order's tax is the rate on the price of the packs alone, to the nearest cent, with half a cent going up. The slips' taxes add up to it.
+- Each slip's tax is less than a cent from the exact tax on that slip's parts, and is the nearest cent whenever those add up. It's nothing at a rate of 0, or if the parts cost nothing.
 - Each member has exactly one slip. No two members, and no two parts, have names that match.
 - Each charge counts that member's own pieces, and is less than a cent and a gram from their exact share of those packs. Each share of the fee is less than a cent from the exact share for the grams on that slip.
 - The parts that are found for the warning are just those with a pack that no complete repair opens.
@@ -105,7 +107,7 @@ These are proved for every order, including one that's read from a link, a file 
 
 What's above holds after a merge too, so no piece is promised twice, and the portions add up. These take as given which of the copy's things are the same as yours, apart from the last.
 - A ticked car or repair ends as the copy has it, apart from the spelling of the member, and a ticked part of yours takes the copy's figures. Nothing else changes, except that a removed car takes its repairs, and a ticked repair brings the car and the parts that you lack.
-- The trip stays as it was, and no pack goes in.
+- The trip stays as it was, with its tax rate, and no pack goes in.
 - A complete repair stays complete, unless a ticked line removes it, makes it need more, or shrinks one of its parts' packs.
 - The ticks that still stand after another tab's change undo nothing that it did to a car, a repair or a part.
 - The portions that are found to change are just those that differ between the two bills, each with both amounts.
@@ -117,12 +119,13 @@ What's above holds after a merge too, so no piece is promised twice, and the por
 *Forms*
 - Laying a form over the latest order keeps the latest if nothing in the form was changed, and all of the form if no other tab has changed that thing.
 
-The proofs cover the calls in site/src/rules that return. Apart from dividing an amount, they don't rule out a panic, such as a total that's too large for an Int, which would take some ninety million lines of parts at the largest price and quantity. They say nothing about what the page draws, or which call a button makes.
+The proofs cover the calls in site/src/rules that return. Apart from dividing an amount, they don't rule out a panic, such as a total that's too large for an Int, which would take some seventy million lines of parts at the largest price and quantity. They say nothing about what the page draws, or which call a button makes.
 
 These are only tested.
-- Where the odd cents go, and that a slip has just one line for each share. Every slip is compared with a plain version of the bill, after generated steps. The page also draws a bill with the forms' largest price, weight and quantity.
+- Where the odd cents go, including those of the tax, and that a slip has just one line for each share. Every slip is compared with a plain version of the bill, after generated steps. The page also draws a bill with the forms' largest price, weight, quantity and rate.
+- Which rates the form takes, that changing the rate leaves the suitcase alone, and that an order from before there was a rate opens at 0.
 - Exactly which repair gets contested pieces, including those that a removal frees. That's compared with a plain version of the suitcase, after generated steps.
-- That a suggestion is found whenever one exists, and is the best when it says so. It's compared with every possible choice on generated clubs of seven repairs, and with a worked-out best on clubs of about thirty one-part repairs.
+- That a suggestion is found whenever one exists, and is the best when it says so. It's compared with every possible choice on generated clubs of seven repairs, with and without tax, and with a worked-out best on clubs of about thirty one-part repairs.
 - That the price beside **Pack** is what the bill rises by, on generated clubs.
 - That a repacking is offered just when it does better, or the suitcase is over a limit.
 - How good a search is when it's cut short, and that the page says so. On twenty clubs of some 125 one-part repairs, it has to complete the most possible, and on generated ones to come within three of that. On three lists of 120 mixed repairs, whose best isn't known, it has to do as well as it does today.
@@ -136,6 +139,6 @@ These are only tested.
 
 ## The code
 
-site/src/rules has the rules and their claims, with no vars or views. site/src/club.stet holds the order, site/src/views draws it, and site/src/forms edits it. The order and the kept one are saved as one value in the storage area `:unsent`. The earliest releases used `:local`, which is still read until the first change, so to go back to one of those, carry the order over as a file. A release from before orders were kept drops the kept one at its first change, and takes Peña and Pena for one member. One from before merges still reads a merged order, but forgets what was matched by name, which is saved as the wishlist's `aliases`.
+site/src/rules has the rules and their claims, with no vars or views. site/src/club.stet holds the order, site/src/views draws it, and site/src/forms edits it. The order and the kept one are saved as one value in the storage area `:unsent`. The earliest releases used `:local`, which is still read until the first change, so to go back to one of those, carry the order over as a file. A release from before orders were kept drops the kept one at its first change, and takes Peña and Pena for one member. One from before merges still reads a merged order, but forgets what was matched by name, which is saved as the wishlist's `aliases`. One from before sales tax reads a taxed order without its tax, and drops the rate at its first change. That's saved as the trip's `tax_rate`, in thousandths of a percent, and left out while it's 0.
 
 The page uses Stet's look, data_table, undo, uploads, icons, dialog, toasts, tabs, menus, tooltips, shortcuts and combobox. It leaves some that might have fitted. A repair's parts aren't a MultiSelect, since each needs a quantity, and a new one needs a price and a weight. A member's slip isn't a data_table, since it's a receipt, with a total and no columns to sort. Escape's question is an AlertDialog of its own and not `dialog.confirm`, whose button clears a half-typed number, and which a repeated Escape doesn't close. So is the offer of a link or a file, which has three answers. A merge's lines aren't a diff_view, which compares text and has nothing to tick, or a data_table, since they have no columns in common and one tick can decide another.
