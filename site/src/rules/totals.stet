@@ -35,7 +35,8 @@ pub fn grams(order: Order) -> Int {
 pub fn spent(order: Order) -> Int {
   claim result == money_spent(order)
 
-  parts_cents(order) + sales_tax(order) + fee(order)
+  price = parts_cents(order)
+  price + tax.on_price(price, order.trip.tax_rate) + fee(order)
 }
 
 pub fn fits(order: Order) -> Bool {
