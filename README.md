@@ -78,51 +78,61 @@ The order is saved in the browser, where it outlasts a power cut. The last hundr
 
 ## What's proved, and what's tested
 
-These are proved for every order, including one that's read from a link, a file or the browser's storage.
+These are proved for every order, including one that's read from a link, a file or the browser's storage. The proofs don't cover what the page draws, or that each button does what it says.
 
-*Promises*
+*Complete repairs*
 - A complete repair's pieces are all still in the suitcase after every other complete repair has taken its own. No repair is left waiting if the spare pieces would complete it.
 - Adding packs, by hand or as suggested, never makes a complete repair incomplete. Packing for a repair completes it, and adds no pack that the complete repairs could do without.
 - Taking out a repair, or the packs that finish nothing, costs no other repair its pieces.
 - Taking out one pack costs a repair its pieces only if it takes that part, and too few are left for the complete repairs that are at least as urgent.
-- **Reassign pieces** completes a repair whose pieces are all packed. Another loses out only if one of its parts won't go round that repair and the complete ones that are at least as urgent as itself.
+- **Reassign pieces** completes a repair whose pieces are all packed. Another repair loses out only if one of its parts is too scarce for both the chosen repair and the complete ones that are at least as urgent as itself.
+
+*Edits and removals*
+
+These are about what happens to the suitcase once the list has changed. That a save or a removal changes just the right things on the list is only tested.
 - After an edit, such as a corrected price, a complete repair stays complete, unless it was removed, it now needs more, or one of its parts now comes in smaller packs.
-- Removing a repair or a car costs no other repair its pieces, and leaves no more packs of any part that finish nothing. Nor does an edit leave more, unless it makes a repair incomplete or changes the size of that part's packs.
-- An edit or a removal takes out no pack that would have finished a waiting repair. A pack that's still wanted comes out only if a complete repair that took that part was removed, or takes less of it and stays complete. Then as many packs of it finish nothing as did before, or more if the same edit resized them or made a repair that took it incomplete. The pieces that such a repair had stay in the suitcase.
+- Removing a repair or a car costs no other repair its pieces.
+- A removal never raises the number of a part's packs that finish nothing. Nor does an edit, unless it makes a repair incomplete or changes that part's pack size.
+- No pack comes out that would have finished a waiting repair.
+- A pack that a listed repair could still use comes out only when a complete repair frees that part, by being removed, or by taking less and staying complete. Even then, that part's packs that already finished nothing stay, and so do the pieces of any repair that the edit made incomplete.
 
 *Suggestions*
-- The order that a suggestion leads to is within the weight limit and, with its tax, the budget. That holds because the search's answer is checked on every call, which panics if it doesn't fit.
+- A suggestion stays within the weight limit and, with its tax, the budget. That's checked on every call: if the search's answer didn't fit, the page would panic and not offer it.
 - A suggested addition completes at least one more repair, and takes no pack out.
 
 *The bill*
 - The members' charges for parts, their taxes and their shares of the fee add up to the price of the packs plus the tax and the fee. None is negative.
 - The order's tax is the rate on the price of the packs alone, to the nearest cent, with half a cent going up. The slips' taxes add up to it.
-- Each slip's tax is less than a cent from the exact tax on that slip's parts, and is the nearest cent whenever those add up. It's nothing at a rate of 0, or if the parts cost nothing.
+- Each slip's tax is less than a cent from the exact tax on that slip's parts. It's the nearest cent whenever rounding every slip that way adds up to the order's tax. It's nothing at a rate of 0, or if the parts cost nothing.
 - Each member has exactly one slip. No two members, and no two parts, have names that match.
-- Each charge counts that member's own pieces, and is less than a cent and a gram from their exact share of those packs. Each share of the fee is less than a cent from the exact share for the grams on that slip.
-- The parts that are found for the warning are just those with a pack that no complete repair opens.
-- Every pack, and the fee, has someone to pay it, so dividing an amount never panics.
+- Each charge on a slip counts that member's own pieces, and is less than a cent and a gram from their exact share of those packs. That everyone who shares the packs is charged for them, and just once, is only tested.
+- Each share of the fee is less than a cent from the exact share for the grams on that slip.
+- The warning above the buying list is given just the parts that have a pack which finishes nothing.
+- Every pack, and the fee, has someone to pay it, so dividing those never panics.
 
 *Merging*
 
-What's above holds after a merge too, so no piece is promised twice, and the portions add up. These take as given which of the copy's things are the same as yours, apart from the last.
+What's above holds after a merge too, so no piece is promised twice, and the portions add up.
+
+A merge first matches the copy's things with yours, and then applies the ticks. Only the last rule here is about the matching. The rest of that step is only tested, including that it passes on the copy's members, quantities and urgencies unchanged. So "the copy" below means the copy as it was matched.
 - A ticked car or repair ends as the copy has it, apart from the spelling of the member, and a ticked part of yours takes the copy's figures. Nothing else changes, except that a removed car takes its repairs, and a ticked repair brings the car and the parts that you lack.
 - The trip stays as it was, with its tax rate, and no pack goes in.
 - A complete repair stays complete, unless a ticked line removes it, makes it need more, or shrinks one of its parts' packs.
 - The ticks that still stand after another tab's change undo nothing that it did to a car, a repair or a part.
-- The portions that are found to change are just those that differ between the two bills, each with both amounts.
-- What both copies hold under one id is always matched, and what you lack comes in under the copy's id. So what a merge has added isn't added again while it's listed.
+- The list of portions that change has just those that differ between the two bills, each with both amounts.
+- A car, repair or part that both copies got from one order is always matched, and so is one that a merge has added from this copy. So merging a copy again doesn't add it twice while you still list it.
 
 *The kept order*
-- Replacing an order keeps it unchanged, unless the page says that it's the unsaved example, or it's blank and another is kept. In those cases the kept one stays as it was. A swap exchanges the two, and changes neither.
+- An order that's replaced is kept unchanged, unless it's the example and nothing was ever saved, or it's blank and another is kept. In those cases the kept one stays as it was. Knowing that nothing was ever saved is only tested.
+- A swap exchanges the two orders, and changes neither.
 
 *Forms*
-- Laying a form over the latest order keeps the latest if nothing in the form was changed, and all of the form if no other tab has changed that thing.
+- Saving a form in which nothing was changed keeps what another tab has saved meanwhile. If no other tab has changed that thing, all of the form is saved. This is proved from the point where the fields have been read. Finding a repair's parts by their names comes before that, and goes wrong if another tab renames one (see REVIEWS.md).
 
-The proofs cover the calls in site/src/rules that return. Apart from dividing an amount, they don't rule out a panic, such as a total that's too large for an Int, which would take some seventy million lines of parts at the largest price and quantity. They say nothing about what the page draws, or which call a button makes.
+The proofs cover the calls in site/src/rules that return. Apart from dividing packs and the fee, they don't rule out a panic, such as a total that's too large for an Int, which would take some seventy million lines of parts at the largest price and quantity.
 
-These are only tested.
-- Where the odd cents go, including those of the tax, and that a slip has just one line for each share. Every slip is compared with a plain version of the bill, after generated steps. The page also draws a bill with the forms' largest price, weight, quantity and rate.
+These are also only tested.
+- Where the odd cents go, including those of the tax. Every slip is compared with a plain version of the bill, after generated steps. The page also draws a bill with the forms' largest price, weight, quantity and rate.
 - Which rates the form takes, that changing the rate leaves the suitcase alone, and that an order from before there was a rate opens at 0.
 - Exactly which repair gets contested pieces, including those that a removal frees. That's compared with a plain version of the suitcase, after generated steps.
 - That a suggestion is found whenever one exists, and is the best when it says so. It's compared with every possible choice on generated clubs of seven repairs, with and without tax, and with a worked-out best on clubs of about thirty one-part repairs.
@@ -133,7 +143,7 @@ These are only tested.
 - Matching by name, which lines a merge offers and under whom, whose spelling is kept, a merged part's name, and the order of what's new. They're compared with a plain version, on generated pairs of orders. So is which packs come out when one edit does several things.
 - That what a merge has matched by name stays matched after a renaming, and that another tab's change leaves the other ticks standing.
 - That when two tabs change different fields of one thing, both changes last. That's tried for every field of every form.
-- That the kept order comes back exactly after a reload, that the page knows when nothing was ever saved, and that a link or a file holds only the current order. The page is compared with a plain version of the rule, after generated steps that include Undo and reloads.
+- That the kept order comes back exactly after a reload, and that a link or a file holds only the current order. The page is compared with a plain version of the rule, after generated steps that include Undo and reloads.
 - What the page shows and prints, its forms, Undo, sharing and two tabs at once, and that a merge gives what it showed.
 - Opening without a connection, merging a long list from an old link, and keeping a change and the replaced order when the browser is killed. Scripts in test/ drive Chromium at the built site.
 
