@@ -36,3 +36,35 @@ These follow README.md, or fall outside it, but could hurt someone. I tried each
 - **Members who type over the example's cars collide.** If Eva and Ana each turn the Bel Air into their own car, a merge offers only to change Eva's into Ana's, and can't keep both.
 - **A merge with nothing to tick can't be confirmed, so its matches aren't remembered.** Rename a repair that matched only by name, and merge that copy again. It offers to add the old title as a new repair.
 - **Another tab can close a half-filled form.** Remove a car there, and the repair that's being typed for it vanishes without a word. Undo brings back the car, but not the form.
+
+## 2027-01-08, second review, at 9a80e3b
+
+The code hasn't changed since the review above, so its three bugs are still open. I drove the built site in Chromium, looking where that review didn't. I tried:
+- Several links in a row in one tab, a link over a half-filled form, and files that were renamed, empty, cut short or in another encoding.
+- Blocked, full and damaged storage, a frozen tab, and killing the browser after an Undo, a swap or work in two tabs.
+- Opening the page offline at a link, over plain HTTP, and from a host that hangs or fails.
+- Double clicks, held keys, Ctrl+Z inside dialogs, accents typed with a dead key, a small phone, and the Parts table's pages and search.
+- 100 random clubs of ten repairs, 75 of them with **Urgent first**, against every possible choice. Each suggestion was the best that fit, and **Repack** was offered just when it should be, 48 times.
+- 480 repairs with 1,440 parts, where a click took up to 2.5 s, as README.md says. The 88 tests that `stet test --js` can run also pass.
+
+### Bugs, worst first
+
+**1. Every link after the first that's opened in a tab wipes Undo, even with Keep mine.**
+- Input: make links with **Share** in other browsers, for orders named Eva, Ana and Raul. In the example, paste Eva's link into the address bar, and choose Keep mine. Remove Caridad's car. Paste Ana's link into the same tab, choose Keep mine, and press Undo.
+- Right: the car comes back, for 4 of 12 repairs and $369.69, as it does if Ana's link is the first. README.md says that changes can be undone "until the page is reloaded or another tab changes it". Nobody asked for a reload, and there's no other tab.
+- Seen: Undo is disabled, with no warning. The car and its two repairs are gone for good, which leaves 3 of 10 and $243.80.
+- Also seen: this makes "Only one replaced order is kept", above, easier to fall into. Name your order "My club". Paste Eva's link and then Ana's, choosing Replace mine for each. One Undo would still save it. Paste Raul's link, and choose *Keep mine*. My club is now neither current, kept nor reachable by Undo.
+
+**2. Add a part erases a mistyped price or weight on another line.** This is small, since the form can't be saved until they're typed again.
+- Input: add a repair, and name a new part, "Radiator". Type "$120" as its price and "4 kg" as its weight. Press **Add a part**. "12,50" and "2.5" are erased too.
+- Right: a second line appears, and the first stays as typed, to be corrected. That's what Save and a change of urgency do with it.
+- Seen: both fields are emptied. For each, a notice says "This page has changed, and your text may not have been saved", and quotes it, but doesn't say what was wrong with it. The notices stay after the form is closed, and show in later forms until they're dismissed.
+
+### For the owner to decide
+
+These follow README.md, or fall outside it, but could hurt someone. I tried each.
+- **A merge can't be told that two parts of one name differ, even by renaming both.** Eva's Ford takes a $120 "Radiator", and Ana's Cadillac a $200 one. Merge Eva's copy. From Ana's, take just her car, and leave the repair until the names are put right. Rename yours "Radiator, Ford", have her rename hers "Radiator, Cadillac", and merge her copy again. Her repair still comes in with "Radiator, Ford" at $120, and the only other choice is to turn Eva's part into hers. The line does name the part, but whoever misses that flies in the wrong one. Should a match be remembered when nothing that uses it was ticked?
+- **Take out also removes packs that someone chose.** In the example, add a second pack of Hose clamps by hand, toward Raúl's repairs. Take out Caridad's "Stop the overheating". Both packs come out, without a word. Removing a repair leaves such packs, "since someone chose them".
+- **A link overwrites a saved order that can't be read, without asking.** I cut the saved text short by hand. The page warned of it, but the next link took its place with no offer, and nothing was kept. I found no way to damage it by ordinary use.
+- **A toast can offer an Undo that does nothing.** Remove a car, and change the order in another tab within the ten seconds that the toast stays. Pressing its Undo closes it, and the car stays removed, without a word.
+- **On a phone, a form's refusal can be out of sight.** At 360 × 640, edit "Stop the overheating", change its first part to "Fan belts", and press Enter. Nothing seems to happen, since "“Fan belts” is listed twice" is below the foot of the screen.
