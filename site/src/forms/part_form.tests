@@ -1,5 +1,5 @@
 import test_tabs { BrowserTab, css, open_tab, role }
-import ../reading { gauges, score }
+import ../reading { gauges, owed, score, set_tax }
 
 with test_tabs
 
@@ -53,4 +53,13 @@ test "a part can't take a name that another tab has just given out" {
   )
   tab.click("Save")
   expect tab.is_visible("Another part has that name.")
+}
+
+test "the form says to leave the sales tax out of the price, since the rate adds it" {
+  tab = open_tab("/")
+  set_tax(tab, "6")
+  expect gauges(tab)[1] == "$387.97 of $650.00" and owed(tab).has("Caridad $168.12")
+  edit_part(tab, "Water pump")
+  expect tab.value("Pack price ($)") == "98.00"
+  expect tab.has_text(role(:dialog), "Leave the sales tax out of the price")
 }
