@@ -181,3 +181,39 @@ test "no number of Escapes loses a form" {
   tab.click("Save")
   expect tab.count(css(".need span", text: "1 × Fan belts")) == 3
 }
+
+// The form's sentences that mention tax.
+fn said_of_tax(tab: BrowserTab) -> List<Text> {
+  tab.texts(css("dialog :is(p, small)"))
+    .flat_map(note => note.split('.').list().map(sentence => Text(sentence.trim())))
+    .filter(sentence => sentence.lower_ascii().contains("tax"))
+}
+
+test "each part's price is asked for without tax, the rate says why, and no form says otherwise" {
+  form = each(Form.all)
+  tab = open_form(form)
+  if form == :repair {
+    tab.type("Part 1", "Leads")
+    tab.type("Part 3", "Relay")
+  }
+
+  prices = tab.count(css("dialog label", text: "Pack price ($)"))
+  expect prices == match form {
+    :part => 1
+    :repair => 2
+    :trip | :car => 0
+  }
+
+  expect said_of_tax(tab)
+    == if form == :trip {
+      [
+        "The sales tax rate is added to every price, so correct any price that already includes tax",
+        "The case counts toward the weight limit, and the fee and the tax toward the budget",
+      ]
+    } else {
+      List<Text>.filled(
+        prices,
+        "Leave the sales tax out of the price, since the trip's rate is added to it",
+      )
+    }
+}
