@@ -42,6 +42,7 @@ The order is saved in the browser, where it outlasts a power cut. The last hundr
 **One rate of sales tax covers every part, whatever its shop.**
 - It's set in **Trip and limits**, from 0 to 25%, with up to three decimals after a point or a comma. It's 0 in the example, in a new order's form, and in orders from before there was a rate.
 - The tax is that percentage of the price of all the packs in the suitcase, to the nearest cent, with half a cent going up. The baggage fee isn't taxed. The total spent includes the tax, and parts' own prices and lines don't.
+- Wherever a part's price is typed, the form says to leave the tax out, though delivery may go in. The trip's form says that the rate is added to every price, so any that already includes tax needs correcting. The page changes no price by itself.
 - The buying list has a line for the tax, and so does each slip that has parts. At a rate of 0 there's no such line.
 - Changing the rate never changes what's packed, or which repairs are complete, even if it takes the order over its budget.
 

@@ -42,6 +42,9 @@ pub view PartFields(edit draft: PartDraft) {
     <label>"Pack weight (g)" <input required inputmode="numeric" value={edit @draft.grams}/></label>
     <label>"Shop (optional)" <input maxlength="60" value={edit @draft.shop}/></label>
   </div>
+  <small class="muted">
+    "Leave the sales tax out of the price, since the trip's rate is added to it. Delivery may go in, so that the members share it."
+  </small>
 }
 
 pub view PartForm(id: PartId, on.close) {
@@ -75,8 +78,5 @@ pub view PartForm(id: PartId, on.close) {
       <p class="alert danger" role="alert">"Another part has that name."</p>
     }
     <PartFields draft={edit @draft}/>
-    <small class="muted">
-      "Put any tax and delivery in the price, so that the members share those too."
-    </small>
   </FormDialog>
 }

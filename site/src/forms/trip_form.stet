@@ -73,6 +73,7 @@ pub view TripForm(title: Str, trip: Trip, on.save: Edit<Trip>, on.close) {
       <label>"Sales tax (%)" <input inputmode="decimal" value={edit @rate}/></label>
     </div>
     <small class="muted">
+      "The sales tax rate is added to every price, so correct any price that already includes tax. "
       "The case counts toward the weight limit, and the fee and the tax toward the budget."
     </small>
     if @problem is some(message) { <p class="alert danger" role="alert">{message}</p> }
