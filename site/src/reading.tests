@@ -1,5 +1,7 @@
 // Reads the page's main figures back, and takes the steps that several page tests share.
-import test_tabs { BrowserTab, css, role }
+import json
+import test_tabs { BrowserTab, becomes_true, css, open_tab, role }
+import ./rules/order { Order }
 
 pub fn score(tab: BrowserTab) -> Text { tab.texts(css(".score")).join("") }
 pub fn gauges(tab: BrowserTab) -> List<Text> { tab.texts(css(".gauge .used")) }
@@ -24,4 +26,26 @@ pub fn set_tax(tab: BrowserTab, rate: Str) {
   tab.click("Trip and limits")
   tab.type("Sales tax (%)", rate)
   tab.click("Save")
+}
+
+pub fn link_from(tab: BrowserTab) -> Text {
+  tab.click("Share")
+  expect becomes_true(5s, () => tab.is_enabled("Copy the link"))
+  link = "/#{tab.value("Link").cut('#').1 else ""}"
+  tab.click("Close")
+  link
+}
+
+// The link that a member who had this order would send.
+pub fn link_for(sent: Order) -> Text {
+  sender = open_tab("/", browser: "sender")
+  sender.store(:unsent, "order", json.encode(sent))
+  link = link_from(sender)
+  sender.close()
+  link
+}
+
+pub fn open_offer(tab: BrowserTab, link: Str) {
+  tab.visit(link)
+  expect becomes_true(5s, () => tab.is_visible("Keep mine"))
 }

@@ -1,5 +1,5 @@
 import test_tabs { BrowserTab, TabStorageArea, becomes_true, css, open_tab, role }
-import ./reading { gauges, offered, score, set_tax }
+import ./reading { gauges, link_for, link_from, offered, open_offer, score, set_tax }
 import ./rules/fixtures { random_order, small_order }
 import ./rules/shelf { Shelf }
 
@@ -43,6 +43,61 @@ test "a link replaces someone's own work only if they agree" {
   tab.reload()
   expect offered(tab)
     == if answer == "Keep mine" { [] } else { ["Bring back Amigos del Almendrón, with 12 repairs"] }
+}
+
+// All the ways that opening a link can end.
+type Ending = keep | escape | back | cancel_merge | merge | replace | damaged | same_order
+
+fn open_and_end(tab: BrowserTab, link: Text, ending: Ending) {
+  match ending {
+    :damaged => tab.visit(link.first_bytes(100))
+    :same_order => tab.visit(link_from(tab))
+    else => open_offer(tab, link)
+  }
+
+  match ending {
+    :keep => tab.click("Keep mine")
+    :escape => tab.press("escape")
+    :back => tab.back()
+    :cancel_merge => for button in ["Merge", "Cancel"] { tab.click(button) }
+    :merge => for button in ["Merge", "Ana", "Merge"] { tab.click(button) }
+    :replace => tab.click("Replace mine")
+    :damaged | :same_order => {}
+  }
+
+  expect becomes_true(5s, () => not tab.address().contains(marker))
+}
+
+fn held(tab: BrowserTab) -> Text { tab.stored(:unsent, "order") else panic("it was saved") }
+
+// Earlier releases left "/?" in tabs and bookmarks, and other sites add queries of their own.
+test "wherever a tab starts and however its links end, every change can be undone and redone" {
+  set_time_limit(3m)
+  (link, tab) = (link_for(small_order()), open_tab(each("/", "/?", "/?from=chat")))
+  set_tax(tab, "6")
+  var history: List<Text> = [held(tab)]
+  tab.click("Pack Left headlamp for Odalys")
+  history.push(held(tab))
+  for ending in Ending.all {
+    is_change = ending is :merge | :replace
+    if not is_change { tab.click(css(".tools [aria-label=Undo]")) }
+    open_and_end(tab, link, ending)
+    if is_change { history.push(held(tab)) } else { tab.click("Redo") }
+    expect history.last() == held(tab)
+  }
+
+  for earlier in history.reversed() {
+    expect held(tab) == earlier
+    tab.click(css(".tools [aria-label=Undo]"))
+  }
+
+  for later in history {
+    tab.click("Redo")
+    expect held(tab) == later
+  }
+
+  tab.reload()
+  expect Set.of(history).size == 4 and not tab.address().contains(marker)
 }
 
 test "a link that's cut short changes nothing" {

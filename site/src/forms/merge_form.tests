@@ -1,7 +1,9 @@
 import json
 import test_tabs { BrowserTab, becomes_true, css, open_tab, role, wait }
 import ../example
-import ../reading { complete, gauges, offered, owed, score, set_tax }
+import ../reading {
+  complete, gauges, link_for, link_from, offered, open_offer, owed, score, set_tax,
+}
 import ../rules/order { Trip }
 import ../rules/shelf { Shelf }
 import ../rules/wishlist { Car, CarId, Part, PartId, Pieces, Repair, RepairId, Wishlist }
@@ -71,17 +73,8 @@ fn summary(tab: BrowserTab) -> Text {
   ([Text(score(tab).cut_text(" repairs").0)] + figures[..]).join(", ")
 }
 
-fn link_from(tab: BrowserTab) -> Text {
-  tab.click("Share")
-  expect becomes_true(5s, () => tab.is_enabled("Copy the link"))
-  link = "/#{tab.value("Link").cut('#').1 else ""}"
-  tab.click("Close")
-  link
-}
-
 fn open_link(tab: BrowserTab, link: Str) {
-  tab.visit(link)
-  expect becomes_true(5s, () => tab.is_visible("Keep mine"))
+  open_offer(tab, link)
   tab.click("Merge")
 }
 
@@ -468,6 +461,41 @@ test "a link that's opened during a merge waits its turn, and Back declines it" 
   expect becomes_true(5s, () => tab.is_visible("Keep mine"))
   tab.back()
   expect tab.count(css("dialog")) == 0 and summary(tab) == "6 of 13, 14.66 kg, $417.69"
+}
+
+// The example, with one more car, whose one repair takes a new part.
+fn with_new_car(id: Int, owner: Text, model: Text, part: Part) -> Order {
+  edited(example.example_order(), list => {
+    list.put_car(CarId(id), Car { owner, model, paint: :palm, body: :sedan })
+    list.put_part(PartId(id), part)
+    add_repair(edit list, id, owner, "Mend the {model}", [(part.name, 1)])
+  })
+}
+
+fn my_club_tab() -> BrowserTab {
+  tab = open_tab("/")
+  tab.click("Trip and limits")
+  tab.type("Club", "My club")
+  tab.click("Save")
+  tab
+}
+
+test "three links that are merged in a row are undone one by one" {
+  set_time_limit(2m)
+  tab = my_club_tab()
+  for at, owner in ["Eva", "Ana", "Zoe"] {
+    part = Part { name: "Part {at}", pack_size: 1, cents: 100, grams: 10 }
+    open_link(tab, link_for(with_new_car(100 + at, owner, "Dodge", part)))
+    tab.click(owner)
+    tab.click("Merge")
+  }
+
+  for repairs in [15, 14, 13] {
+    expect score(tab) == "4 of {repairs} repairs complete"
+    tab.click(css(".tools [aria-label=Undo]"))
+  }
+
+  expect score(tab) == "4 of 12 repairs complete"
 }
 
 test "long names fit a small phone, a tick doesn't move the lines, and Enter doesn't confirm" {
