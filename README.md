@@ -68,6 +68,10 @@ The order is saved in the browser, where it outlasts a power cut. The last hundr
 - Of the rest, parts match by name, cars by member and model, and repairs by car and title. Models and titles match as parts' names do, and twins pair off in listed order. A confirmed merge remembers all that it matched, ticked or not, and that goes with the order into its links and files.
 - A member who matches one of yours keeps your spelling, which isn't shown as a difference. Another spelling of a model, a title or a part's name is shown.
 
+**Opening a link never costs an Undo.**
+- However many links are opened in a tab, and whatever the answers, Undo and Redo go on working. A reload doesn't offer a link that has been answered.
+- That takes a link to the tab's own address, so the page drops any query from its address. The browser treats a link that differs before its # as a reload, such as one to which an app has added a query, or one with index.html where the tab has none. Open such a link in another tab.
+
 **The last order that was replaced is kept.**
 - After **Start a new order** or **Replace mine**, the **More** menu offers to bring it back, even after a reload or a power cut. That swaps the two, so neither is lost. Undo reverses a replacement or a swap whole, including which order is kept.
 - The example isn't kept if nothing was ever saved. Nor does an order with no cars and no parts take the place of one that's kept, except in a swap.
@@ -146,7 +150,8 @@ These are also only tested.
 - That when two tabs change different fields of one thing, both changes last. That's tried for every field of every form.
 - That the kept order comes back exactly after a reload, and that a link or a file holds only the current order. The page is compared with a plain version of the rule, after generated steps that include Undo and reloads.
 - What the page shows and prints, its forms, Undo, sharing and two tabs at once, and that a merge gives what it showed.
-- Opening without a connection, merging a long list from an old link, and keeping a change and the replaced order when the browser is killed. Scripts in test/ drive Chromium at the built site.
+- That Undo and Redo outlast links, for every way that a link can end.
+- Opening without a connection, pasting links in a row, merging a long list from an old link, and keeping a change and the replaced order when the browser is killed. Scripts in test/ drive Chromium at the built site.
 
 ## The code
 

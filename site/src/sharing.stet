@@ -33,13 +33,20 @@ fn read_link(code: Str) -> Order? {
   json.try_decode<Order>(try bytes.utf8())
 }
 
-task open_link {
+task follow_address {
   restart on router.fragment()
 
   // Going Back, or on to another link, declines an offer.
   @offered = none
   fragment = router.fragment()
-  code = fragment.strip_prefix(marker) else return
+  if fragment.strip_prefix(marker) is some(code) { await open_link(code) }
+
+  // The link goes, or a reload would offer it again. So does any query, even a bare "?", or the
+  // next link would differ before its #, and the browser would reload the page and so lose Undo.
+  router.replace(Href.on_this_site(window.location.pathname) else "#")
+}
+
+fn open_link(code: Str) {
   if await read_link(code) is some(received) {
     await offer(received)
   } else {
@@ -49,9 +56,6 @@ task open_link {
       duration: 0s,
     )
   }
-
-  // Otherwise a reload would offer the link's order again, in place of any changes since.
-  router.replace("?")
 }
 
 pub fn download() {
