@@ -1,7 +1,7 @@
 import json
 import random
 import test_tabs { BrowserTab, css, open_blank_tab, open_tab, role }
-import ../reading { gauges, offered, score }
+import ../reading { gauges, link_for, offered, open_offer, score }
 import ../rules/fixtures { small_order }
 
 with test_tabs
@@ -65,11 +65,15 @@ test "an order that an earlier release saved is carried on from" {
   expect score(tab) == "1 of 3 repairs complete"
 }
 
-fn start_order(tab: BrowserTab, club_name: Str) {
+fn fill_in_new_order(tab: BrowserTab, club_name: Str) {
   tab.click("More")
   tab.click("Start a new order")
   tab.type("Club", club_name)
   tab.type("Who's flying", "Eva")
+}
+
+fn start_order(tab: BrowserTab, club_name: Str) {
+  fill_in_new_order(tab, club_name)
   tab.click("Save")
 }
 
@@ -144,6 +148,46 @@ test "work that couldn't be saved isn't taken for the example" {
   expect score(tab) == "6 of 12 repairs complete"
   start_order(tab, "Los Clásicos")
   expect offered(tab) == ["Bring back Amigos del Almendrón, with 12 repairs"]
+}
+
+fn example_called(name: Text) -> Order {
+  var order = example.example_order()
+  order.trip.club = name
+  order
+}
+
+fn warnings(tab: BrowserTab) -> List<Text> { tab.texts(css("dialog .alert.warning")) }
+
+fn warning_of(club_name: Str, repairs: Int) -> Text {
+  "Only one replaced order is kept, so replacing this one will lose {club_name}, with {repairs} repairs."
+}
+
+test "an offer and a new order's form warn just when the kept order would be lost" {
+  set_time_limit(3m)
+  (eva, ana) = (link_for(example_called("Eva")), link_for(example_called("Ana")))
+  tab = open_tab("/")
+  tab.store(:unsent, "order", json.encode(example_called("My club")))
+  open_offer(tab, eva)
+  expect warnings(tab) == []
+  tab.click("Replace mine")
+  open_offer(tab, ana)
+  expect warnings(tab) == [warning_of("My club", 12)]
+  tab.click("Keep mine")
+  expect offered(tab) == ["Bring back My club, with 12 repairs"]
+
+  tab.click("Trip and limits")
+  expect warnings(tab) == []
+  tab.click("Cancel")
+  fill_in_new_order(tab, "Los Clásicos")
+  expect warnings(tab) == [warning_of("My club", 12)]
+  tab.click("Save")
+  expect offered(tab) == ["Bring back Eva, with 12 repairs"]
+
+  open_offer(tab, ana)
+  expect warnings(tab) == []
+  tab.click("Replace mine")
+  expect saved_order(tab) == json.encode(example_called("Ana"))
+  expect offered(tab) == ["Bring back Eva, with 12 repairs"]
 }
 
 type Step = start | add_car | pack | bring_back | undo | redo | reload
