@@ -2,7 +2,8 @@ import json
 import random
 import test_tabs { BrowserTab, css, open_blank_tab, open_tab, role }
 import ../reading { gauges, link_for, offered, open_offer, score }
-import ../rules/fixtures { small_order }
+import ../rules/fixtures { random_order, small_order, small_trip }
+import ../rules/shelf { Shelf }
 
 with test_tabs
 
@@ -188,6 +189,58 @@ test "an offer and a new order's form warn just when the kept order would be los
   tab.click("Replace mine")
   expect saved_order(tab) == json.encode(example_called("Ana"))
   expect offered(tab) == ["Bring back Eva, with 12 repairs"]
+}
+
+fn order_called(name: Text, repairs: Int) -> Order {
+  var order = random_order(1, repairs)
+  order.trip.club = name
+  order
+}
+
+// Opens the offer or the form whose button this is.
+fn begin_replacing(tab: BrowserTab, button: Str) {
+  if button == "Save" { return fill_in_new_order(tab, "Eva") }
+  tab.click("Share")
+  tab.type(css("input[type=file]"), "order.json")
+}
+
+// An order is lost if it was kept, and is now neither kept nor on the page.
+fn check_replacing(tab: BrowserTab, button: Str, latest: Shelf, is_heard: Bool) {
+  tab.store(:unsent, "order", json.encode(latest), is_heard: is_heard)
+  var told = warnings(tab)
+  tab.click(button)
+  is_held_back = tab.is_visible(button)
+  if is_held_back {
+    expect not is_heard and tab.stored(:unsent, "order") == json.encode(latest)
+    expect tab.is_visible("Another tab has changed the order, so nothing was replaced.")
+    told = warnings(tab)
+    tab.click(button)
+  }
+
+  after = json.decode<Shelf>(tab.stored(:unsent, "order") else "")
+  expect after.current.trip.club == "Eva" and tab.count(css("dialog")) == 0
+  if latest.kept is some(lost) and lost != after.current and lost != after.kept {
+    expect told == [warning_of(lost.trip.club, lost.wishlist.repairs.size)]
+  } else {
+    expect not is_held_back and (told == [] or not is_heard)
+  }
+}
+
+test "whatever another tab has saved, heard or not, just the order that's lost is warned of" {
+  set_time_limit(3m)
+  (received, other) = (order_called("Eva", 2), order_called("My club", 3))
+  button = each("Replace mine", "Save")
+  (kept_at_first, is_heard) =
+    each<(Order?, Bool)>((none, true), (none, false), (some(small_order()), false))
+  tab = open_tab("/")
+  tab.add_file("order.json", "application/json", json.encode(received))
+  for current in [order_called("Ana", 4), Order(small_trip, Wishlist())] {
+    for kept in [none, some(other), some(received), some(current)] {
+      tab.store(:unsent, "order", json.encode(Shelf { current: other, kept: kept_at_first }))
+      begin_replacing(tab, button)
+      check_replacing(tab, button, Shelf { current, kept }, is_heard)
+    }
+  }
 }
 
 type Step = start | add_car | pack | bring_back | undo | redo | reload
