@@ -75,6 +75,8 @@ The order is saved in the browser, where it outlasts a power cut. The last hundr
 **The last order that was replaced is kept.**
 - After **Start a new order** or **Replace mine**, the **More** menu offers to bring it back, even after a reload or a power cut. That swaps the two, so neither is lost. Undo reverses a replacement or a swap whole, including which order is kept.
 - The example isn't kept if nothing was ever saved. Nor does an order with no cars and no parts take the place of one that's kept, except in a swap.
+- Whenever **Replace mine** or **Start a new order** would drop the kept order, the offer or the form says beforehand that it will be lost, with its club's name and its number of repairs. Otherwise it says nothing of the kind, as when the kept order is the very one that's being opened or replaced.
+- If another tab has changed which order would be lost, and this one hadn't heard, nothing is replaced. The offer or the form stays open, with the new warning.
 - The kept order never goes into a link or a file.
 
 **A half-filled form isn't lost at a stroke.** Once anything has been entered in a form, or while anything is ticked in a merge, Escape asks before discarding it, as a reload does. Cancel, and Escape on an untouched form, close it at once.
@@ -129,6 +131,7 @@ A merge first matches the copy's things with yours, and then applies the ticks. 
 
 *The kept order*
 - An order that's replaced is kept unchanged, unless it's the example and nothing was ever saved, or it's blank and another is kept. In those cases the kept one stays as it was. Knowing that nothing was ever saved is only tested.
+- A replacement that would lose the kept order goes ahead only if it's given that very order as the one that was warned of. Otherwise it changes nothing, and no other replacement is refused. The order that's picked for the warning is just the one that would be neither current nor kept. That the page shows the warning is only tested.
 - A swap exchanges the two orders, and changes neither.
 
 *Forms*

@@ -164,10 +164,18 @@ pub fn remove_repair(id: RepairId) {
   offer_undo("The repair was removed.")
 }
 
-pub fn start_over(fresh: Order, news: Str) {
+pub fn lost_to(fresh: Order?) -> Order? { @saved.value.lost_to(fresh) }
+
+// If another tab has changed which order would be lost, this replaces nothing and returns false.
+pub fn start_over(fresh: Order, warned_of: Order?, news: Str) -> Bool {
   is_example = not has_saved()
-  change_shelf(it => it.replace(fresh, is_example))
+  change_shelf(it => it.replace(fresh, is_example, warned_of)) catch _ {
+    toasts.show("Another tab has changed the order, so nothing was replaced.", kind: :error)
+    return false
+  }
+
   offer_undo(news)
+  true
 }
 
 pub fn bring_back() {

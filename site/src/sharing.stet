@@ -78,13 +78,15 @@ fn offer(received: Order) {
   has_saved = club.has_saved()
   if received == club.current { return toasts.show("You already have that order.") }
   @offered = received
-  if not has_saved { replace_mine() }
+  if not has_saved { replace_mine(none) }
   await until @offered is none and @merging is none
 }
 
-pub fn replace_mine() {
-  received = @offered.take() else return
-  club.start_over(received, "Opened the order from {received.trip.club}.")
+pub fn replace_mine(warned_of: Order?) {
+  received = copy @offered else return
+  if club.start_over(received, warned_of, "Opened the order from {received.trip.club}.") {
+    @offered = none
+  }
 }
 
 pub fn keep_mine() { @offered = none }

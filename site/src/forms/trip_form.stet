@@ -15,7 +15,8 @@ fn read_rate(typed: Str) -> TaxRate? {
   TaxRate.of(percent.units)
 }
 
-pub view TripForm(title: Str, trip: Trip, on.save: Edit<Trip>, on.close) {
+// A save may be refused, so it's for `on.save` to close the form.
+pub view TripForm(title: Str, trip: Trip, on.save: Edit<Trip>, on.close, children: view()) {
   var was = trip
   var name = trip.club
   var traveler = trip.traveler
@@ -49,8 +50,8 @@ pub view TripForm(title: Str, trip: Trip, on.save: Edit<Trip>, on.close) {
         tax_rate,
       }
 
+      @problem = none
       on.save(Edit { was: @was, now })
-      on.close()
     }
   }
 
@@ -76,6 +77,7 @@ pub view TripForm(title: Str, trip: Trip, on.save: Edit<Trip>, on.close) {
       "The sales tax rate is added to every price, so correct any price that already includes tax. "
       "The case counts toward the weight limit, and the fee and the tax toward the budget."
     </small>
+    children()
     if @problem is some(message) { <p class="alert danger" role="alert">{message}</p> }
   </FormDialog>
 }

@@ -21,20 +21,40 @@ pub Shelf is StandIn {
   }
 }
 
+fn is_blank(it: Order) -> Bool { it.wishlist.cars.is_empty() and it.wishlist.parts.is_empty() }
+
+// The kept order, if a replacement would lose it. `fresh` is none if it hasn't been entered yet.
+pub fn Shelf.lost_to(self, fresh: Order?) -> Order? {
+  if is_blank(@current) or @kept == @current or @kept == fresh { none } else { @kept }
+}
+
+pub data Unwarned {}
+
 // `is_example` says that the current order is just the example, which nobody has saved.
-pub fn Shelf.replace(edit self, take fresh: Order, is_example: Bool) {
+// `warned_of` is the order that the user was told would be lost.
+pub fn Shelf.replace(edit self, take fresh: Order, is_example: Bool, warned_of: Order?) {
   spec list = old @current.wishlist
   spec has_work = list.cars.size + list.parts.size > 0
-  claim identical(@current, fresh)
-  claim if not is_example and (has_work or old @kept is none) {
+  spec lost = (old self).lost_to(old fresh)
+  claim fails == (lost is not none and lost != warned_of)
+  claim if fails { identical(self, old self) } else { identical(@current, fresh) }
+  claim if succeeds and not is_example and (has_work or old @kept is none) {
     identical(@kept, some(old @current))
   } else {
     identical(@kept, old @kept)
   }
 
+  // No kept order is lost without a warning, and none that would stay is called lost.
+  spec was_kept = old @kept
+  claim was_kept is none or was_kept == @kept or was_kept == @current or was_kept == warned_of
+  claim if succeeds and not is_example {
+    lost == if was_kept == @kept or was_kept == @current { none } else { was_kept }
+  }
+
+  dropped = @lost_to(fresh)
+  if dropped is not none and dropped != warned_of { fail Unwarned {} }
   replaced = replace(edit @current, fresh)
-  is_blank = replaced.wishlist.cars.is_empty() and replaced.wishlist.parts.is_empty()
-  if is_example or (is_blank and @kept is not none) { return }
+  if is_example or (is_blank(replaced) and @kept is not none) { return }
   @kept = replaced
 }
 

@@ -28,7 +28,7 @@ test "an order that has parts but no cars takes the kept one's place, and a blan
   (parts_only, blank) = (Order(small_trip, list), Order(small_trip, Wishlist()))
   var shelf = Shelf { current: parts_only, kept: small_order() }
   for _ in 0..2 {
-    shelf.replace(blank, false)
+    shelf.replace(blank, false, small_order())
     expect shelf == Shelf { current: blank, kept: parts_only }
   }
 }

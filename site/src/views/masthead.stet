@@ -47,7 +47,10 @@ pub view Masthead() {
     <TripForm
       title="The trip"
       trip={@trip}
-      on.save={club.edit_trip(value)}
+      on.save={
+        club.edit_trip(value)
+        @is_editing = false
+      }
       on.close={@is_editing = false}
     />
   }

@@ -1,8 +1,10 @@
 // Asks what to do with an order that came in a link or a file.
 import widgets/dialog
+import ../club
 import ../forms/merge_form { MergeForm }
 import ../rules/order { Order }
 import ../sharing
+import ./starting { LossWarning }
 
 pub view Received() {
   if sharing.offered is some(received) { <Offer received={received}/> }
@@ -14,6 +16,7 @@ pub view Received() {
 view Offer(received: Order) {
   live question = "Open the order from {received.trip.club}?"
   live repairs = received.wishlist.repairs.size.with_noun("repair", "repairs")
+  live lost = club.lost_to(received)
 
   <dialog.AlertDialog aria-label={@question} on.close={sharing.keep_mine()}>
     <form on.submit={sharing.begin_merge()}>
@@ -21,9 +24,10 @@ view Offer(received: Order) {
       <p>
         "It lists {@repairs}. You can merge it, and choose what to take, or let it replace the order in this browser."
       </p>
+      <LossWarning lost={@lost}/>
       <footer>
         <button type="button" on.click={sharing.keep_mine()}>"Keep mine"</button>
-        <button type="button" on.click={sharing.replace_mine()}>"Replace mine"</button>
+        <button type="button" on.click={sharing.replace_mine(copy @lost)}>"Replace mine"</button>
         <button class="primary">"Merge"</button>
       </footer>
     </form>

@@ -19,12 +19,22 @@ pub view MoreMenu() {
     <MenuItem on.click={@is_starting = true}>"Start a new order"</MenuItem>
     if club.kept is some(kept) {
       <MenuItem on.click={club.bring_back()}>
-        <span class="kept">
-          "Bring back {kept.trip.club}, with {kept.wishlist.repairs.size.with_noun("repair", "repairs")}"
-        </span>
+        <span class="kept">"Bring back {described(kept)}"</span>
       </MenuItem>
     }
   </Menu>
+}
+
+fn described(kept: Order) -> Text {
+  "{kept.trip.club}, with {kept.wishlist.repairs.size.with_noun("repair", "repairs")}"
+}
+
+pub view LossWarning(lost: Order?) {
+  if lost is some(kept) {
+    <p class="alert warning" role="alert">
+      "Only one replaced order is kept, so replacing this one will lose {described(kept)}."
+    </p>
+  }
 }
 
 // Says where the order on the page came from, if it isn't the club's own.
@@ -43,12 +53,22 @@ pub view Welcome() {
 }
 
 pub view NewOrderForm() {
+  live lost = club.lost_to(none)
+
+  fn start(trip: Trip) {
+    if club.start_over(Order(trip, Wishlist()), copy @lost, "Started a new order.") {
+      @is_starting = false
+    }
+  }
+
   if @is_starting {
     <TripForm
       title="A new order, in place of this one"
       trip={Trip { ..example.trip, club: "", traveler: "" }}
-      on.save={club.start_over(Order(value.now, Wishlist()), "Started a new order.")}
+      on.save={start(value.now)}
       on.close={@is_starting = false}
-    />
+    >
+      <LossWarning lost={@lost}/>
+    </TripForm>
   }
 }
