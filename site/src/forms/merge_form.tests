@@ -498,6 +498,58 @@ test "three links that are merged in a row are undone one by one" {
   expect score(tab) == "4 of 12 repairs complete"
 }
 
+fn from_eva() -> Order {
+  radiator = Part { name: "Radiator", pack_size: 1, cents: 12_000, grams: 4000 }
+  with_new_car(100, "Eva", "Ford", radiator)
+}
+
+fn from_ana() -> Order {
+  radiator = Part { name: "Radiator", pack_size: 1, cents: 20_000, grams: 6000 }
+  with_new_car(200, "Ana", "Cadillac", radiator)
+}
+
+// Merges Eva's repair and this line of Ana's, renames the radiator, and opens Ana's copy again.
+fn after_renaming_radiator(line: Str) -> BrowserTab {
+  tab = my_club_tab()
+  merge_in(tab, from_eva(), "Eva")
+  merge_in(tab, from_ana(), line)
+  tab.click(role(:tab, "Parts"))
+  tab.click("Edit Radiator")
+  tab.type("Name", "Radiator, Ford")
+  tab.click("Save")
+  tab.click(role(:tab, "Repairs"))
+  open_merge(tab, from_ana())
+  tab
+}
+
+// The lines other than those for Eva's car and repair, which Ana's copy lacks.
+fn anas_lines(tab: BrowserTab) -> List<Text> {
+  lines(tab).filter(line => not line.starts_with("Remove"))
+}
+
+test "two parts of one name are told apart by renaming one before the repair is taken" {
+  set_time_limit(2m)
+  tab = after_renaming_radiator("Add the Cadillac")
+  expect anas_lines(tab) == [
+    "Add “Mend the Cadillac” Cadillac · Needed soon · 1 × Radiator Radiator is a new part, at $200.00 and 6 kg for 1.",
+  ]
+  tab.click("Ana")
+  tab.click("Merge")
+  tab.click("Pack Mend the Cadillac for Ana")
+  expect summary(tab) == "5 of 14, 17.86 kg, $569.69"
+  open_merge(tab, from_ana())
+  expect anas_lines(tab) == [] and lines(tab).size == 2
+}
+
+test "once a ticked repair has taken my part, the two stay one though it's renamed" {
+  set_time_limit(2m)
+  tab = after_renaming_radiator("Add “Mend the Cadillac”")
+  expect anas_lines(tab).size == 1 and anas_lines(tab)[0].starts_with("Change Radiator, Ford ")
+  tab.click("Cancel")
+  tab.click("Pack Mend the Cadillac for Ana")
+  expect summary(tab) == "5 of 14, 15.86 kg, $489.69"
+}
+
 test "long names fit a small phone, a tick doesn't move the lines, and Enter doesn't confirm" {
   tab = my_tab()
   tab.resize(340, 1400)
