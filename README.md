@@ -65,7 +65,9 @@ The order is saved in the browser, where it outlasts a power cut. The last hundr
 
 **Merging a copy again never adds anything twice.**
 - A car, repair or part that both copies got from one order, or from an earlier merge, is the same even if it was renamed. The example counts as one order, in every browser.
-- Of the rest, parts match by name, cars by member and model, and repairs by car and title. Models and titles match as parts' names do, and twins pair off in listed order. A confirmed merge remembers all that it matched, ticked or not, and that goes with the order into its links and files.
+- Of the rest, parts match by name, cars by member and model, and repairs by car and title. Models and titles match as parts' names do, and twins pair off in listed order. A confirmed merge remembers what it matched, ticked or not, and that goes with the order into its links and files.
+- There's one exception. When two parts match only by name, and the merge shows a line for them, the match is remembered only if that line is ticked, or a ticked repair takes that part in the copy. Matches that are already remembered stand, in your order or in the copy.
+- **The page can't know that two parts of one name differ,** such as a Ford's "Radiator" and a Cadillac's. Rename one before you take the repair, or it will take your part, and the two stay one whatever they're called later. So do two that agree in every figure, once any merge has matched them.
 - A member who matches one of yours keeps your spelling, which isn't shown as a difference. Another spelling of a model, a title or a part's name is shown.
 
 **Opening a link never costs an Undo.**
@@ -149,7 +151,8 @@ These are also only tested.
 - How good a search is when it's cut short, and that the page says so. On twenty clubs of some 125 one-part repairs, it has to complete the most possible, and on generated ones to come within three of that. On three lists of 120 mixed repairs, whose best isn't known, it has to do as well as it does today.
 - That names match whatever their capitals, accents and extra spaces, that ñ tells members apart but not parts, and that mending them changes nothing else.
 - Matching by name, which lines a merge offers and under whom, whose spelling is kept, a merged part's name, and the order of what's new. They're compared with a plain version, on generated pairs of orders. So is which packs come out when one edit does several things.
-- That what a merge has matched by name stays matched after a renaming, and that another tab's change leaves the other ticks standing.
+- Which matches by name a merge remembers, and so which outlast a renaming. That's tried on generated merges among three members.
+- That another tab's change leaves a merge's other ticks standing.
 - That when two tabs change different fields of one thing, both changes last. That's tried for every field of every form.
 - That the kept order comes back exactly after a reload, and that a link or a file holds only the current order. The page is compared with a plain version of the rule, after generated steps that include Undo and reloads.
 - What the page shows and prints, its forms, Undo, sharing and two tabs at once, and that a merge gives what it showed.

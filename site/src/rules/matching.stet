@@ -8,8 +8,10 @@ pub type Aligned {
   pub readonly cars: Map<CarId, Car>,
   pub readonly parts: Map<PartId, Part>,
   pub readonly repairs: Map<RepairId, Repair>,
-  // My aliases, and those that a merge of this copy adds.
+  // My aliases, and all those that a merge of this copy can add.
   pub readonly aliases: Aliases,
+  // My parts that match the copy's only by name, and differ from them.
+  pub readonly doubtful: Set<PartId>,
 }
   claim every _, repair in @repairs { @cars.has(repair.car) }
 
@@ -47,6 +49,13 @@ pub fn align(mine: Wishlist, theirs: Wishlist) -> Aligned {
   cars = renumbered(mine.cars, with_my_spelling(theirs.cars, mine), car_ids)
   prove every id, _ in theirs.cars { cars.has(car_ids[id]) }
   prove every _, repair in repairs { cars.has(repair.car) }
+  earlier = Set.of(earlier_pairs(known.parts, told.parts))
+  doubtful = part_ids.filter((their_id, my_id) => {
+    their_id != my_id
+      and not earlier.has((their_id, my_id))
+      and mine.parts[my_id] != theirs.parts[their_id]
+  })
+
   Aligned {
     cars,
     parts: renumbered(mine.parts, theirs.parts, part_ids),
@@ -56,6 +65,7 @@ pub fn align(mine: Wishlist, theirs: Wishlist) -> Aligned {
       parts: remembered(known.parts, told.parts, part_ids),
       repairs: remembered(known.repairs, told.repairs, repair_ids),
     },
+    doubtful: Set.of(doubtful.values()),
   }
 }
 
@@ -109,12 +119,7 @@ fn pair_off<Id: Key + Copy, Name: Equal>(
 
   var pairs = Map.of(theirs.keys().filter(id => mine.has(id)), id => (id, id))
   var unpaired = mine.keys().filter(id => not theirs.has(id))
-
-  // An earlier merge may have been mine or theirs, or each of us may have merged a third copy.
-  earlier = my_aliases.map((their_id, my_id) => (their_id, my_id))
-    + their_aliases.map((my_id, their_id) => (their_id, my_id))
-    + their_aliases.filter_map((third, their_id) => (their_id, try my_aliases.get(third)))
-  for (their_id, my_id) in earlier {
+  for (their_id, my_id) in earlier_pairs(my_aliases, their_aliases) {
     invariant are_pairs(mine, theirs, pairs, unpaired)
 
     if theirs.has(their_id) and not pairs.has(their_id) and unpaired.has(my_id) {
@@ -134,6 +139,13 @@ fn pair_off<Id: Key + Copy, Name: Equal>(
   }
 
   pairs
+}
+
+// An earlier merge may have been mine or theirs, or each of us may have merged a third copy.
+fn earlier_pairs<Id: Key + Copy>(my_aliases: Map<Id, Id>, their_aliases: Map<Id, Id>) -> List<(Id, Id)> {
+  my_aliases.map((their_id, my_id) => (their_id, my_id))
+    + their_aliases.map((my_id, their_id) => (their_id, my_id))
+    + their_aliases.filter_map((third, their_id) => (their_id, try my_aliases.get(third)))
 }
 
 spec fn is_pairing<Id: Key + Copy, T>(

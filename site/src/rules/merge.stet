@@ -1,7 +1,7 @@
 // Takes what's been ticked from a member's copy into my order.
 import ./matching { Aligned }
 import ./order { Order }
-import ./wishlist { CarId, Part, PartId, Repair, RepairId, Wishlist, is_same_car }
+import ./wishlist { Aliases, CarId, Part, PartId, Repair, RepairId, Wishlist, is_same_car }
 
 // What a line is about. Ticking it makes that thing agree with the copy.
 pub type Subject = car(CarId) | repair(RepairId) | part(PartId)
@@ -45,7 +45,7 @@ fn merged_list(mine: Wishlist, theirs: Aligned, ticks: Ticks) -> Wishlist {
   }
 
   var list = copy mine
-  list.aliases = theirs.aliases
+  list.aliases = Aliases { ..theirs.aliases, parts: part_aliases(mine, theirs, ticks) }
   list.take_cars(cars)
   list.take_parts(parts)
   put_repairs(edit list, repairs)
@@ -60,6 +60,22 @@ fn merged_list(mine: Wishlist, theirs: Aligned, ticks: Ticks) -> Wishlist {
   prove parts_follow(mine, theirs, ticks, list)
   prove repairs_follow(mine, theirs, ticks, list)
   list
+}
+
+// Two parts of one name may not be the same, so a doubtful match is remembered only once a tick has
+// treated them as one. Nor is anything else that the copy knows of that part.
+fn part_aliases(mine: Wishlist, theirs: Aligned, ticks: Ticks) -> Map<PartId, PartId> {
+  taken = theirs.repairs.filter((id, _) => ticks.has(:repair(id)))
+  unsettled = theirs.doubtful.filter(part => {
+    not ticks.has(:part(part)) and not taken.any((_, it) => it.needs.has(part))
+  })
+
+  var aliases = copy mine.aliases.parts
+  for their_id, my_id in theirs.aliases.parts {
+    if not unsettled.has(my_id) { aliases[their_id] = my_id }
+  }
+
+  aliases
 }
 
 fn put_repairs(edit list: Wishlist, repairs: Map<RepairId, Repair>) {
