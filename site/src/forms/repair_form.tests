@@ -125,3 +125,34 @@ test "Escape asks before it discards a repair that's been begun" {
   expect not tab.is_visible(role(:dialog))
   expect score(tab) == "4 of 12 repairs complete"
 }
+
+fn rename_part(tab: BrowserTab, name: Str, new_name: Str) {
+  tab.click(role(:tab, "Parts"))
+  tab.click("Edit {name}")
+  tab.type("Name", new_name)
+  tab.click("Save")
+}
+
+test "a line keeps its part when another tab renames it, though its pieces have changed" {
+  (first, second) = (open_tab("/"), open_tab("/"))
+  first.click("Edit Stop the overheating for Caridad")
+  first.click(role(:radio, "Off the road"))
+  first.type("Pieces of part 1", "2")
+  rename_part(second, "Water pump", "Water pump, Ford")
+  expect not first.is_visible("Pack price ($)") and first.value("Part 1") == "Water pump, Ford"
+  first.click("Save")
+  expect second.count(css(".stepper")) == 14
+  expect first.texts(css(".car:nth-of-type(2) .badge")) == ["Off the road", "Can wait"]
+  expect first.count(css(".need span", text: "2 × Water pump, Ford")) == 1
+  expect score(first) == "3 of 12 repairs complete" and gauges(first)[1] == "$369.69 of $650.00"
+}
+
+test "an untouched form keeps its part when another tab gives that one's name to another" {
+  (first, second) = (open_tab("/"), open_tab("/"))
+  first.click("Edit Stop the overheating for Caridad")
+  rename_part(second, "Water pump", "Water pump, Ford")
+  rename_part(second, "Fuel pump", "Water pump")
+  first.click("Save")
+  expect score(first) == "4 of 12 repairs complete" and gauges(first)[1] == "$369.69 of $650.00"
+  expect first.count(css(".complete .need span", text: "1 × Water pump, Ford")) == 1
+}
