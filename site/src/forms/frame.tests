@@ -1,6 +1,8 @@
 import json
 import test_tabs { BrowserTab, css, open_tab, role }
+import ../example
 import ../rules/order { Order }
+import ../rules/wishlist { Part, PartId }
 
 with test_tabs
 
@@ -94,6 +96,36 @@ test "when two tabs change different things in a form, it's as if one had change
       expect json.decode<Order>(save(tab)) == together
       tab.close()
     }
+  }
+}
+
+// Renames each part that has its name from the example. Half of the old names go to other parts.
+fn with_parts_renamed(take order: Order) -> Order {
+  originals = example.example_order().wishlist.parts
+  var list = copy order.wishlist
+  untouched = list.parts.filter((id, part) => part.name == originals[id].name)
+  list.take_parts(Map.of_pairs(untouched.map((id, part) => {
+    name = if Int(id) % 2 == 0 { originals[PartId(Int(id) + 1)].name } else { "New {part.name}" }
+    (id, Part { ..part, name })
+  })))
+
+  order.revise(list)
+  order
+}
+
+test "a save changes only what was changed in its form, whatever another tab has renamed" {
+  set_time_limit(3m)
+  form = each(Form.part, :repair)
+  theirs = json.encode(with_parts_renamed(example.example_order()))
+  sessions = [List<Entry>()] + entries(form).map(entry => List.filled(1, entry))[..]
+  made = sessions[each(0..sessions.size)]
+  expected = with_parts_renamed(json.decode<Order>(saved_after(form, made, "alone")))
+  for is_heard in [true, false] {
+    tab = open_form(form, browser: "mine {is_heard}")
+    for entry in made { enter(tab, entry) }
+    tab.store(:unsent, "order", theirs, is_heard: is_heard)
+    expect json.decode<Order>(save(tab)) == expected
+    tab.close()
   }
 }
 
