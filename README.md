@@ -81,6 +81,8 @@ The order is saved in the browser, where it outlasts a power cut. The last hundr
 - If another tab has changed which order would be lost, and this one hadn't heard, nothing is replaced. The offer or the form stays open, with the new warning.
 - The kept order never goes into a link or a file.
 
+**Saving a repair changes only what was changed in its form.** A line keeps its part until it's retyped or picked again, whatever another tab has renamed, and even if its pieces are changed. It shows that part's latest name, or says that the part has been removed. In the same way, a part's form leaves a name alone if it wasn't changed there.
+
 **A half-filled form isn't lost at a stroke.** Once anything has been entered in a form, or while anything is ticked in a merge, Escape asks before discarding it, as a reload does. Cancel, and Escape on an untouched form, close it at once.
 
 **Lists have no limit.** On a desktop, a click takes about 0.1 s with 120 repairs, 0.5 s with 240 and 2.5 s with 480. With 480, a merge takes about 0.6 s to open, and a tick 0.1 s.
@@ -137,7 +139,7 @@ A merge first matches the copy's things with yours, and then applies the ticks. 
 - A swap exchanges the two orders, and changes neither.
 
 *Forms*
-- Saving a form in which nothing was changed keeps what another tab has saved meanwhile. If no other tab has changed that thing, all of the form is saved. This is proved from the point where the fields have been read. Finding a repair's parts by their names comes before that, and goes wrong if another tab renames one (see REVIEWS.md).
+- Saving a form in which nothing was changed keeps what another tab has saved meanwhile. If no other tab has changed that thing, all of the form is saved. This is proved from the point where the fields have been read. Which part each line of a repair stands for is settled before that, and is only tested.
 
 The proofs cover the calls in site/src/rules that return. Apart from dividing packs and the fee, they don't rule out a panic, such as a total that's too large for an Int, which would take some seventy million lines of parts at the largest price and quantity.
 
@@ -153,7 +155,7 @@ These are also only tested.
 - Matching by name, which lines a merge offers and under whom, whose spelling is kept, a merged part's name, and the order of what's new. They're compared with a plain version, on generated pairs of orders. So is which packs come out when one edit does several things.
 - Which matches by name a merge remembers, and so which outlast a renaming. That's tried on generated merges among three members.
 - That another tab's change leaves a merge's other ticks standing.
-- That when two tabs change different fields of one thing, both changes last. That's tried for every field of every form.
+- That when two tabs change different fields of one thing, both changes last. That's tried for every field of every form. So is saving a part or a repair after another tab has renamed the parts.
 - That the kept order comes back exactly after a reload, and that a link or a file holds only the current order. The page is compared with a plain version of the rule, after generated steps that include Undo and reloads.
 - What the page shows and prints, its forms, Undo, sharing and two tabs at once, and that a merge gives what it showed.
 - That Undo and Redo outlast links, for every way that a link can end.

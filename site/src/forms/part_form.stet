@@ -50,7 +50,11 @@ pub view PartFields(edit draft: PartDraft) {
 pub view PartForm(id: PartId, on.close) {
   var was = club.list.parts[id]
   var draft = PartDraft.of(@was)
-  live is_name_taken = club.list.part_named(@draft.name) is some(other) and other != id
+
+  // A name that hasn't been changed isn't saved, so another tab may have given it to another part.
+  live is_name_taken = @draft.name.trim() != @was.name
+    and club.list.part_named(@draft.name) is some(other)
+    and other != id
 
   fn save() {
     if @is_name_taken { return }

@@ -10,8 +10,28 @@ import ../words { money, weight }
 import ./frame { FormDialog, NameField }
 import ./part_form { PartDraft, PartFields }
 
-data Line { key id: Int, part: PartDraft = PartDraft {}, pieces: Pieces? = 1 }
+// `listed` is the part that the line opened with, or that was last picked or named in it. Another
+// tab may rename that part, and even give its name to another.
+data Line {
+  key id: Int,
+  listed: PartId? = none,
+  part: PartDraft = PartDraft {},
+  pieces: Pieces? = 1,
+}
+
 data Problem { message: Text }
+
+// A name that was new as it was typed may have been listed by another tab since.
+fn part_of(line: Line) -> PartId? {
+  if line.listed is none { club.list.part_named(line.part.name) } else { line.listed }
+}
+
+// The name as it was typed, unless the part now has another.
+fn name_of(line: Line) -> Text {
+  typed = line.part.name
+  part = club.list.parts.get(line.listed else return typed) else return typed
+  if is_same_name(part.name, typed) { typed } else { part.name }
+}
 
 pub view RepairForm(car: CarId, id: RepairId? = none, on.close) {
   var was = if id is some(known) { club.list.repairs[known] } else { blank_repair(car) }
@@ -80,11 +100,17 @@ pub view RepairForm(car: CarId, id: RepairId? = none, on.close) {
 }
 
 view LineFields(edit line: Line, number: Int, on.remove) {
-  live known = club.list.part_named(@line.part.name).map(id => club.list.parts[id])
+  live text = name_of(@line)
+  live known = part_of(@line)
   live options = club.list.parts
     .map((_, part) => part.name)
-    .filter(name => text_search.contains(name, @line.part.name))
+    .filter(name => text_search.contains(name, @text))
     .sorted()
+
+  fn choose(name: Text) {
+    @line.listed = club.list.part_named(name)
+    @line.part.name = name
+  }
 
   <div class="line" role="group" aria-label="Line {number}">
     <div class="choice">
@@ -95,11 +121,11 @@ view LineFields(edit line: Line, number: Int, on.remove) {
           aria-label="Part {number}"
           maxlength="60"
           placeholder="Pick one, or name a new one"
-          text={@line.part.name}
+          text={@text}
           options={@options}
           no_options=""
-          on.input={@line.part.name = value}
-          on.pick={@line.part.name = value}
+          on.input={choose(value)}
+          on.pick={choose(value)}
         >
           view row(name) { {name} }
         </Combobox>
@@ -122,9 +148,13 @@ view LineFields(edit line: Line, number: Int, on.remove) {
         <Icon name={icons.x}/>
       </button>
     </div>
-    if @known is some(part) {
+    if @known is some(id) {
       <small class="muted">
-        "Already listed at {money(part.cents)} and {weight(part.grams)} for {words.packs(1, part.pack_size)}."
+        if club.list.parts.get(id) is some(part) {
+          "Already listed at {money(part.cents)} and {weight(part.grams)} for {words.packs(1, part.pack_size)}."
+        } else {
+          "Another tab has removed this part. To list it again, retype its name."
+        }
       </small>
     } else if not @line.part.name.is_blank() {
       <PartFields draft={edit @line.part}/>
@@ -138,6 +168,7 @@ fn first_lines(repair: Repair) -> List<Line> {
   if repair.needs.is_empty() { return [Line { id: 0 }] }
   repair.needs.map((part, pieces) => Line {
     id: Int(part),
+    listed: part,
     part: PartDraft { name: club.list.parts[part].name },
     pieces,
   })
@@ -145,18 +176,17 @@ fn first_lines(repair: Repair) -> List<Line> {
 
 // Saves the repair with the needs that the lines give, and lists any parts that are new.
 fn save_repair(id: RepairId?, was: Repair, take repair: Repair, lines: [Line]) {
-  filled = lines.filter(line => not line.part.name.is_blank())
+  filled = lines.filter(line => line.listed is not none or not line.part.name.is_blank())
   if filled.is_empty() { fail Problem { message: "List at least one part." } }
 
   var new_parts = Map<PartId, Part>()
   for line in filled {
-    name = line.part.name.trim()
-    if filled.count(other => is_same_name(other.part.name, name)) > 1 {
+    (name, known) = (Text(name_of(line).trim()), part_of(line))
+    if filled.count(other => is_same_name(name_of(other), name) and part_of(other) == known) > 1 {
       fail Problem { message: "“{name}” is listed twice." }
     }
 
     unfinished = Problem { message: "Fill in the numbers for “{name}”." }
-    known = club.list.part_named(name)
     part = known else PartId(club.new_id())
     if known is none { new_parts[part] = line.part.finished() else fail unfinished }
     repair.needs[part] = line.pieces else fail unfinished

@@ -156,3 +156,44 @@ test "an untouched form keeps its part when another tab gives that one's name to
   expect score(first) == "4 of 12 repairs complete" and gauges(first)[1] == "$369.69 of $650.00"
   expect first.count(css(".complete .need span", text: "1 × Water pump, Ford")) == 1
 }
+
+test "a line that's retyped or picked again takes the part that has that name by then" {
+  (first, second) = (open_tab("/"), open_tab("/"))
+  first.click("Edit Stop the overheating for Caridad")
+  rename_part(second, "Water pump", "Water pump, Ford")
+  rename_part(second, "Fuel pump", "Water pump")
+  first.type("Part 2", "water pump, ford")
+  first.press_in("What needs doing", "enter")
+  expect first.is_visible("“Water pump, Ford” is listed twice.")
+  first.type("Part 2", "Fan belts")
+  if each(true, false) {
+    first.type("Part 1", "water pump ")
+    expect first.value("Part 1") == "water pump "
+  } else {
+    first.type("Part 1", "pump")
+    first.click(role(:option, "Water pump"))
+  }
+
+  expect first.is_visible("Already listed at $56.00 and 1.1 kg for 1.")
+  first.press_in("What needs doing", "enter")
+  expect score(first) == "3 of 12 repairs complete" and gauges(first)[1] == "$271.69 of $650.00"
+}
+
+test "a line whose part another tab has removed doesn't take one that gets its name" {
+  (first, second) = (open_tab("/"), open_tab("/"))
+  for tab in [first, second] { tab.click("Edit Stop the overheating for Caridad") }
+  second.click("Remove part 1")
+  second.click("Save")
+  second.click(role(:tab, "Parts"))
+  second.click("Edit Water pump")
+  second.click("Remove part")
+  rename_part(second, "Fuel pump", "Water pump")
+  theirs = second.stored(:unsent, "order")
+  expect first.is_visible("Another tab has removed this part. To list it again, retype its name.")
+  first.type("Pieces of part 1", "2")
+  first.click("Save")
+  expect first.is_visible("Another tab has removed this car, or one of these parts.")
+  first.type("Pieces of part 1", "1")
+  first.click("Save")
+  expect not first.is_visible(role(:dialog)) and first.stored(:unsent, "order") == theirs
+}
