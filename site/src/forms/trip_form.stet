@@ -56,6 +56,8 @@ pub view TripForm(title: Str, trip: Trip, on.save: Edit<Trip>, on.close, childre
   }
 
   <FormDialog title={title} on.save={save()} on.close={on.close()}>
+    // This comes first, so that a phone shows it without scrolling.
+    children()
     <div class="fields">
       <NameField label="Club" text={edit @name}/>
       <NameField label="Who's flying" text={edit @traveler}/>
@@ -77,7 +79,6 @@ pub view TripForm(title: Str, trip: Trip, on.save: Edit<Trip>, on.close, childre
       "The sales tax rate is added to every price, so correct any price that already includes tax. "
       "The case counts toward the weight limit, and the fee and the tax toward the budget."
     </small>
-    children()
     if @problem is some(message) { <p class="alert danger" role="alert">{message}</p> }
   </FormDialog>
 }

@@ -142,7 +142,10 @@ fn pair_off<Id: Key + Copy, Name: Equal>(
 }
 
 // An earlier merge may have been mine or theirs, or each of us may have merged a third copy.
-fn earlier_pairs<Id: Key + Copy>(my_aliases: Map<Id, Id>, their_aliases: Map<Id, Id>) -> List<(Id, Id)> {
+fn earlier_pairs<Id: Key + Copy>(
+  my_aliases: Map<Id, Id>,
+  their_aliases: Map<Id, Id>,
+) -> List<(Id, Id)> {
   my_aliases.map((their_id, my_id) => (their_id, my_id))
     + their_aliases.map((my_id, their_id) => (their_id, my_id))
     + their_aliases.filter_map((third, their_id) => (their_id, try my_aliases.get(third)))

@@ -32,7 +32,7 @@ fn described(kept: Order) -> Text {
 pub view LossWarning(lost: Order?) {
   if lost is some(kept) {
     <p class="alert warning" role="alert">
-      "Only one replaced order is kept, so replacing this one will lose {described(kept)}."
+      "Only one replaced order is kept, so replacing will lose {described(kept)}."
     </p>
   }
 }

@@ -160,7 +160,7 @@ fn example_called(name: Text) -> Order {
 fn warnings(tab: BrowserTab) -> List<Text> { tab.texts(css("dialog .alert.warning")) }
 
 fn warning_of(club_name: Str, repairs: Int) -> Text {
-  "Only one replaced order is kept, so replacing this one will lose {club_name}, with {repairs} repairs."
+  "Only one replaced order is kept, so replacing will lose {club_name}, with {repairs} repairs."
 }
 
 test "an offer and a new order's form warn just when the kept order would be lost" {
@@ -189,6 +189,20 @@ test "an offer and a new order's form warn just when the kept order would be los
   tab.click("Replace mine")
   expect saved_order(tab) == json.encode(example_called("Ana"))
   expect offered(tab) == ["Bring back Eva, with 12 repairs"]
+}
+
+test "the warning is in sight as a new order's form opens on a small phone" {
+  tab = open_tab("/")
+  tab.resize(340, 500)
+  tab.store(:unsent, "order", json.encode(Shelf {
+    current: small_order(),
+    kept: example_called("W".repeat(60)),
+  }))
+
+  fill_in_new_order(tab, "Los Clásicos")
+  warning = tab.bounding_box(css("dialog .alert.warning"))
+  expect warning.y >= 0.0 and warning.y + warning.height <= 500.0
+  expect not tab.overflows_horizontally(css("dialog"))
 }
 
 fn order_called(name: Text, repairs: Int) -> Order {
