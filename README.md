@@ -135,7 +135,7 @@ A merge first matches the copy's things with yours, and then applies the ticks. 
 
 *The kept order*
 - An order that's replaced is kept unchanged, unless it's the example and nothing was ever saved, or it's blank and another is kept. In those cases the kept one stays as it was. Knowing that nothing was ever saved is only tested.
-- A replacement that would lose the kept order goes ahead only if it's given that very order as the one that was warned of. Otherwise it changes nothing, and no other replacement is refused. The order that's picked for the warning is just the one that would be neither current nor kept. That the page shows the warning is only tested.
+- A replacement that would lose the kept order goes ahead only if it's given that very order as the one that was warned of. Otherwise it changes nothing. No other replacement of a saved order is refused. That the page warns of that order, and of no other, is only tested.
 - A swap exchanges the two orders, and changes neither.
 
 *Forms*

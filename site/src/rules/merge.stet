@@ -63,7 +63,7 @@ fn merged_list(mine: Wishlist, theirs: Aligned, ticks: Ticks) -> Wishlist {
 }
 
 // Two parts of one name may not be the same, so a doubtful match is remembered only once a tick has
-// treated them as one. Nor is anything else that the copy knows of that part.
+// treated them as one. The same goes for the ids that the copy knows that part by in other copies.
 fn part_aliases(mine: Wishlist, theirs: Aligned, ticks: Ticks) -> Map<PartId, PartId> {
   taken = theirs.repairs.filter((id, _) => ticks.has(:repair(id)))
   unsettled = theirs.doubtful.filter(part => {
