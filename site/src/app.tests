@@ -22,6 +22,23 @@ test "packing a repair adds what it quoted, and taking it out gives that back" {
   expect gauges(tab) == ["11.86 kg of 23 kg", "$369.69 of $650.00"]
 }
 
+test "only a repair that has a pack to itself can be taken out" {
+  tab = open_tab("/")
+  tab.click("Pack New headlamps for Caridad")
+  expect score(tab) == "6 of 12 repairs complete" and gauges(tab)[1] == "$417.69 of $650.00"
+  expect tab.texts(css(".repair.complete :is(h4, footer button, footer small)"))
+      .chunks(2)
+      .map(repair => repair.join(": "))
+    == [
+      "Rebuild the brakes: Take out",
+      "Tune-up: All from shared packs",
+      "Stop the overheating: Take out",
+      "New headlamps: All from shared packs",
+      "Cure the misfire: All from shared packs",
+      "Left headlamp: All from shared packs",
+    ]
+}
+
 test "the first price includes the baggage fee and says so, and the next one doesn't" {
   tab = open_tab("/")
   tab.click("More")

@@ -125,6 +125,17 @@ test "a file carries the order too, and the wrong file is turned away" {
   expect score(tab) == "5 of 12 repairs complete"
 }
 
+test "a file of the order that's already here is neither offered nor opened" {
+  set_time_limit(2m)
+  tab = open_tab("/")
+  tab.click("Share")
+  tab.click("Save as a file")
+  tab.add_file("order.json", "application/json", tab.downloads()[0].body)
+  tab.type(css("input[type=file]"), "order.json")
+  expect tab.is_visible("You already have that order.")
+  expect tab.count(css("dialog")) == 0 and tab.is_disabled("Undo")
+}
+
 test "a file doesn't replace work unasked, even if this tab hasn't heard of that work" {
   set_time_limit(2m)
   area = each(TabStorageArea.unsent, :local)

@@ -15,6 +15,26 @@ test "a member's second car joins the street, and shares their slip" {
   expect tab.texts(css(".slip h3")) == ["Yusniel", "Caridad", "Raúl", "Odalys", "Lázaro"]
 }
 
+test "a car that changes hands takes its portion to the new member, whose slip moves up" {
+  tab = open_tab("/")
+  tab.click("Pack New headlamps for Caridad")
+  tab.click("Edit Caridad's 1956 Ford Sunliner")
+  tab.type("Member", "Odalys")
+  tab.click("Save")
+  expect owed(tab) == ["Yusniel $154.00", "Odalys $216.17", "Raúl $47.52", "Lázaro $0.00"]
+}
+
+test "a new car starts in the least used paint" {
+  tab = open_tab("/")
+  tab.click("Add a car")
+  expect tab.is_checked("orchid")
+  tab.type("Member", "Ana")
+  tab.type("Year and model", "Dodge")
+  tab.click("Save")
+  tab.click("Add a car")
+  expect tab.is_checked("coffee")
+}
+
 test "an edit that's abandoned is forgotten" {
   tab = open_tab("/")
   tab.click("Edit Caridad's 1956 Ford Sunliner")

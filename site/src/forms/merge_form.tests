@@ -407,6 +407,36 @@ test "a removed car's repairs show that they go with it" {
   expect ticked(tab) == [] and tab.count(css(".follows")) == 0
 }
 
+test "a repair that the copy has moved goes with its removed car, unless it's ticked too" {
+  tab = open_tab("/")
+  tab.store(:unsent, "order", json.encode(example.example_order()))
+  open_merge(tab, edited(example.example_order(), list => {
+    id = repair_called(list, "Stop the overheating")
+    list.put_repair(id, Repair { ..list.repairs[id], car: list.cars_of("Odalys")[0] })
+    list.remove_car(list.cars_of("Caridad")[0])
+  }))
+
+  moved = "Change “Stop the overheating”"
+  expect tab.texts(css("fieldset", showing: moved)) == [
+    "Odalys {moved} 1956 Ford Sunliner Car: Caridad's 1956 Ford Sunliner in mine, another car, Odalys's 1954 Chevrolet 3100, in the copy",
+  ]
+  tab.click("Remove the 1956 Ford Sunliner")
+  expect tab.is_checked("Remove “New headlamps”") and tab.is_disabled("Remove “New headlamps”")
+  expect lines(tab)[2].ends_with("in the copy It's removed with its car.")
+  expect not tab.is_checked(moved) and tab.is_enabled(moved)
+  expect result(tab)[0] == "3 of 10 repairs complete, 7.4 kg, $243.80"
+  tab.click(moved)
+  expect tab.is_checked(moved) and lines(tab)[2].ends_with("in the copy")
+  expect result(tab) == [
+    "4 of 11 repairs complete, 11.86 kg, $369.69",
+    "Caridad from $160.57 to $0.00",
+    "Odalys from $0.00 to $160.57",
+  ]
+  tab.click("Merge")
+  expect summary(tab) == "4 of 11, 11.86 kg, $369.69"
+  expect owed(tab) == ["Yusniel $160.07", "Raúl $49.05", "Odalys $160.57", "Lázaro $0.00"]
+}
+
 test "another tab's change is shown before anything is merged, even if this tab hadn't heard" {
   (tab, is_heard) = (my_tab(), each(true, false))
   open_merge(tab, without_caridad())

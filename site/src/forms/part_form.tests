@@ -40,6 +40,17 @@ test "a part can be removed only once no repair takes it" {
   expect tab.count(css(".stepper")) == 13
 }
 
+test "the toast of a removed part brings back the part, but not a car that went before it" {
+  tab = open_tab("/")
+  tab.click("Edit Odalys's 1954 Chevrolet 3100")
+  tab.click("Remove car")
+  edit_part(tab, "Clutch kit")
+  tab.click("Remove part")
+  expect tab.is_visible("The part was removed.") and tab.count(css(".stepper")) == 13
+  tab.click(css(".toast button", text: "Undo"))
+  expect tab.count(css(".stepper")) == 14 and score(tab) == "4 of 10 repairs complete"
+}
+
 test "a part can't take a name that another tab has just given out" {
   tab = open_tab("/")
   tab.click("Pack New headlamps for Caridad")

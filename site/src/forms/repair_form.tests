@@ -53,6 +53,33 @@ test "a repair isn't saved with no parts, a part twice, or a new part that has n
   expect tab.is_disabled("Undo")
 }
 
+// Opens a repair, and names a new part in place of its water pump.
+fn retype_pump_as_radiator() -> BrowserTab {
+  tab = open_tab("/")
+  tab.click("Edit Stop the overheating for Caridad")
+  tab.type("Part 1", "Radiator")
+  tab.type("Pack price ($)", "120")
+  tab.type("Pack weight (g)", "4000")
+  tab
+}
+
+test "a new part isn't listed if its line goes back to a listed one" {
+  tab = retype_pump_as_radiator()
+  expect tab.is_visible("Pack price ($)")
+  tab.type("Part 1", "Water pump")
+  expect not tab.is_visible("Pack price ($)")
+  tab.click("Save")
+  expect score(tab) == "4 of 12 repairs complete" and gauges(tab)[1] == "$369.69 of $650.00"
+  tab.click(role(:tab, "Parts"))
+  expect tab.count(css(".stepper")) == 14
+}
+
+test "a new part's figures last while its name is typed past a listed one's" {
+  tab = retype_pump_as_radiator()
+  for name in ["Water pump", "Water pump, large"] { tab.type("Part 1", name) }
+  expect (tab.value("Pack price ($)"), tab.value("Pack weight (g)")) == ("120.00", "4000")
+}
+
 test "a complete repair that comes to need more is no longer complete" {
   tab = open_tab("/")
   tab.click("Edit Cure the misfire for Raúl")

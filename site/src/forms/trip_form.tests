@@ -33,6 +33,25 @@ test "a trip that makes no sense isn't saved" {
   expect tab.is_disabled("Undo")
 }
 
+test "the limits have to leave room for the case and cover the fee, though no repair then fits" {
+  tab = open_tab("/")
+  tab.click("Trip and limits")
+  tab.type("Weight limit (kg)", "3.5")
+  tab.click("Save")
+  expect tab.texts(css("dialog .alert"))
+    == ["The weight limit has to be more than the empty case weighs."]
+  tab.type("Weight limit (kg)", "23")
+  tab.type("Budget ($)", "64.99")
+  tab.click("Save")
+  expect tab.texts(css("dialog .alert")) == ["The budget has to cover the baggage fee."]
+  tab.type("Budget ($)", "65")
+  tab.click("Save")
+  tab.click("More")
+  tab.click("Empty the suitcase")
+  expect gauges(tab) == ["3.5 kg of 23 kg", "$0.00 of $65.00"]
+  expect tab.texts(css(".verdict")) == ["No repair fits within the trip's limits."]
+}
+
 test "naming the traveler doesn't take back a budget that another tab has cut meanwhile" {
   (first, second) = (open_tab("/"), open_tab("/"))
   first.click("Trip and limits")
