@@ -1,19 +1,27 @@
-// Works out which of the cars, repairs and parts in a member's copy are the same as mine.
-import ./wishlist {
-  Aliases, Car, CarId, Part, PartId, Repair, RepairId, Wishlist, member_key, name_key,
-}
+// Works out which of the cars, repairs and parts in a member's copy are the same as mine. Which of
+// those matches are remembered depends on the ticks, and is for merge.stet to decide.
+import ./wishlist { Car, CarId, Part, PartId, Repair, RepairId, Wishlist, member_key, name_key }
 
 // A copy in my terms. What we both have goes by my id, and a member whom I have, by my spelling.
 pub type Aligned {
   pub readonly cars: Map<CarId, Car>,
   pub readonly parts: Map<PartId, Part>,
   pub readonly repairs: Map<RepairId, Repair>,
-  // My aliases, and all those that a merge of this copy can add.
-  pub readonly aliases: Aliases,
-  // My parts that match the copy's only by name, and differ from them.
-  pub readonly doubtful: Set<PartId>,
+  pub readonly car_pairs: Pairing<CarId>,
+  pub readonly part_pairs: Pairing<PartId>,
+  pub readonly repair_pairs: Pairing<RepairId>,
 }
   claim every _, repair in @repairs { @cars.has(repair.car) }
+
+// How the copy's cars, parts or repairs were paired with mine.
+pub data Pairing<Id: Key> {
+  // For each of their things, the id of the same thing of mine, or else its own id.
+  ids: Map<Id, Id>,
+  // The things of mine that were paired by nothing but their names.
+  by_name: Set<Id>,
+  // What the copy remembers from its own merges.
+  their_aliases: Map<Id, Id>,
+}
 
 pub fn align(mine: Wishlist, theirs: Wishlist) -> Aligned {
   // What I lack goes by the id that it has in the copy. So once it has come in, it's never new
@@ -38,34 +46,24 @@ pub fn align(mine: Wishlist, theirs: Wishlist) -> Aligned {
   }
 
   (known, told) = (mine.aliases, theirs.aliases)
-  car_ids = pair_off(car_names(mine), car_names(theirs), known.cars, told.cars)
-  part_ids = pair_off(part_names(mine), part_names(theirs), known.parts, told.parts)
-  prove is_pairing(mine.cars, theirs.cars, car_ids)
-  prove is_pairing(mine.parts, theirs.parts, part_ids)
-  repairs = with_my_ids(theirs.repairs, car_ids, part_ids)
-  repair_ids =
+  car_pairs = pair_off(car_names(mine), car_names(theirs), known.cars, told.cars)
+  part_pairs = pair_off(part_names(mine), part_names(theirs), known.parts, told.parts)
+  prove is_pairing(mine.cars, theirs.cars, car_pairs.ids)
+  prove is_pairing(mine.parts, theirs.parts, part_pairs.ids)
+  repairs = with_my_ids(theirs.repairs, car_pairs.ids, part_pairs.ids)
+  repair_pairs =
     pair_off(repair_names(mine.repairs), repair_names(repairs), known.repairs, told.repairs)
-  prove is_pairing(mine.repairs, repairs, repair_ids)
-  cars = renumbered(mine.cars, with_my_spelling(theirs.cars, mine), car_ids)
-  prove every id, _ in theirs.cars { cars.has(car_ids[id]) }
+  prove is_pairing(mine.repairs, repairs, repair_pairs.ids)
+  cars = renumbered(mine.cars, with_my_spelling(theirs.cars, mine), car_pairs.ids)
+  prove every id, _ in theirs.cars { cars.has(car_pairs.ids[id]) }
   prove every _, repair in repairs { cars.has(repair.car) }
-  earlier = Set.of(earlier_pairs(known.parts, told.parts))
-  doubtful = part_ids.filter((their_id, my_id) => {
-    their_id != my_id
-      and not earlier.has((their_id, my_id))
-      and mine.parts[my_id] != theirs.parts[their_id]
-  })
-
   Aligned {
     cars,
-    parts: renumbered(mine.parts, theirs.parts, part_ids),
-    repairs: renumbered(mine.repairs, repairs, repair_ids),
-    aliases: Aliases {
-      cars: remembered(known.cars, told.cars, car_ids),
-      parts: remembered(known.parts, told.parts, part_ids),
-      repairs: remembered(known.repairs, told.repairs, repair_ids),
-    },
-    doubtful: Set.of(doubtful.values()),
+    parts: renumbered(mine.parts, theirs.parts, part_pairs.ids),
+    repairs: renumbered(mine.repairs, repairs, repair_pairs.ids),
+    car_pairs,
+    part_pairs,
+    repair_pairs,
   }
 }
 
@@ -108,14 +106,14 @@ fn part_names(list: Wishlist) -> Map<PartId, Text> {
   map_values(list.parts, part => name_key(part.name))
 }
 
-// For each of their things, the id of the same thing of mine, or else its own id.
+// Pairs the things that share an id, then those that a merge has matched, and the rest by name.
 fn pair_off<Id: Key + Copy, Name: Equal>(
   mine: Map<Id, Name>,
   theirs: Map<Id, Name>,
   my_aliases: Map<Id, Id>,
   their_aliases: Map<Id, Id>,
-) -> Map<Id, Id> {
-  claim is_pairing(mine, theirs, result)
+) -> Pairing<Id> {
+  claim is_pairing(mine, theirs, result.ids)
 
   var pairs = Map.of(theirs.keys().filter(id => mine.has(id)), id => (id, id))
   var unpaired = mine.keys().filter(id => not theirs.has(id))
@@ -128,6 +126,7 @@ fn pair_off<Id: Key + Copy, Name: Equal>(
     }
   }
 
+  var by_name = Set<Id>()
   for their_id, name in theirs {
     invariant are_pairs(mine, theirs, pairs, unpaired)
     invariant every id, _ in theirs { _rest.has(id) or pairs.has(id) }
@@ -136,9 +135,10 @@ fn pair_off<Id: Key + Copy, Name: Equal>(
     my_id = unpaired.first_where(id => mine[id] == name) else their_id
     pairs[their_id] = my_id
     unpaired.retain(id => id != my_id)
+    if my_id != their_id { by_name.add(my_id) }
   }
 
-  pairs
+  Pairing { ids: pairs, by_name, their_aliases }
 }
 
 // An earlier merge may have been mine or theirs, or each of us may have merged a third copy.
@@ -180,24 +180,6 @@ spec fn is_one_to_one<Id: Key + Copy>(ids: Map<Id, Id>) -> Bool {
   every a, to_a in ids {
     every b, to_b in ids { a == b or to_a != to_b }
   }
-}
-
-// Adds the new pairs to my aliases, and then what the copy has learned from its own merges.
-fn remembered<Id: Key + Copy>(
-  take aliases: Map<Id, Id>,
-  their_aliases: Map<Id, Id>,
-  pairs: Map<Id, Id>,
-) -> Map<Id, Id> {
-  for their_id, my_id in pairs {
-    if their_id != my_id { aliases[their_id] = my_id }
-  }
-
-  for third, their_id in their_aliases {
-    my_id = pairs.get(their_id) else continue
-    if third != my_id and not aliases.has(third) { aliases[third] = my_id }
-  }
-
-  aliases
 }
 
 // Their things, under the ids that they've been paired with.

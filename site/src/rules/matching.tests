@@ -1,7 +1,10 @@
 import ./fixtures {
   car_owned_by, chevy, chevy_tune_up, ford, ford_overhaul, ford_tune_up, plugs, pump, repair_of,
-  small_wishlist,
+  small_trip, small_wishlist,
 }
+import ./merge { Ticks }
+import ./order { Order }
+import ./wishlist { Aliases }
 
 // The small club as someone else would have typed it in, with ids that are higher by `offset`.
 fn retyped(offset: Int) -> Wishlist {
@@ -32,21 +35,22 @@ fn is_all_matched(mine: Wishlist, theirs: Wishlist) -> Bool {
     and aligned.repairs.keys() == mine.repairs.keys()
 }
 
-fn after_merging(take mine: Wishlist, theirs: Wishlist) -> Wishlist {
-  mine.aliases = align(mine, theirs).aliases
-  mine
+// My list after a merge in which nothing is ticked, so that it only remembers what it matched.
+fn after_merging(mine: Wishlist, theirs: Wishlist) -> Wishlist {
+  merge.merged(Order(small_trip, mine), align(mine, theirs), Ticks()).wishlist
 }
 
 test "what came from one order is the same though it's renamed, and needs no alias" {
   expect is_all_matched(small_wishlist(), renamed(small_wishlist()))
-  expect align(small_wishlist(), renamed(small_wishlist())).aliases == Aliases {}
+  expect after_merging(small_wishlist(), renamed(small_wishlist())).aliases == Aliases {}
 }
 
 test "the rest match by name, and twins pair off in listed order" {
   (mine, aligned) = (small_wishlist(), align(small_wishlist(), retyped(10)))
   expect (aligned.cars, aligned.parts, aligned.repairs) == (mine.cars, mine.parts, mine.repairs)
-  expect aligned.aliases.repairs.values() == [chevy_tune_up, ford_tune_up, ford_overhaul]
-  expect align(mine, renamed(retyped(10))).aliases == Aliases {}
+  expect after_merging(mine, retyped(10)).aliases.repairs.values()
+    == [chevy_tune_up, ford_tune_up, ford_overhaul]
+  expect after_merging(mine, renamed(retyped(10))).aliases == Aliases {}
 }
 
 test "a twin beyond mine is new, and so is a repair of that title on another car" {

@@ -1,5 +1,5 @@
 // Takes what's been ticked from a member's copy into my order.
-import ./matching { Aligned }
+import ./matching { Aligned, Pairing }
 import ./order { Order }
 import ./wishlist { Aliases, CarId, Part, PartId, Repair, RepairId, Wishlist, is_same_car }
 
@@ -45,7 +45,7 @@ fn merged_list(mine: Wishlist, theirs: Aligned, ticks: Ticks) -> Wishlist {
   }
 
   var list = copy mine
-  list.aliases = Aliases { ..theirs.aliases, parts: part_aliases(mine, theirs, ticks) }
+  list.aliases = aliases_after(mine, theirs, ticks)
   list.take_cars(cars)
   list.take_parts(parts)
   put_repairs(edit list, repairs)
@@ -62,17 +62,41 @@ fn merged_list(mine: Wishlist, theirs: Aligned, ticks: Ticks) -> Wishlist {
   list
 }
 
-// Two parts of one name may not be the same, so a doubtful match is remembered only once a tick has
-// treated them as one. The same goes for the ids that the copy knows that part by in other copies.
-fn part_aliases(mine: Wishlist, theirs: Aligned, ticks: Ticks) -> Map<PartId, PartId> {
-  taken = theirs.repairs.filter((id, _) => ticks.has(:repair(id)))
-  unsettled = theirs.doubtful.filter(part => {
-    not ticks.has(:part(part)) and not taken.any((_, it) => it.needs.has(part))
-  })
+// A merge remembers what it matched, ticked or not, apart from the parts that are in doubt.
+fn aliases_after(mine: Wishlist, theirs: Aligned, ticks: Ticks) -> Aliases {
+  in_doubt = parts_in_doubt(mine, theirs, ticks)
+  Aliases {
+    cars: remembered(mine.aliases.cars, theirs.car_pairs, except: Set()),
+    parts: remembered(mine.aliases.parts, theirs.part_pairs, except: in_doubt),
+    repairs: remembered(mine.aliases.repairs, theirs.repair_pairs, except: Set()),
+  }
+}
 
-  var aliases = copy mine.aliases.parts
-  for their_id, my_id in theirs.aliases.parts {
-    if not unsettled.has(my_id) { aliases[their_id] = my_id }
+// Two parts that match only by name, and differ, may not be the same until a tick treats them so.
+fn parts_in_doubt(mine: Wishlist, theirs: Aligned, ticks: Ticks) -> Set<PartId> {
+  ticked = theirs.repairs.filter((id, _) => ticks.has(:repair(id)))
+  theirs.part_pairs.by_name.filter(part => {
+    mine.parts[part] != theirs.parts[part]
+      and not ticks.has(:part(part))
+      and not ticked.any((_, repair) => repair.needs.has(part))
+  })
+}
+
+// Adds the new pairs to my aliases, and then what the copy has learned from its own merges. Nothing
+// is added that leads to a thing of mine in `except`.
+fn remembered<Id: Key + Copy>(
+  take aliases: Map<Id, Id>,
+  pairs: Pairing<Id>,
+  except: Set<Id>,
+) -> Map<Id, Id> {
+  for their_id, my_id in pairs.ids {
+    if their_id != my_id and not except.has(my_id) { aliases[their_id] = my_id }
+  }
+
+  for third, their_id in pairs.their_aliases {
+    my_id = pairs.ids.get(their_id) else continue
+    is_matched = aliases.has(third) or (pairs.ids.get(third) else third) != third
+    if third != my_id and not is_matched and not except.has(my_id) { aliases[third] = my_id }
   }
 
   aliases
