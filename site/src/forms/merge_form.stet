@@ -4,7 +4,7 @@ import ../rules/differences { Comparison }
 import ../rules/merge { Subject, Ticks }
 import ../rules/order { Order }
 import ./frame { FormDialog }
-import ./merge_line { MergeLine, is_shown_ticked }
+import ./merge_line { MergeLine }
 import ./merge_result { MergeResult }
 
 pub view MergeForm(received: Order, on.close) {
@@ -44,39 +44,31 @@ pub view MergeForm(received: Order, on.close) {
     // Enter on a tick mustn't confirm, since the result may be out of sight below.
     <div class="groups" on.input={event.stop_propagation()} on.keydown.enter.prevent={}>
       for group in @groups {
-        <fieldset>
-          <legend>
-            <label>
-              <input
-                type="checkbox"
-                checked={group.lines.all(line => is_shown_ticked(@comparison, line, @ticks))}
-                on.change={tick(group.lines, checked)}
-              />
-              {group.member}
-            </label>
-          </legend>
-          for line in group.lines key line {
-            <MergeLine
-              comparison={@comparison}
-              line={line}
-              ticks={@ticks}
-              on.tick={tick([line], value)}
+        <Lines
+          comparison={@comparison}
+          lines={group.lines}
+          ticks={@ticks}
+          on.tick={tick([value.line], value.is_ticked)}
+        >
+          <label>
+            <input
+              type="checkbox"
+              checked={group.lines.all(line => @comparison.state_of(line, @ticks).is_ticked)}
+              on.change={tick(group.lines, checked)}
             />
-          }
-        </fieldset>
+            {group.member}
+          </label>
+        </Lines>
       }
       if not @part_lines.is_empty() {
-        <fieldset>
-          <legend>"Parts"</legend>
-          for line in @part_lines key line {
-            <MergeLine
-              comparison={@comparison}
-              line={line}
-              ticks={@ticks}
-              on.tick={tick([line], value)}
-            />
-          }
-        </fieldset>
+        <Lines
+          comparison={@comparison}
+          lines={@part_lines}
+          ticks={@ticks}
+          on.tick={tick([value.line], value.is_ticked)}
+        >
+          "Parts"
+        </Lines>
       }
     </div>
     if club.current != @seen {
@@ -90,4 +82,27 @@ pub view MergeForm(received: Order, on.close) {
       <MergeResult before={club.current} after={@after} theirs={@comparison.theirs} ticks={@ticks}/>
     }
   </FormDialog>
+}
+
+data Tick { line: Subject, is_ticked: Bool }
+
+// The children are the heading above the lines.
+view Lines(
+  comparison: Comparison,
+  lines: [Subject],
+  ticks: Ticks,
+  on.tick: Tick,
+  children: view(),
+) {
+  <fieldset>
+    <legend>children()</legend>
+    for line in lines key line {
+      <MergeLine
+        comparison={comparison}
+        line={line}
+        ticks={ticks}
+        on.tick={on.tick(Tick { line, is_ticked: value })}
+      />
+    }
+  </fieldset>
 }

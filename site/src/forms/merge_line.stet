@@ -8,6 +8,7 @@ data Wording { action: Text, notes: List<Text> = [], fields: List<Field> = [] }
 data Field { label: Text, mine: Text, theirs: Text }
 
 pub view MergeLine(comparison: Comparison, line: Subject, ticks: Ticks, on.tick: Bool) {
+  live state = comparison.state_of(line, ticks)
   live wording = match line {
     :car(id) => car_wording(comparison, id)
     :repair(id) => repair_wording(comparison, id)
@@ -18,8 +19,8 @@ pub view MergeLine(comparison: Comparison, line: Subject, ticks: Ticks, on.tick:
     <label>
       <input
         type="checkbox"
-        checked={is_shown_ticked(comparison, line, ticks)}
-        disabled={is_forced(comparison, line, ticks)}
+        checked={@state.is_ticked}
+        disabled={@state.is_forced}
         on.change={on.tick(checked)}
       />
       {@wording.action}
@@ -30,26 +31,12 @@ pub view MergeLine(comparison: Comparison, line: Subject, ticks: Ticks, on.tick:
         "{field.label}: "<b>{field.mine}</b>" in mine, "<b>{field.theirs}</b>" in the copy"
       </small>
     }
-    if comparison.follows(line, ticks) {
-      <small class="follows">
-        if line is :car(_) {
-          "It comes with its ticked repair."
-        } else {
-          "It's removed with its car."
-        }
-      </small>
+    match @state {
+      :unticked | :ticked => {}
+      :comes_with_repair => <small class="follows">"It comes with its ticked repair."</small>
+      :goes_with_car | :goes_unless_ticked => <small class="follows">"It's removed with its car."</small>
     }
   </div>
-}
-
-pub fn is_shown_ticked(comparison: Comparison, line: Subject, ticks: Ticks) -> Bool {
-  ticks.has(line) or is_forced(comparison, line, ticks)
-}
-
-// A repair that the copy has on another car can still be ticked, which saves it by moving it.
-fn is_forced(comparison: Comparison, line: Subject, ticks: Ticks) -> Bool {
-  comparison.follows(line, ticks)
-    and not (line is :repair(id) and comparison.theirs.repairs.has(id))
 }
 
 fn car_wording(comparison: Comparison, id: CarId) -> Wording {

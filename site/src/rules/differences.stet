@@ -68,18 +68,33 @@ pub fn Comparison.brought_by(self, id: RepairId) -> List<Subject> {
   brought
 }
 
-// Whether another tick decides this: a car comes with its repair, and a repair goes with its car.
-pub fn Comparison.follows(self, subject: Subject, ticks: Ticks) -> Bool {
-  match subject {
-    :car(id) => not @mine.cars.has(id)
-      and @theirs.repairs.any((other, repair) => repair.car == id and ticks.has(:repair(other)))
-    :repair(id) => {
-      car = (@mine.repairs.get(id) else return false).car
-      has_moved = @theirs.repairs.has(id) and ticks.has(subject)
-      ticks.has(:car(car)) and not @theirs.cars.has(car) and not has_moved
-    }
-    :part(_) => false
+// Where a line stands, given all the ticks. One that's forced is decided by another line's tick.
+pub table LineState  | is_ticked: Bool | is_forced: Bool {
+  unticked           | false           | false
+  ticked             | true            | false
+  comes_with_repair  | true            | true
+  goes_with_car      | true            | true
+  // The copy has this repair on another car, so ticking it saves it by moving it.
+  goes_unless_ticked | false           | false
+}
+
+pub fn Comparison.state_of(self, line: Subject, ticks: Ticks) -> LineState {
+  match line {
+    :car(id) if @is_brought(id, ticks) => :comes_with_repair
+    :repair(id) if @loses_its_car(id, ticks) and not @theirs.repairs.has(id) => :goes_with_car
+    :repair(id) if @loses_its_car(id, ticks) and not ticks.has(line) => :goes_unless_ticked
+    else => if ticks.has(line) { :ticked } else { :unticked }
   }
+}
+
+fn Comparison.is_brought(self, car: CarId, ticks: Ticks) -> Bool {
+  not @mine.cars.has(car)
+    and @theirs.repairs.any((id, repair) => repair.car == car and ticks.has(:repair(id)))
+}
+
+fn Comparison.loses_its_car(self, repair: RepairId, ticks: Ticks) -> Bool {
+  car = (@mine.repairs.get(repair) else return false).car
+  ticks.has(:car(car)) and not @theirs.cars.has(car)
 }
 
 // Of the ticks that were made on `seen`, those that would undo nothing which has been done since.

@@ -50,6 +50,11 @@ test "a car that changed hands goes under the copy's owner, with its repairs" {
     == [Group { member: "Eva", lines: [:car(ford), :repair(ford_overhaul)] }]
 }
 
+// Whether other ticks bring this car or remove this repair.
+fn Comparison.follows(self, line: Subject, ticks: Ticks) -> Bool {
+  @state_of(line, ticks) is not :ticked | :unticked
+}
+
 test "a new car follows its ticked repair, and a repair follows its removed car" {
   comparison = compare(small_wishlist(), their_list())
   lines = comparison.groups().flat_map(group => group.lines)
