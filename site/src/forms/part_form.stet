@@ -4,18 +4,16 @@ import ../rules/edits { Edit }
 import ../rules/wishlist { Grams, Part, PartId, Pieces }
 import ./frame { Dollars, FormDialog, NameField, Price, PriceField }
 
-// A part as it's being typed.
-pub data PartDraft {
-  name: Text = "",
+// All of a part but its name, as it's being typed.
+pub data PartFigures {
   price: Price? = none,
   grams: Grams? = none,
   pack_size: Pieces? = 1,
   shop: Text = "",
 }
 
-pub fn PartDraft.of(part: Part) -> PartDraft {
-  PartDraft {
-    name: part.name,
+pub fn PartFigures.of(part: Part) -> PartFigures {
+  PartFigures {
     price: Dollars.units(part.cents),
     grams: part.grams,
     pack_size: part.pack_size,
@@ -23,9 +21,9 @@ pub fn PartDraft.of(part: Part) -> PartDraft {
   }
 }
 
-pub fn PartDraft.finished(self) -> Part? {
+pub fn PartFigures.part_called(self, name: Str) -> Part? {
   Part {
-    name: @name.trim(),
+    name: name.trim(),
     cents: (try @price).units,
     grams: try @grams,
     pack_size: try @pack_size,
@@ -33,14 +31,16 @@ pub fn PartDraft.finished(self) -> Part? {
   }
 }
 
-pub view PartFields(edit draft: PartDraft) {
+pub view PartFields(edit figures: PartFigures) {
   <div class="fields">
     <label>
-      "Pieces in a pack" <input required inputmode="numeric" value={edit @draft.pack_size}/>
+      "Pieces in a pack" <input required inputmode="numeric" value={edit @figures.pack_size}/>
     </label>
-    <PriceField label="Pack price ($)" price={edit @draft.price}/>
-    <label>"Pack weight (g)" <input required inputmode="numeric" value={edit @draft.grams}/></label>
-    <label>"Shop (optional)" <input maxlength="60" value={edit @draft.shop}/></label>
+    <PriceField label="Pack price ($)" price={edit @figures.price}/>
+    <label>
+      "Pack weight (g)" <input required inputmode="numeric" value={edit @figures.grams}/>
+    </label>
+    <label>"Shop (optional)" <input maxlength="60" value={edit @figures.shop}/></label>
   </div>
   <small class="muted">
     "Leave the sales tax out of the price, since the trip's rate is added to it. Delivery may go in, so that the members share it."
@@ -49,16 +49,16 @@ pub view PartFields(edit draft: PartDraft) {
 
 pub view PartForm(id: PartId, on.close) {
   var was = club.list.parts[id]
-  var draft = PartDraft.of(@was)
+  var name = @was.name
+  var figures = PartFigures.of(@was)
 
   // A name that hasn't been changed isn't saved, so another tab may have given it to another part.
-  live is_name_taken = @draft.name.trim() != @was.name
-    and club.list.part_named(@draft.name) is some(other)
-    and other != id
+  live is_name_taken =
+    @name.trim() != @was.name and club.list.part_named(@name) is some(other) and other != id
 
   fn save() {
     if @is_name_taken { return }
-    now = @draft.finished() else return
+    now = @figures.part_called(@name) else return
 
     // If another tab has just taken the name, the form stays open and says so.
     club.put_part(id, Edit { was: @was, now }) catch _ { return }
@@ -77,10 +77,10 @@ pub view PartForm(id: PartId, on.close) {
     on.remove={remove()}
     on.close={on.close()}
   >
-    <NameField label="Name" text={edit @draft.name}/>
+    <NameField label="Name" text={edit @name}/>
     if @is_name_taken {
       <p class="alert danger" role="alert">"Another part has that name."</p>
     }
-    <PartFields draft={edit @draft}/>
+    <PartFields figures={edit @figures}/>
   </FormDialog>
 }

@@ -5,50 +5,34 @@ import text_search
 import widgets/combobox { Combobox }
 import ../club
 import ../rules/edits { Edit }
-import ../rules/wishlist { CarId, Part, PartId, Pieces, Repair, RepairId, Urgency, is_same_name }
+import ../rules/wishlist { CarId, Refusal, Repair, RepairId, Urgency }
 import ../words { money, weight }
 import ./frame { FormDialog, NameField }
-import ./part_form { PartDraft, PartFields }
-
-// `listed` is the part that the line opened with, or that was last picked or named in it. Another
-// tab may rename that part, and even give its name to another.
-data Line {
-  key id: Int,
-  listed: PartId? = none,
-  part: PartDraft = PartDraft {},
-  pieces: Pieces? = 1,
-}
-
-data Problem { message: Text }
-
-// A name that was new as it was typed may have been listed by another tab since.
-fn part_of(line: Line) -> PartId? {
-  if line.listed is none { club.list.part_named(line.part.name) } else { line.listed }
-}
-
-// The name as it was typed, unless the part now has another.
-fn name_of(line: Line) -> Text {
-  typed = line.part.name
-  part = club.list.parts.get(line.listed else return typed) else return typed
-  if is_same_name(part.name, typed) { typed } else { part.name }
-}
+import ./part_form { PartFields }
+import ./repair_lines { Choice, Line, Mistake, Wanted, lines_of, wanted_by }
 
 pub view RepairForm(car: CarId, id: RepairId? = none, on.close) {
   var was = if id is some(known) { club.list.repairs[known] } else { blank_repair(car) }
   var title = @was.title
   var urgency = @was.urgency
-  var lines_were = first_lines(@was)
+  var lines_were = lines_of(@was, club.list)
   var lines = @lines_were
+  var lines_made = @lines_were.size
   var problem: Text? = none
 
   fn save() {
-    save_repair(
-      id,
-      @was,
-      Repair { car, title: @title.trim(), urgency: @urgency, needs: Map() },
-      @lines,
-    ) catch e {
-      @problem = e.message
+    Wanted { needs, new_parts } = wanted_by(@lines, club.list) catch mistake {
+      @problem = mistake_message(mistake)
+      return
+    }
+
+    now = Repair { car, title: @title.trim(), urgency: @urgency, needs }
+    club.put_repair(
+      id else RepairId(club.new_id()),
+      Edit { was: @was, now },
+      new_parts,
+    ) catch refusal {
+      @problem = refusal_message(refusal)
       return
     }
 
@@ -56,9 +40,9 @@ pub view RepairForm(car: CarId, id: RepairId? = none, on.close) {
   }
 
   fn add_line() {
-    line = Line { id: club.new_id() }
-    Window.focus("part-{line.id}")
-    @lines.push(line)
+    Window.focus("part-{@lines_made}")
+    @lines.push(Line { serial: @lines_made })
+    @lines_made += 1
   }
 
   <FormDialog
@@ -85,11 +69,11 @@ pub view RepairForm(car: CarId, id: RepairId? = none, on.close) {
       }
     </fieldset>
     for i, line in @lines {
-      // allow(old-index): the number is only shown, and a line is removed by its id.
+      // allow(old-index): the number is only shown, and a line is removed by its serial.
       <LineFields
         line={edit @lines[i]}
         number={i + 1}
-        on.remove={@lines.retain(it => it.id != line.id)}
+        on.remove={@lines.retain(it => it.serial != line.serial)}
       />
     }
     <button type="button" class="another" on.click={add_line()}>
@@ -100,24 +84,21 @@ pub view RepairForm(car: CarId, id: RepairId? = none, on.close) {
 }
 
 view LineFields(edit line: Line, number: Int, on.remove) {
-  live text = name_of(@line)
-  live known = part_of(@line)
+  live choice = @line.choice.up_to_date(club.list)
+  live text = @choice.text()
   live options = club.list.parts
     .map((_, part) => part.name)
     .filter(name => text_search.contains(name, @text))
     .sorted()
 
-  fn choose(name: Text) {
-    @line.listed = club.list.part_named(name)
-    @line.part.name = name
-  }
+  fn choose(name: Text) { @line.choice = Choice.named(name, club.list) }
 
   <div class="line" role="group" aria-label="Line {number}">
     <div class="choice">
       <label>
         "Part {number}"
         <Combobox
-          id="part-{@line.id}"
+          id="part-{@line.serial}"
           aria-label="Part {number}"
           maxlength="60"
           placeholder="Pick one, or name a new one"
@@ -148,7 +129,7 @@ view LineFields(edit line: Line, number: Int, on.remove) {
         <Icon name={icons.x}/>
       </button>
     </div>
-    if @known is some(id) {
+    if @choice is :listed(id, _) {
       <small class="muted">
         if club.list.parts.get(id) is some(part) {
           "Already listed at {money(part.cents)} and {weight(part.grams)} for {words.packs(1, part.pack_size)}."
@@ -156,53 +137,22 @@ view LineFields(edit line: Line, number: Int, on.remove) {
           "Another tab has removed this part. To list it again, retype its name."
         }
       </small>
-    } else if not @line.part.name.is_blank() {
-      <PartFields draft={edit @line.part}/>
+    } else if not @text.is_blank() {
+      <PartFields figures={edit @line.figures}/>
     }
   </div>
 }
 
 fn blank_repair(car: CarId) -> Repair { Repair { car, title: "", urgency: :soon, needs: Map() } }
 
-fn first_lines(repair: Repair) -> List<Line> {
-  if repair.needs.is_empty() { return [Line { id: 0 }] }
-  repair.needs.map((part, pieces) => Line {
-    id: Int(part),
-    listed: part,
-    part: PartDraft { name: club.list.parts[part].name },
-    pieces,
-  })
+table mistake_message(mistake: Mistake) -> Text {
+  :no_parts           => "List at least one part."
+  :listed_twice(name) => "“{name}” is listed twice."
+  :unfinished(name)   => "Fill in the numbers for “{name}”."
 }
 
-// Saves the repair with the needs that the lines give, and lists any parts that are new.
-fn save_repair(id: RepairId?, was: Repair, take repair: Repair, lines: [Line]) {
-  filled = lines.filter(line => line.listed is not none or not line.part.name.is_blank())
-  if filled.is_empty() { fail Problem { message: "List at least one part." } }
-
-  var new_parts = Map<PartId, Part>()
-  for line in filled {
-    (name, known) = (Text(name_of(line).trim()), part_of(line))
-    if filled.count(other => is_same_name(name_of(other), name) and part_of(other) == known) > 1 {
-      fail Problem { message: "“{name}” is listed twice." }
-    }
-
-    unfinished = Problem { message: "Fill in the numbers for “{name}”." }
-    part = known else PartId(club.new_id())
-    if known is none { new_parts[part] = line.part.finished() else fail unfinished }
-    repair.needs[part] = line.pieces else fail unfinished
-  }
-
-  club.put_repair(
-    id else RepairId(club.new_id()),
-    Edit { was, now: repair },
-    new_parts,
-  ) catch refusal {
-    if refusal == :name_taken {
-      fail Problem {
-        message: "Another tab has just listed one of these parts. Check it, and save again.",
-      }
-    }
-
-    fail Problem { message: "Another tab has removed this car, or one of these parts." }
-  }
+// The lines have passed their checks, so only another tab's change can get a save refused.
+table refusal_message(refusal: Refusal) -> Text {
+  :name_taken => "Another tab has just listed one of these parts. Check it, and save again."
+  else        => "Another tab has removed this car, or one of these parts."
 }
