@@ -45,7 +45,7 @@ test "an edit that's abandoned is forgotten" {
   expect tab.value("Year and model") == "1956 Ford Sunliner"
 }
 
-test "removing a car unpacks what it leaves over, and the toast brings it all back" {
+test "removing a car unpacks what it frees, and the toast brings it all back" {
   tab = open_tab("/")
   tab.click("Edit Caridad's 1956 Ford Sunliner")
   tab.click("Remove car")

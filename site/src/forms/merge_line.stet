@@ -34,7 +34,9 @@ pub view MergeLine(comparison: Comparison, line: Subject, ticks: Ticks, on.tick:
     match @state {
       :unticked | :ticked => {}
       :comes_with_repair => <small class="follows">"It comes with its ticked repair."</small>
-      :goes_with_car | :goes_unless_ticked => <small class="follows">"It's removed with its car."</small>
+      :goes_with_car | :goes_unless_ticked => <small class="follows">
+        "It's removed with its car."
+      </small>
     }
   </div>
 }

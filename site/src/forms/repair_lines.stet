@@ -32,7 +32,8 @@ fn Choice.is_blank(self) -> Bool { self is :unlisted(name) and name.is_blank() }
 
 fn Choice.is_same_part(self, other: Choice) -> Bool {
   match (self, other) {
-    (:listed(id, name), :listed(other_id, other_name)) => id == other_id and is_same_name(name, other_name)
+    (:listed(id, name), :listed(other_id, other_name)) =>
+      id == other_id and is_same_name(name, other_name)
     (:unlisted(name), :unlisted(other_name)) => is_same_name(name, other_name)
     else => false
   }

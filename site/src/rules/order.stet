@@ -1,6 +1,7 @@
 // The club's order: what it wants, what's in the suitcase, and which repairs that completes.
+// A packed piece that's promised to no repair is "spare". A pack that finishes nothing is "unused".
 import json { Json }
-import ./promises { Packs, can_keep, goes_round, hand_out, is_covered, leads, left_over }
+import ./promises { Packs, can_keep, goes_round, hand_out, is_covered, leads, spare }
 import ./tax { TaxRate }
 import ./wishlist { Cents, Grams, PartId, RepairId, Wishlist, fewer_need_less }
 
@@ -98,7 +99,7 @@ fn rebuild(take trip: Trip, take list: Wishlist, offered: Packs, queue: [RepairI
 // Whether no pack of this part has gone in, and none has come out that a listed repair could use.
 spec fn is_trimmed(list: Wishlist, before: Packs, after: Packs, part: PartId) -> Bool {
   (had, has) = (before.get(part) else 0, after.get(part) else 0)
-  has == had or (has < had and left_over(list, after, list.repairs.keys(), part) >= 0)
+  has == had or (has < had and spare(list, after, list.repairs.keys(), part) >= 0)
 }
 
 proof fn trimming_leaves_enough(
@@ -112,9 +113,7 @@ proof fn trimming_leaves_enough(
   require group.all_distinct(it => it) and goes_round(list, before, group, repair)
   claim goes_round(list, after, group, repair)
 
-  prove every part, _ in list.repairs[repair].needs {
-    left_over(list, after, group, part) >= 0
-  } by {
+  prove every part, _ in list.repairs[repair].needs { spare(list, after, group, part) >= 0 } by {
     fewer_need_less(list, group, list.repairs.keys(), part)
   }
 }
@@ -131,19 +130,19 @@ pub fn Order.spare_pieces(self, part: PartId) -> Int {
 
 // How many packs of this part finish nothing.
 pub fn Order.unused_packs(self, part: PartId) -> Int {
-  claim result == @unopened(part) and result >= 0
+  claim result == @unused(part) and result >= 0
 
   @packs_of(part) - @wishlist.packs_for(@complete, part)
 }
 
 // Whether the suitcase has a pack of this part that no complete repair draws on.
-spec fn Order.has_unopened_pack(self, part: PartId) -> Bool {
+spec fn Order.has_unused_pack(self, part: PartId) -> Bool {
   @wishlist.parts.get(part) is some(sold)
-    and left_over(@wishlist, @packs, @complete, part) >= sold.pack_size
+    and spare(@wishlist, @packs, @complete, part) >= sold.pack_size
 }
 
-// How many packs of this part are left once the complete repairs have opened those that they need.
-pub spec fn Order.unopened(self, part: PartId) -> Int {
+// The claims' own count of a part's unused packs: all but those that the complete repairs need.
+pub spec fn Order.unused(self, part: PartId) -> Int {
   sold = @wishlist.parts.get(part) else return 0
   pieces = @complete.sum(repair => @wishlist.need(repair, part))
   (@packs.get(part) else 0) - pieces.ceil_div(sold.pack_size)
@@ -202,7 +201,7 @@ pub fn Order.remove_pack(edit self, part: PartId) {
   claim every repair in old @complete {
     @complete.has(repair)
       or (@wishlist.need(repair, part) > 0
-        and left_over(@wishlist, @packs, old @as_urgent_as(repair), part) < 0)
+        and spare(@wishlist, @packs, old @as_urgent_as(repair), part) < 0)
   }
 
   if @packs_of(part) == 0 { return }
@@ -218,7 +217,7 @@ pub fn Order.remove_pack(edit self, part: PartId) {
   @packs[part] = @packs_of(part) - 1
   prove every repair in old @complete {
     spec group = old @as_urgent_as(repair)
-    if @wishlist.need(repair, part) == 0 or left_over(@wishlist, @packs, group, part) >= 0 {
+    if @wishlist.need(repair, part) == 0 or spare(@wishlist, @packs, group, part) >= 0 {
       goes_round(@wishlist, @packs, group, repair)
     }
   }
@@ -235,7 +234,7 @@ pub fn Order.pack_for(edit self, repairs: [RepairId]) {
   // No pack comes out, and none goes in that the complete repairs could do without.
   claim every part: PartId { @packs_of(part) >= old @packs_of(part) }
   claim every part, _ in @wishlist.parts {
-    @packs_of(part) == old @packs_of(part) or not @has_unopened_pack(part)
+    @packs_of(part) == old @packs_of(part) or not @has_unused_pack(part)
   }
 
   listed = repairs.filter(it => @wishlist.repairs.has(it))
@@ -250,7 +249,7 @@ pub fn Order.pack_for(edit self, repairs: [RepairId]) {
   complete = hand_out(@wishlist, packs, @complete, listed)
   prove every repair in served { complete.has(repair) }
   prove every part, _ in @wishlist.parts {
-    left_over(@wishlist, packs, complete, part) <= left_over(@wishlist, packs, served, part)
+    spare(@wishlist, packs, complete, part) <= spare(@wishlist, packs, served, part)
   } by {
     fewer_need_less(@wishlist, served, complete, part)
   }
@@ -265,9 +264,9 @@ fn Order.topped_up(self, repairs: [RepairId]) -> Packs {
   claim every part: PartId { (result.get(part) else 0) >= @packs_of(part) }
   claim every part, count in result { count == 0 or @wishlist.wants(count, part) }
   claim every part, sold in @wishlist.parts {
-    left_over(@wishlist, result, repairs, part) >= 0
+    spare(@wishlist, result, repairs, part) >= 0
       and ((result.get(part) else 0) == @packs_of(part)
-        or left_over(@wishlist, result, repairs, part) < sold.pack_size)
+        or spare(@wishlist, result, repairs, part) < sold.pack_size)
   }
 
   var packs = copy @packs
@@ -276,9 +275,9 @@ fn Order.topped_up(self, repairs: [RepairId]) -> Packs {
     invariant every id, count in packs { count == 0 or @wishlist.wants(count, id) }
     invariant every id, sold in @wishlist.parts {
       _rest.has(id)
-        or (left_over(@wishlist, packs, repairs, id) >= 0
+        or (spare(@wishlist, packs, repairs, id) >= 0
           and ((packs.get(id) else 0) == @packs_of(id)
-            or left_over(@wishlist, packs, repairs, id) < sold.pack_size))
+            or spare(@wishlist, packs, repairs, id) < sold.pack_size))
     }
 
     proof fewer_need_less(@wishlist, repairs, @wishlist.repairs.keys(), part)
@@ -295,8 +294,7 @@ pub fn Order.take_out(edit self, repair: RepairId) {
   claim every part: PartId { @packs_of(part) <= old @packs_of(part) }
   claim every part, sold in @wishlist.parts {
     if @wishlist.need(repair, part) > 0 {
-      left_over(@wishlist, @packs, (old @complete).filter(it => it != repair), part)
-        < sold.pack_size
+      spare(@wishlist, @packs, (old @complete).filter(it => it != repair), part) < sold.pack_size
     } else {
       @packs_of(part) == old @packs_of(part)
     }
@@ -311,7 +309,7 @@ pub fn Order.take_out_unused(edit self) {
   claim @trip == old @trip and identical(@wishlist, old @wishlist)
   claim every repair in old @complete { @complete.has(repair) }
   claim every part: PartId { @packs_of(part) <= old @packs_of(part) }
-  claim every part, _ in @wishlist.parts { not @has_unopened_pack(part) } by {
+  claim every part, _ in @wishlist.parts { not @has_unused_pack(part) } by {
     fewer_need_less(@wishlist, old @complete, @complete, part)
   }
 
@@ -326,23 +324,23 @@ fn Order.cut_down(edit self, parts: [PartId], to: [RepairId]) {
   claim every part: PartId { @packs_of(part) <= old @packs_of(part) }
   claim every part, sold in @wishlist.parts {
     if parts.has(part) {
-      left_over(@wishlist, @packs, to, part) < sold.pack_size
+      spare(@wishlist, @packs, to, part) < sold.pack_size
     } else {
       @packs_of(part) == old @packs_of(part)
     }
   }
 
-  prove every part, _ in @wishlist.parts { left_over(@wishlist, @packs, to, part) >= 0 } by {
+  prove every part, _ in @wishlist.parts { spare(@wishlist, @packs, to, part) >= 0 } by {
     fewer_need_less(@wishlist, to, @complete, part)
   }
 
   var packs = copy @packs
   for at, part in parts {
     invariant every id: PartId { (packs.get(id) else 0) <= @packs_of(id) }
-    invariant every id, _ in @wishlist.parts { left_over(@wishlist, packs, to, id) >= 0 }
+    invariant every id, _ in @wishlist.parts { spare(@wishlist, packs, to, id) >= 0 }
     invariant every id, sold in @wishlist.parts {
       if parts[..at].has(id) {
-        left_over(@wishlist, packs, to, id) < sold.pack_size
+        spare(@wishlist, packs, to, id) < sold.pack_size
       } else {
         packs.get(id) == @packs.get(id)
       }
@@ -391,7 +389,7 @@ proof fn the_urgent_lead(order: Order, queue: [RepairId], repair: RepairId) {
   claim goes_round(order.wishlist, order.packs, group, repair)
 
   prove every part, _ in order.wishlist.parts {
-    left_over(order.wishlist, order.packs, group, part) >= 0
+    spare(order.wishlist, order.packs, group, part) >= 0
   }
 }
 

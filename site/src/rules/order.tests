@@ -112,9 +112,7 @@ fn Plain.revise(edit self, list: Wishlist) {
   @promise_again(queue)
 }
 
-fn Plain.unopened(self, part: PartId) -> Int {
-  @spare(part, @complete) / @list.parts[part].pack_size
-}
+fn Plain.unused(self, part: PartId) -> Int { @spare(part, @complete) / @list.parts[part].pack_size }
 
 // Removes or edits repairs. Unless that makes one incomplete, the waiting repairs get the freed
 // pieces, and then the packs that it has left finishing nothing come out.
@@ -124,7 +122,7 @@ fn Plain.change_repairs(edit self, list: Wishlist) {
   @offer(@by_urgency(list.repairs.keys()))
   if before.complete.any(id => list.repairs.has(id) and not @complete.has(id)) { return }
   for part, _ in list.parts {
-    while @unopened(part) > before.unopened(part) { @packs[part] -= 1 }
+    while @unused(part) > before.unused(part) { @packs[part] -= 1 }
   }
 }
 
@@ -145,7 +143,7 @@ fn Plain.remove_among_changes(edit self, list: Wishlist) {
     resized = (before.packs[part] * sold.pack_size - had.values().sum()) / sold.pack_size
     while is_freed
         and (@spare(part, @complete) - lost.sum(id => had[id])) / sold.pack_size
-          > max(before.unopened(part), resized) {
+          > max(before.unused(part), resized) {
       @packs[part] -= 1
     }
   }

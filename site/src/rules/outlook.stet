@@ -23,7 +23,7 @@ pub fn users(order: Order, part: PartId) -> List<RepairId> {
 
 // The parts that have a pack which finishes nothing.
 pub fn unused_parts(order: Order) -> List<PartId> {
-  claim every part: PartId { result.has(part) == (order.unopened(part) > 0) }
+  claim every part: PartId { result.has(part) == (order.unused(part) > 0) }
 
   order.wishlist.parts.keys().filter(part => order.unused_packs(part) > 0)
 }

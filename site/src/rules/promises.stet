@@ -7,7 +7,7 @@ pub type Packs = Map<PartId, Size>
 
 // The packed pieces that aren't promised to any repair.
 pub fn spare_pieces(list: Wishlist, packs: Packs, promised: [RepairId], part: PartId) -> Int {
-  claim result == left_over(list, packs, promised, part)
+  claim result == spare(list, packs, promised, part)
 
   (packs.get(part) else 0) * list.parts[part].pack_size - list.total_need(promised, part)
 }
@@ -82,13 +82,13 @@ pub fn hand_out(
   promised
 }
 
-// How many pieces of the part are left once each of these repairs has taken its own.
-pub spec fn left_over(list: Wishlist, packs: Packs, promised: [RepairId], part: PartId) -> Int {
+// How many pieces of the part are spare once each of these repairs has taken its own.
+pub spec fn spare(list: Wishlist, packs: Packs, promised: [RepairId], part: PartId) -> Int {
   packed = (packs.get(part) else 0) * (list.parts.get(part)?.pack_size else 0)
   packed - promised.sum(repair => list.need(repair, part))
 }
 
-// Whether what's left over is enough for this repair.
+// Whether the spare pieces are enough for this repair.
 pub spec fn is_covered(
   list: Wishlist,
   packs: Packs,
@@ -96,7 +96,7 @@ pub spec fn is_covered(
   repair: RepairId,
 ) -> Bool {
   list.repairs.has(repair) and every part, pieces in list.repairs[repair].needs {
-    pieces <= left_over(list, packs, promised, part)
+    pieces <= spare(list, packs, promised, part)
   }
 }
 
@@ -104,13 +104,13 @@ pub spec fn is_covered(
 pub spec fn can_keep(list: Wishlist, packs: Packs, promised: [RepairId]) -> Bool {
   promised.all_distinct(repair => repair)
     and (every repair in promised { list.repairs.has(repair) })
-    and (every part, _ in list.parts { left_over(list, packs, promised, part) >= 0 })
+    and (every part, _ in list.parts { spare(list, packs, promised, part) >= 0 })
 }
 
 // Whether each of this repair's parts is packed in numbers enough for the whole group.
 pub spec fn goes_round(list: Wishlist, packs: Packs, group: [RepairId], repair: RepairId) -> Bool {
   list.repairs.has(repair)
-    and every part, _ in list.repairs[repair].needs { left_over(list, packs, group, part) >= 0 }
+    and every part, _ in list.repairs[repair].needs { spare(list, packs, group, part) >= 0 }
 }
 
 // Whether the group has all of `kept`, and all of `queue` as far as this repair.
@@ -138,7 +138,7 @@ proof fn its_turn_comes(
   claim is_covered(list, packs, promised, repair)
 
   prove every part, pieces in list.repairs[repair].needs {
-    pieces <= left_over(list, packs, promised, part)
+    pieces <= spare(list, packs, promised, part)
   } by {
     wishlist.fewer_need_less(list, promised + [repair], group, part)
   }

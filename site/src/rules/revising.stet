@@ -2,7 +2,7 @@
 part of order
 
 // Changes the wishlist, and takes out the packs that nobody wants any longer, and those that a
-// complete repair has left over. A complete repair that now needs more waits behind the other
+// complete repair has freed. A complete repair that now needs more waits behind the other
 // complete ones, so an edit can't take their pieces.
 pub fn Order.revise(edit self, take list: Wishlist) {
   claim @trip == old @trip and identical(@wishlist, list)
@@ -10,12 +10,15 @@ pub fn Order.revise(edit self, take list: Wishlist) {
     @complete.has(repair) or not asks_no_more(old @wishlist, list, repair)
   }
 
-  // A pack that's still wanted comes out only as a leftover, so those that were chosen stay.
+  // A pack that's still wanted comes out only if a repair has freed it, so those that were chosen
+  // stay.
   claim every part: PartId {
     is_trimmed(list, old @packs, @packs, part)
       or (@packs_of(part) < old @packs_of(part)
-        and @unopened(part) >= old @unopened(part)
-        and (@unopened(part) == old @unopened(part) or is_shaken(old self, self, part))
+        and @unused(part) >= old @unused(part)
+        and (@unused(part) == old @unused(part)
+          or is_resized(old self, self, part)
+          or is_stranded(old self, self, part))
         and any repair in old @complete {
           list.need(repair, part) < (old @wishlist).need(repair, part)
             and @complete.has(repair) == list.repairs.has(repair)
@@ -25,7 +28,7 @@ pub fn Order.revise(edit self, take list: Wishlist) {
   // Nor do the pieces of a repair that the edit has made incomplete.
   claim every part: PartId {
     is_trimmed(list, old @packs, @packs, part)
-      or left_over(list, @packs, @complete, part) >= stranded_pieces(old self, self, part)
+      or spare(list, @packs, @complete, part) >= stranded_pieces(old self, self, part)
   }
 
   // No pack comes out that would have finished a waiting repair.
@@ -33,16 +36,18 @@ pub fn Order.revise(edit self, take list: Wishlist) {
     @complete.has(repair) or not is_covered(list, old @packs, @complete, repair)
   }
 
-  // Nobody is left to pay for another's leftovers, unless a repair that's still listed has become
-  // incomplete, or the part now comes in packs of another size.
+  // Nobody is left to pay for another's unused packs, unless a repair that's still listed has
+  // become incomplete, or the part now comes in packs of another size.
   claim every part, _ in list.parts {
-    if is_undisturbed(old self, self, part) { @unopened(part) <= old @unopened(part) }
+    @unused(part) <= old @unused(part)
+      or is_resized(old self, self, part)
+      or makes_any_incomplete(old self, self)
   }
 
   // So removing repairs, alone or with their car, hurts nobody else.
   claim if list.is_cut_from(old @wishlist) {
     (every repair in old @complete { @complete.has(repair) == list.repairs.has(repair) })
-      and every part: PartId { @unopened(part) <= old @unopened(part) }
+      and every part: PartId { @unused(part) <= old @unused(part) }
   }
 
   by_urgency = @complete_by_urgency()
@@ -75,53 +80,54 @@ pub fn Order.revise(edit self, take list: Wishlist) {
 
   prove every part, _ in revised.wishlist.parts {
     is_freed(self, revised, part)
-      or not is_undisturbed(self, revised, part)
-      or revised.unopened(part) <= @unopened(part)
+      or is_resized(self, revised, part)
+      or makes_any_incomplete(self, revised)
+      or revised.unused(part) <= @unused(part)
   } by {
     only_freeing_leaves_more(self, revised, part)
   }
 
-  revised.take_out_leftovers(self)
+  revised.take_out_freed(self)
   self = revised
 }
 
-// Of each part that a repair has freed, takes out the packs that finish nothing because of that.
-fn Order.take_out_leftovers(edit self, before: Order) {
+// Of each part that a repair has freed, takes out the packs that are unused because of that.
+fn Order.take_out_freed(edit self, before: Order) {
   claim @trip == old @trip and identical(@wishlist, old @wishlist) and @complete == old @complete
   claim every part: PartId {
     spec allowed = staying(before, old self, part)
-    if is_freed(before, self, part) and old @unopened(part) > allowed {
-      @packs_of(part) < old @packs_of(part) and @unopened(part) == allowed
+    if is_freed(before, self, part) and old @unused(part) > allowed {
+      @packs_of(part) < old @packs_of(part) and @unused(part) == allowed
     } else {
-      @packs_of(part) == old @packs_of(part) and @unopened(part) == old @unopened(part)
+      @packs_of(part) == old @packs_of(part) and @unused(part) == old @unused(part)
     }
   }
 
   claim every part: PartId {
     @packs_of(part) == old @packs_of(part)
-      or left_over(@wishlist, @packs, @complete, part) >= stranded_pieces(before, self, part)
+      or spare(@wishlist, @packs, @complete, part) >= stranded_pieces(before, self, part)
   }
 
   var packs = copy @packs
   for part, _ in @wishlist.parts {
     invariant every id: PartId {
       if @wishlist.parts.has(id) and not _rest.has(id) and is_freed(before, self, id) {
-        packs.get(id) == @packs_of(id) - max(0, @unopened(id) - staying(before, self, id))
+        packs.get(id) == @packs_of(id) - max(0, @unused(id) - staying(before, self, id))
       } else {
         packs.get(id) == @packs.get(id)
       }
     }
 
     if is_freed(before, self, part) {
-      leftovers = max(0, @unused_packs(part) - packs_that_stay(before, self, part))
-      packs[part] = @packs_of(part) - leftovers
+      freed = max(0, @unused_packs(part) - staying_packs(before, self, part))
+      packs[part] = @packs_of(part) - freed
     }
   }
 
   // Without this step, the claim about stranded pieces takes a long search.
   prove every part, _ in @wishlist.parts {
     (packs.get(part) else 0) == @packs_of(part)
-      or left_over(@wishlist, packs, @complete, part) >= stranded_pieces(before, self, part)
+      or spare(@wishlist, packs, @complete, part) >= stranded_pieces(before, self, part)
   } by {
     enough_packs_stay(before, self, packs, part)
   }
@@ -129,9 +135,9 @@ fn Order.take_out_leftovers(edit self, before: Order) {
   @packs = packs
 }
 
-// How many packs may be left finishing nothing: those that already did or that a change of size
-// leaves over, and those of the repairs that the edit has made incomplete.
-fn packs_that_stay(before: Order, after: Order, part: PartId) -> Int {
+// How many unused packs stay: those that were unused already or that a change of size has made
+// so, and those of the repairs that the edit has made incomplete.
+fn staying_packs(before: Order, after: Order, part: PartId) -> Int {
   proved require after.wishlist.parts.has(part)
   claim result == staying(before, after, part)
 
@@ -150,6 +156,8 @@ fn packs_that_stay(before: Order, after: Order, part: PartId) -> Int {
     - packs_holding(held, size)
 }
 
+// This is here for its claim, which lets the prover match each division above with its twin in
+// `staying`. With ceil_div called directly, that proof needs the longest search, of some 40 s.
 fn packs_holding(pieces: Int, pack_size: wishlist.Pieces) -> Int {
   claim result == pieces.ceil_div(pack_size)
 
@@ -157,13 +165,15 @@ fn packs_holding(pieces: Int, pack_size: wishlist.Pieces) -> Int {
 }
 
 spec fn staying(before: Order, after: Order, part: PartId) -> Int {
-  claim result >= before.unopened(part)
-  claim is_shaken(before, after, part) or result == before.unopened(part)
+  claim result >= before.unused(part)
+  claim result == before.unused(part)
+    or is_resized(before, after, part)
+    or is_stranded(before, after, part)
 
-  sold = after.wishlist.parts.get(part) else return before.unopened(part)
+  sold = after.wishlist.parts.get(part) else return before.unused(part)
   held = after.complete.sum(repair => after.wishlist.need(repair, part))
   held_before = before.complete.sum(repair => before.wishlist.need(repair, part))
-  max(before.unopened(part), before.packs_of(part) - held_before.ceil_div(sold.pack_size))
+  max(before.unused(part), before.packs_of(part) - held_before.ceil_div(sold.pack_size))
     + (held + stranded_pieces(before, after, part)).ceil_div(sold.pack_size)
     - held.ceil_div(sold.pack_size)
 }
@@ -176,15 +186,24 @@ spec fn stranded_pieces(before: Order, after: Order, part: PartId) -> Int {
   })
 }
 
-// Whether the part's packs have changed size, or a listed repair that took it has become
-// incomplete.
-spec fn is_shaken(before: Order, after: Order, part: PartId) -> Bool {
+// Whether the edit has made a repair that took this part incomplete.
+spec fn is_stranded(before: Order, after: Order, part: PartId) -> Bool {
+  any repair in before.complete {
+    before.wishlist.need(repair, part) > 0
+      and after.wishlist.repairs.has(repair)
+      and not after.complete.has(repair)
+  }
+}
+
+// Whether the edit has made any repair incomplete, whatever its parts.
+spec fn makes_any_incomplete(before: Order, after: Order) -> Bool {
+  any repair in before.complete {
+    after.wishlist.repairs.has(repair) and not after.complete.has(repair)
+  }
+}
+
+spec fn is_resized(before: Order, after: Order, part: PartId) -> Bool {
   before.wishlist.parts.get(part)?.pack_size != after.wishlist.parts.get(part)?.pack_size
-    or any repair in before.complete {
-      before.wishlist.need(repair, part) > 0
-        and after.wishlist.repairs.has(repair)
-        and not after.complete.has(repair)
-    }
 }
 
 // Whether a complete repair that took this part was removed, or takes less and is still complete.
@@ -193,14 +212,6 @@ fn is_freed(before: Order, after: Order, part: PartId) -> Bool {
     after.wishlist.need(repair, part) < before.wishlist.need(repair, part)
       and (after.complete.has(repair) or not after.wishlist.repairs.has(repair))
   })
-}
-
-// Whether the part's packs are the size that they were, and no listed repair has become incomplete.
-spec fn is_undisturbed(before: Order, after: Order, part: PartId) -> Bool {
-  before.wishlist.parts.get(part)?.pack_size == after.wishlist.parts.get(part)?.pack_size
-    and every repair in before.complete {
-      after.complete.has(repair) or not after.wishlist.repairs.has(repair)
-    }
 }
 
 fn needs_more(before: Wishlist, after: Wishlist, repair: RepairId) -> Bool {
@@ -229,12 +240,12 @@ proof fn the_steady_have_enough(
   claim goes_round(list, order.packs, steady, repair)
 
   prove every part, _ in list.repairs[repair].needs {
-    left_over(list, order.packs, steady, part) >= 0
+    spare(list, order.packs, steady, part) >= 0
   } by {
     sum_le(steady, it => list.need(it, part), it => order.wishlist.need(it, part))
     fewer_need_less(order.wishlist, steady, order.complete, part)
     prove order.wishlist.parts.has(part)
-    prove left_over(order.wishlist, order.packs, order.complete, part) >= 0
+    prove spare(order.wishlist, order.packs, order.complete, part) >= 0
   }
 }
 
@@ -253,21 +264,22 @@ proof fn trimming_finishes_nothing(order: Order, offered: Packs, repair: RepairI
 proof fn enough_packs_stay(before: Order, after: Order, packs: Packs, part: PartId) {
   require after.wishlist.parts.has(part)
 
-  spec opened = after.packs_of(part) - after.unopened(part)
+  spec opened = after.packs_of(part) - after.unused(part)
   claim if (packs.get(part) else 0) == opened + staying(before, after, part) {
-    left_over(after.wishlist, packs, after.complete, part) >= stranded_pieces(before, after, part)
+    spare(after.wishlist, packs, after.complete, part) >= stranded_pieces(before, after, part)
   }
 
-  prove before.unopened(part) >= 0
+  prove before.unused(part) >= 0
 }
 
 proof fn only_freeing_leaves_more(before: Order, after: Order, part: PartId) {
   require after.packs_of(part) <= before.packs_of(part)
   claim is_freed(before, after, part)
-    or not is_undisturbed(before, after, part)
-    or after.unopened(part) <= before.unopened(part)
+    or is_resized(before, after, part)
+    or makes_any_incomplete(before, after)
+    or after.unused(part) <= before.unused(part)
 
-  if is_undisturbed(before, after, part) and not is_freed(before, after, part) {
+  if not makes_any_incomplete(before, after) and not is_freed(before, after, part) {
     sum_le(
       before.complete,
       it => before.wishlist.need(it, part),

@@ -65,7 +65,7 @@ test "a repair that an edit makes incomplete keeps its packs, though the edit re
   expect order.packs_of(plugs) == 1 and order.complete == []
 }
 
-test "a pack that a change of size leaves over stays, though the edit removes a repair" {
+test "a pack that a change of size makes unused stays, though the edit removes a repair" {
   var list = small_wishlist()
   list.put_repair(chevy_tune_up, repair_of(chevy, :can_wait, [(plugs, 20)]))
   list.put_repair(ford_tune_up, repair_of(ford, :soon, [(plugs, 20)]))
@@ -76,6 +76,6 @@ test "a pack that a change of size leaves over stays, though the edit removes a 
   list.put_part(plugs, Part { ..list.parts[plugs], pack_size: 20 })
   order.revise(list)
 
-  // Of the four packs, the new size leaves two over, and the removal frees a third.
+  // Of the four packs, the new size makes two unused, and the removal frees a third.
   expect order.packs_of(plugs) == 3 and order.complete == [ford_tune_up]
 }
