@@ -1,8 +1,10 @@
 """Serves the built site, and drives a real Chromium at it over the DevTools pipe."""
 
+import base64
 import contextlib
 import fcntl
 import functools
+import gzip
 import http.server
 import json
 import os
@@ -50,6 +52,12 @@ def serving():
             yield f"http://127.0.0.1:{server.server_port}{FOLDER}"
         finally:
             server.shutdown()
+
+
+def link_to(order):
+    """What Share puts after the page's address for this order."""
+    packed = gzip.compress(json.dumps(order).encode())
+    return "#order=" + base64.urlsafe_b64encode(packed).decode().rstrip("=")
 
 
 class Chromium:

@@ -1,14 +1,12 @@
 #!/usr/bin/env python3
 """Undo and Redo outlast links that are pasted in a row. Only a real address bar and folder show whether a link reloads the page."""
 
-import base64
-import gzip
 import json
 import sys
 import tempfile
 
 sys.dont_write_bytecode = True
-from chromium import Chromium, serving
+from chromium import Chromium, link_to, serving
 
 with open("site/src/example_before_tax.json", encoding="utf-8") as file:
     EXAMPLE = json.load(file)
@@ -16,7 +14,7 @@ with open("site/src/example_before_tax.json", encoding="utf-8") as file:
 
 def link(club):
     order = EXAMPLE | {"trip": EXAMPLE["trip"] | {"club": club}}
-    return "#order=" + base64.urlsafe_b64encode(gzip.compress(json.dumps(order).encode())).decode().rstrip("=")
+    return link_to(order)
 
 
 def press(browser, text):

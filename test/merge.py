@@ -1,15 +1,13 @@
 #!/usr/bin/env python3
 """A long list is merged from a link that an earlier release made, once only. Give it a number of repairs to time that size."""
 
-import base64
-import gzip
 import json
 import sys
 import tempfile
 import time
 
 sys.dont_write_bytecode = True
-from chromium import Chromium, serving
+from chromium import Chromium, link_to, serving
 
 REPAIRS = int(sys.argv[1]) if len(sys.argv) > 1 else 120
 LINES = "document.querySelectorAll('.difference').length"
@@ -27,7 +25,7 @@ def link(first_id, titles, cents):
     wishlist = {name: list(enumerate(things, first_id)) for name, things in [("cars", cars), ("parts", parts), ("repairs", repairs)]}
     order = {"trip": trip, "wishlist": wishlist, "packs": [[first_id + n, 1] for n in range(10)], "complete": []}
     order["complete"] = [first_id + n for n in range(len(titles)) if n % len(parts) < 10]
-    return "#order=" + base64.urlsafe_b64encode(gzip.compress(json.dumps(order).encode())).decode().rstrip("=")
+    return link_to(order)
 
 
 def press(browser, selector, then, expected):

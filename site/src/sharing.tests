@@ -1,31 +1,33 @@
 import test_tabs { BrowserTab, TabStorageArea, becomes_true, css, open_tab, role }
-import ./reading { gauges, link_for, link_from, offered, open_offer, score, set_tax }
+import ./reading {
+  file_from, gauges, kept_in_menu, link_for, link_from, open_file, open_offer, open_share,
+  saved_text, score, set_tax,
+}
 import ./rules/fixtures { random_order, small_order }
 import ./rules/shelf { Shelf }
 
 with test_tabs
 
-// A member packs the clutch, and opens the Share dialog.
+// Another member's browser, in which the clutch is packed.
 fn sender() -> BrowserTab {
   tab = open_tab("/", browser: "sender")
   tab.click("Pack Replace the clutch for Odalys")
-  tab.click("Share")
-  expect becomes_true(5s, () => tab.is_enabled("Copy the link"))
   tab
 }
 
-fn sent_link() -> Text {
+test "Copy the link copies the link that's shown" {
+  set_time_limit(2m)
   tab = sender()
+  open_share(tab)
   tab.click("Copy the link")
-  link = tab.copied() else panic("it was copied")
-  "/#{link.cut('#').1 else ""}"
+  expect tab.copied() == tab.value("Link") and tab.value("Link").contains("#{marker}")
 }
 
 test "a link carries the order to another browser, and isn't opened again by a reload" {
   set_time_limit(2m)
-  tab = open_tab(sent_link())
+  tab = open_tab(link_from(sender()))
   expect becomes_true(5s, () => score(tab) == "5 of 12 repairs complete")
-  expect offered(tab) == []
+  expect kept_in_menu(tab) == []
   tab.click("Pack New headlamps for Caridad")
   tab.reload()
   expect score(tab) == "7 of 12 repairs complete" and not tab.address().contains(marker)
@@ -36,12 +38,12 @@ test "a link replaces someone's own work only if they agree" {
   (answer, complete) = each(("Keep mine", 6), ("Replace mine", 5))
   tab = open_tab("/")
   tab.click("Pack New headlamps for Caridad")
-  tab.visit(sent_link())
+  tab.visit(link_from(sender()))
   expect becomes_true(5s, () => tab.is_visible(answer))
   tab.click(answer)
   expect score(tab) == "{complete} of 12 repairs complete"
   tab.reload()
-  expect offered(tab)
+  expect kept_in_menu(tab)
     == if answer == "Keep mine" { [] } else { ["Bring back Amigos del Almendrón, with 12 repairs"] }
 }
 
@@ -68,32 +70,30 @@ fn open_and_end(tab: BrowserTab, link: Text, ending: Ending) {
   expect becomes_true(5s, () => not tab.address().contains(marker))
 }
 
-fn held(tab: BrowserTab) -> Text { tab.stored(:unsent, "order") else panic("it was saved") }
-
 // Earlier releases left "/?" in tabs and bookmarks, and other sites add queries of their own.
 test "wherever a tab starts and however its links end, every change can be undone and redone" {
   set_time_limit(3m)
   (link, tab) = (link_for(small_order()), open_tab(each("/", "/?", "/?from=chat")))
   set_tax(tab, "6")
-  var history: List<Text> = [held(tab)]
+  var history: List<Text> = [saved_text(tab)]
   tab.click("Pack Left headlamp for Odalys")
-  history.push(held(tab))
+  history.push(saved_text(tab))
   for ending in Ending.all {
     is_change = ending is :merge | :replace
     if not is_change { tab.click(css(".tools [aria-label=Undo]")) }
     open_and_end(tab, link, ending)
-    if is_change { history.push(held(tab)) } else { tab.click("Redo") }
-    expect history.last() == held(tab)
+    if is_change { history.push(saved_text(tab)) } else { tab.click("Redo") }
+    expect history.last() == saved_text(tab)
   }
 
   for earlier in history.reversed() {
-    expect held(tab) == earlier
+    expect saved_text(tab) == earlier
     tab.click(css(".tools [aria-label=Undo]"))
   }
 
   for later in history {
     tab.click("Redo")
-    expect held(tab) == later
+    expect saved_text(tab) == later
   }
 
   tab.reload()
@@ -102,7 +102,7 @@ test "wherever a tab starts and however its links end, every change can be undon
 
 test "a link that's cut short changes nothing" {
   set_time_limit(2m)
-  tab = open_tab(sent_link().first_bytes(200))
+  tab = open_tab(link_from(sender()).first_bytes(200))
   expect becomes_true(
     5s,
     () => tab.is_visible("That link is damaged or cut short. Ask for it again, or for a file."),
@@ -112,26 +112,18 @@ test "a link that's cut short changes nothing" {
 
 test "a file carries the order too, and the wrong file is turned away" {
   set_time_limit(2m)
-  from = sender()
-  from.click("Save as a file")
+  file = file_from(sender())
   tab = open_tab("/")
-  tab.add_file("wrong.json", "application/json", "[]")
-  tab.add_file("order.json", "application/json", from.downloads()[0].body)
-  tab.click("Share")
-  tab.type(css("input[type=file]"), "wrong.json")
+  open_file(tab, "[]")
   expect tab.is_visible("That file isn't an order from this page.")
-  tab.click("Share")
-  tab.type(css("input[type=file]"), "order.json")
+  open_file(tab, file)
   expect score(tab) == "5 of 12 repairs complete"
 }
 
 test "a file of the order that's already here is neither offered nor opened" {
   set_time_limit(2m)
   tab = open_tab("/")
-  tab.click("Share")
-  tab.click("Save as a file")
-  tab.add_file("order.json", "application/json", tab.downloads()[0].body)
-  tab.type(css("input[type=file]"), "order.json")
+  open_file(tab, file_from(tab))
   expect tab.is_visible("You already have that order.")
   expect tab.count(css("dialog")) == 0 and tab.is_disabled("Undo")
 }
@@ -140,10 +132,8 @@ test "a file doesn't replace work unasked, even if this tab hasn't heard of that
   set_time_limit(2m)
   area = each(TabStorageArea.unsent, :local)
   tab = open_tab("/")
-  tab.add_file("order.json", "application/json", json.encode(random_order(1, 5)))
   tab.store(area, "order", json.encode(small_order()), is_heard: false)
-  tab.click("Share")
-  tab.type(css("input[type=file]"), "order.json")
+  open_file(tab, json.encode(random_order(1, 5)))
   expect tab.is_visible("Keep mine")
   tab.click("Keep mine")
   expect score(tab) == "0 of 3 repairs complete"
@@ -156,14 +146,11 @@ test "the kept order goes into neither a link nor a file" {
   for at, saved in [json.encode(shelf), json.encode(shelf.current)] {
     tab = open_tab("/", browser: "sender {at}")
     tab.store(:unsent, "order", saved)
-    expect offered(tab).size == 1 - at
-    tab.click("Share")
-    expect becomes_true(5s, () => tab.is_enabled("Copy the link"))
-    tab.click("Save as a file")
-    sent.push((tab.value("Link").cut('#').1 else "", tab.downloads()[0].text()))
+    expect kept_in_menu(tab).size == 1 - at
+    sent.push((link_from(tab), file_from(tab)))
   }
 
-  expect sent[0] == sent[1] and sent[0].0.starts_with(marker)
+  expect sent[0] == sent[1] and sent[0].0.starts_with("/#{marker}")
   expect sent[0].1 == json.encode(shelf.current)
 }
 
@@ -181,9 +168,7 @@ test "the rate outlasts a reload, and goes with a link" {
   expect tax_and_total(tab) == expected
   tab.reload()
   expect tax_and_total(tab) == expected
-  tab.click("Share")
-  expect becomes_true(5s, () => tab.is_enabled("Copy the link"))
-  other = open_tab("/#{tab.value("Link").cut('#').1 else ""}", browser: "other")
+  other = open_tab(link_from(tab), browser: "other")
   expect becomes_true(5s, () => score(other) == "6 of 12 repairs complete")
   expect tax_and_total(other) == expected
 }
@@ -194,9 +179,7 @@ const before_tax: Str = embed "example_before_tax.json"
 test "a file from before there was a rate opens at 0, whatever mine was" {
   tab = open_tab("/")
   set_tax(tab, "6")
-  tab.add_file("order.json", "application/json", before_tax)
-  tab.click("Share")
-  tab.type(css("input[type=file]"), "order.json")
+  open_file(tab, before_tax)
   tab.click("Replace mine")
   expect gauges(tab) == ["11.86 kg of 23 kg", "$369.69 of $650.00"]
   expect tax_and_total(tab) == ["Total spent $369.69"]

@@ -1,6 +1,7 @@
 import json
 import test_tabs { BrowserTab, css, open_tab, role }
 import ../example
+import ../reading { saved_text }
 import ../rules/order { Order }
 import ../rules/wishlist { Part, PartId }
 
@@ -71,7 +72,7 @@ fn enter(tab: BrowserTab, entry: Entry) {
 fn save(tab: BrowserTab) -> Text {
   tab.click("Save")
   expect not tab.is_visible(role(:dialog))
-  tab.stored(:unsent, "order") else panic("it was saved")
+  saved_text(tab)
 }
 
 fn saved_after(form: Form, made: [Entry], browser: Str) -> Text {

@@ -2,7 +2,8 @@ import json
 import test_tabs { BrowserTab, becomes_true, css, open_tab, role, wait }
 import ../example
 import ../reading {
-  complete, gauges, link_for, link_from, offered, open_offer, owed, score, set_tax,
+  complete, dialog_warnings, gauges, kept_in_menu, link_for, link_from, open_file, open_offer, owed,
+  saved_order, saved_text, score, set_tax,
 }
 import ../rules/order { Trip }
 import ../rules/shelf { Shelf }
@@ -56,16 +57,13 @@ fn add_repair(edit list: Wishlist, id: Int, owner: Str, title: Text, items: [(St
 }
 
 fn open_merge(tab: BrowserTab, received: Order) {
-  tab.add_file("copy.json", "application/json", json.encode(received))
-  tab.click("Share")
-  tab.type(css("input[type=file]"), "copy.json")
+  open_file(tab, json.encode(received))
   tab.click("Merge")
 }
 
 fn lines(tab: BrowserTab) -> List<Text> { tab.texts(css(".difference")) }
 fn ticked(tab: BrowserTab) -> List<Text> { tab.texts(css("dialog label:has(:checked)")) }
 fn result(tab: BrowserTab) -> List<Text> { tab.texts(css(".result :is(p, li)")) }
-fn saved(tab: BrowserTab) -> Order { json.decode<Order>(tab.stored(:unsent, "order") else "") }
 
 // The score, the weight and the total.
 fn summary(tab: BrowserTab) -> Text {
@@ -109,7 +107,7 @@ test "a member's repair comes back by link without her packs, and only once" {
   tab.click("Odalys")
   tab.click("Merge")
   expect summary(tab) == "6 of 13, 14.66 kg, $417.69" and not tab.address().contains("order=")
-  expect saved(tab).packs_of(part_called(saved(tab).wishlist, "Relay")) == 0
+  expect saved_order(tab).packs_of(part_called(saved_order(tab).wishlist, "Relay")) == 0
   open_link(tab, link)
   expect lines(tab) == [] and tab.is_visible(nothing_to_merge)
 }
@@ -154,7 +152,8 @@ test "two members who each listed a relay share one, at the first price" {
   tab.click("Lázaro")
   tab.click("Merge")
   expect summary(tab) == "7 of 15, 14.66 kg, $417.69" and owed(tab).has("Lázaro $16.08")
-  expect saved(tab).wishlist.parts.values()[14..] == from_odalys().wishlist.parts.values()[14..]
+  expect saved_order(tab).wishlist.parts.values()[14..]
+    == from_odalys().wishlist.parts.values()[14..]
   tab.click(role(:tab, "Repairs"))
   tab.click("Pack Horn for Odalys")
   expect summary(tab) == "9 of 15, 14.78 kg, $432.69"
@@ -194,11 +193,11 @@ test "a removed repair's pump finishes a new one, its other packs come out, and 
   tab.click("Merge")
   expect summary(tab) == "6 of 12, 14.1 kg, $389.80" and owed(tab).has("Caridad $165.36")
   packs = ["Water pump", "Fan belts", "Hose clamps"].map(
-    name => saved(tab).packs_of(part_called(my_order().wishlist, name))
+    name => saved_order(tab).packs_of(part_called(my_order().wishlist, name))
   )
   expect packs == [1, 0, 0]
   tab.click(css(each(".toast button:not([aria-label])", ".tools [aria-label=Undo]")))
-  expect saved(tab) == my_order() and summary(tab) == "6 of 12, 14.66 kg, $417.69"
+  expect saved_order(tab) == my_order() and summary(tab) == "6 of 12, 14.66 kg, $417.69"
 }
 
 fn from_marisol() -> Order {
@@ -228,7 +227,7 @@ test "only a copy's parts are offered, Escape asks, and Cancel changes nothing" 
   tab.click("Keep editing")
   expect ticked(tab) == ["Change Spark plugs", "Change Water pump"]
   tab.click("Cancel")
-  expect saved(tab) == my_order() and tab.count(css("dialog")) == 0
+  expect saved_order(tab) == my_order() and tab.count(css("dialog")) == 0
 }
 
 test "a merge is priced at my rate of tax, which stays" {
@@ -244,7 +243,7 @@ test "a merge is priced at my rate of tax, which stays" {
   expect result(tab)
     == ["6 of 12 repairs complete, 14.66 kg, $451.57", "Caridad from $204.21 to $216.93"]
   tab.click("Merge")
-  expect saved(tab).trip.tax_rate == 6000 and summary(tab) == "6 of 12, 14.66 kg, $451.57"
+  expect saved_order(tab).trip.tax_rate == 6000 and summary(tab) == "6 of 12, 14.66 kg, $451.57"
 }
 
 test "Escape closes an offer, or a merge in which nothing is ticked" {
@@ -253,11 +252,10 @@ test "Escape closes an offer, or a merge in which nothing is ticked" {
   for _ in 0..each(0, 2) { tab.click("Change Water pump") }
   tab.press("escape")
   expect tab.count(css("dialog")) == 0
-  tab.click("Share")
-  tab.type(css("input[type=file]"), "copy.json")
+  open_file(tab, json.encode(from_marisol()))
   expect tab.is_visible("Replace mine")
   tab.press("escape")
-  expect saved(tab) == my_order() and tab.count(css("dialog")) == 0
+  expect saved_order(tab) == my_order() and tab.count(css("dialog")) == 0
 }
 
 test "a renamed repair is a change, and one that needs more takes nobody's pieces" {
@@ -283,7 +281,7 @@ test "a renamed repair is a change, and one that needs more takes nobody's piece
   tab.click("Merge")
   expect summary(tab) == "5 of 12, 14.66 kg, $417.69" and complete(tab).has("Tune-up")
   expect owed(tab).has("Yusniel $201.52") and owed(tab).has("Raúl $0.00")
-  expect saved(tab).wishlist.parts == my_order().wishlist.parts
+  expect saved_order(tab).wishlist.parts == my_order().wishlist.parts
 }
 
 fn los_clasicos() -> Order {
@@ -319,9 +317,11 @@ test "an unrelated order is matched by names, and a repair brings its car" {
   expect tab.texts(css(".follows")) == ["It comes with its ticked repair."]
   tab.click("Merge")
   expect summary(tab) == "8 of 14, 14.66 kg, $417.69"
-  expect (saved(tab).wishlist.cars.size, saved(tab).wishlist.parts.size) == (7, 14)
+  expect (saved_order(tab).wishlist.cars.size, saved_order(tab).wishlist.parts.size) == (7, 14)
   expect owed(tab).filter(slip => slip.starts_with("R") or slip.starts_with("r")) == ["Raúl $50.91"]
-  expect owed(tab).has("Peña $10.50") and saved(tab).trip == example.trip and offered(tab) == []
+  expect owed(tab).has("Peña $10.50")
+    and saved_order(tab).trip == example.trip
+    and kept_in_menu(tab) == []
 }
 
 test "the result names each limit that's exceeded, and a total that's just at one isn't" {
@@ -376,8 +376,6 @@ test "a car's changes are shown, and its portion moves to a new owner" {
 fn without_caridad() -> Order {
   edited(my_order(), list => list.remove_car(list.cars_of("Caridad")[0]))
 }
-
-fn notices(tab: BrowserTab) -> List<Text> { tab.texts(css("dialog .alert.warning")) }
 
 test "a car that another tab adds during a merge is kept" {
   set_time_limit(2m)
@@ -441,19 +439,21 @@ test "another tab's change is shown before anything is merged, even if this tab 
   (tab, is_heard) = (my_tab(), each(true, false))
   open_merge(tab, without_caridad())
   tab.click("Caridad")
-  expect result(tab)[0] == "4 of 10 repairs complete, 10.2 kg, $291.80" and notices(tab) == []
+  expect result(tab)[0] == "4 of 10 repairs complete, 10.2 kg, $291.80"
+    and dialog_warnings(tab) == []
   var latest = my_order()
   latest.pack_for([repair_called(latest.wishlist, "Replace the clutch")])
   tab.store(:unsent, "order", json.encode(latest), is_heard: is_heard)
   if not is_heard { tab.click("Merge") }
-  expect saved(tab) == latest and result(tab)[0] == "5 of 10 repairs complete, 18.4 kg, $456.80"
-  expect notices(tab) == [
+  expect saved_order(tab) == latest
+    and result(tab)[0] == "5 of 10 repairs complete, 18.4 kg, $456.80"
+  expect dialog_warnings(tab) == [
     "Another tab has changed the order, and nothing has been merged yet. Look over what's shown now.",
   ]
   tab.click("Merge")
   expect summary(tab) == "5 of 10, 18.4 kg, $456.80"
   tab.click(css(".tools [aria-label=Undo]"))
-  expect saved(tab) == latest
+  expect saved_order(tab) == latest
 }
 
 test "a car isn't removed with a repair that another tab has added since it was ticked" {
@@ -465,9 +465,9 @@ test "a car isn't removed with a repair that another tab has added since it was 
   tab.store(:unsent, "order", json.encode(latest), is_heard: is_heard)
   if not is_heard { tab.click("Merge") }
   expect ticked(tab) == ["Remove “Stop the overheating”", "Remove “New headlamps”"]
-  expect notices(tab)[0].contains("The lines that it affected are no longer ticked.")
+  expect dialog_warnings(tab)[0].contains("The lines that it affected are no longer ticked.")
   tab.click("Merge")
-  expect complete(tab).has("Belt") and saved(tab).wishlist.repairs.size == 11
+  expect complete(tab).has("Belt") and saved_order(tab).wishlist.repairs.size == 11
 }
 
 test "a merge leaves the kept order alone" {
@@ -475,7 +475,7 @@ test "a merge leaves the kept order alone" {
   tab.store(:unsent, "order", json.encode(Shelf { current: my_order(), kept: los_clasicos() }))
   merge_in(tab, from_odalys(), "Odalys")
   expect summary(tab) == "6 of 13, 14.66 kg, $417.69"
-  expect json.decode<Shelf>(tab.stored(:unsent, "order") else "").kept == los_clasicos()
+  expect json.decode<Shelf>(saved_text(tab)).kept == los_clasicos()
 }
 
 test "a link that's opened during a merge waits its turn, and Back declines it" {

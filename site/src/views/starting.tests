@@ -1,7 +1,10 @@
 import json
 import random
 import test_tabs { BrowserTab, css, open_blank_tab, open_tab, role }
-import ../reading { gauges, link_for, offered, open_offer, score }
+import ../reading {
+  dialog_warnings, gauges, kept_in_menu, link_for, open_file, open_offer, saved_order, saved_text,
+  score,
+}
 import ../rules/fixtures { random_order, small_order, small_trip }
 import ../rules/shelf { Shelf }
 
@@ -93,22 +96,22 @@ fn bring_back(tab: BrowserTab) {
 test "an order that a new one replaced can be swapped back after a reload" {
   tab = open_tab("/")
   tab.click("Pack Left headlamp for Odalys")
-  expect offered(tab) == []
+  expect kept_in_menu(tab) == []
   start_order(tab, "Los Clásicos")
   add_car(tab)
   tab.reload()
-  expect offered(tab) == ["Bring back Amigos del Almendrón, with 12 repairs"]
+  expect kept_in_menu(tab) == ["Bring back Amigos del Almendrón, with 12 repairs"]
   bring_back(tab)
   expect score(tab) == "6 of 12 repairs complete"
   expect gauges(tab) == ["14.66 kg of 23 kg", "$417.69 of $650.00"]
-  expect offered(tab) == ["Bring back Los Clásicos, with 0 repairs"]
+  expect kept_in_menu(tab) == ["Bring back Los Clásicos, with 0 repairs"]
 }
 
 test "a new order keeps the one that another tab saved unheard, or that an earlier release did" {
   tab = open_tab("/")
   tab.store(each(:unsent, :local), "order", json.encode(small_order()), is_heard: false)
   start_order(tab, "Los Clásicos")
-  expect offered(tab) == ["Bring back Club, with 3 repairs"]
+  expect kept_in_menu(tab) == ["Bring back Club, with 3 repairs"]
 }
 
 test "a long club name fits in the menu on a small phone" {
@@ -127,7 +130,7 @@ test "two tabs share the kept order" {
   add_car(second)
   bring_back(first)
   expect score(second) == "6 of 12 repairs complete" and second.is_disabled("Undo")
-  expect offered(second) == ["Bring back Los Clásicos, with 0 repairs"]
+  expect kept_in_menu(second) == ["Bring back Los Clásicos, with 0 repairs"]
 }
 
 test "a swap that can't be saved loses neither order" {
@@ -138,7 +141,7 @@ test "a swap that can't be saved loses neither order" {
   bring_back(tab)
   tab.reload()
   expect score(tab) == "0 of 0 repairs complete"
-  expect offered(tab) == ["Bring back Amigos del Almendrón, with 12 repairs"]
+  expect kept_in_menu(tab) == ["Bring back Amigos del Almendrón, with 12 repairs"]
 }
 
 test "work that couldn't be saved isn't taken for the example" {
@@ -148,7 +151,7 @@ test "work that couldn't be saved isn't taken for the example" {
   tab.set_storage_full(false)
   expect score(tab) == "6 of 12 repairs complete"
   start_order(tab, "Los Clásicos")
-  expect offered(tab) == ["Bring back Amigos del Almendrón, with 12 repairs"]
+  expect kept_in_menu(tab) == ["Bring back Amigos del Almendrón, with 12 repairs"]
 }
 
 fn example_called(name: Text) -> Order {
@@ -156,8 +159,6 @@ fn example_called(name: Text) -> Order {
   order.trip.club = name
   order
 }
-
-fn warnings(tab: BrowserTab) -> List<Text> { tab.texts(css("dialog .alert.warning")) }
 
 fn warning_of(club_name: Str, repairs: Int) -> Text {
   "Only one replaced order is kept, so replacing will lose {club_name}, with {repairs} repairs."
@@ -169,26 +170,26 @@ test "an offer and a new order's form warn just when the kept order would be los
   tab = open_tab("/")
   tab.store(:unsent, "order", json.encode(example_called("My club")))
   open_offer(tab, eva)
-  expect warnings(tab) == []
+  expect dialog_warnings(tab) == []
   tab.click("Replace mine")
   open_offer(tab, ana)
-  expect warnings(tab) == [warning_of("My club", 12)]
+  expect dialog_warnings(tab) == [warning_of("My club", 12)]
   tab.click("Keep mine")
-  expect offered(tab) == ["Bring back My club, with 12 repairs"]
+  expect kept_in_menu(tab) == ["Bring back My club, with 12 repairs"]
 
   tab.click("Trip and limits")
-  expect warnings(tab) == []
+  expect dialog_warnings(tab) == []
   tab.click("Cancel")
   fill_in_new_order(tab, "Los Clásicos")
-  expect warnings(tab) == [warning_of("My club", 12)]
+  expect dialog_warnings(tab) == [warning_of("My club", 12)]
   tab.click("Save")
-  expect offered(tab) == ["Bring back Eva, with 12 repairs"]
+  expect kept_in_menu(tab) == ["Bring back Eva, with 12 repairs"]
 
   open_offer(tab, ana)
-  expect warnings(tab) == []
+  expect dialog_warnings(tab) == []
   tab.click("Replace mine")
-  expect saved_order(tab) == json.encode(example_called("Ana"))
-  expect offered(tab) == ["Bring back Eva, with 12 repairs"]
+  expect json.encode(saved_order(tab)) == json.encode(example_called("Ana"))
+  expect kept_in_menu(tab) == ["Bring back Eva, with 12 repairs"]
 }
 
 test "the warning is in sight as a new order's form opens on a small phone" {
@@ -211,27 +212,20 @@ fn order_called(name: Text, repairs: Int) -> Order {
   order
 }
 
-// Opens the offer or the form whose button this is.
-fn begin_replacing(tab: BrowserTab, button: Str) {
-  if button == "Save" { return fill_in_new_order(tab, "Eva") }
-  tab.click("Share")
-  tab.type(css("input[type=file]"), "order.json")
-}
-
 // An order is lost if it was kept, and is now neither kept nor on the page.
 fn check_replacing(tab: BrowserTab, button: Str, latest: Shelf, is_heard: Bool) {
   tab.store(:unsent, "order", json.encode(latest), is_heard: is_heard)
-  var told = warnings(tab)
+  var told = dialog_warnings(tab)
   tab.click(button)
   is_held_back = tab.is_visible(button)
   if is_held_back {
-    expect not is_heard and tab.stored(:unsent, "order") == json.encode(latest)
+    expect not is_heard and saved_text(tab) == json.encode(latest)
     expect tab.is_visible("Another tab has changed the order, so nothing was replaced.")
-    told = warnings(tab)
+    told = dialog_warnings(tab)
     tab.click(button)
   }
 
-  after = json.decode<Shelf>(tab.stored(:unsent, "order") else "")
+  after = json.decode<Shelf>(saved_text(tab))
   expect after.current.trip.club == "Eva" and tab.count(css("dialog")) == 0
   if latest.kept is some(lost) and lost != after.current and lost != after.kept {
     expect told == [warning_of(lost.trip.club, lost.wishlist.repairs.size)]
@@ -247,11 +241,15 @@ test "whatever another tab has saved, heard or not, just the order that's lost i
   (kept_at_first, is_heard) =
     each<(Order?, Bool)>((none, true), (none, false), (some(small_order()), false))
   tab = open_tab("/")
-  tab.add_file("order.json", "application/json", json.encode(received))
   for current in [order_called("Ana", 4), Order(small_trip, Wishlist())] {
     for kept in [none, some(other), some(received), some(current)] {
       tab.store(:unsent, "order", json.encode(Shelf { current: other, kept: kept_at_first }))
-      begin_replacing(tab, button)
+      if button == "Save" {
+        fill_in_new_order(tab, "Eva")
+      } else {
+        open_file(tab, json.encode(received))
+      }
+
       check_replacing(tab, button, Shelf { current, kept }, is_heard)
     }
   }
@@ -270,12 +268,6 @@ fn Plain.go_to(edit self, current: Text, take kept: Text?) {
   @has_saved = true
 }
 
-fn saved_order(tab: BrowserTab) -> Text {
-  json.encode(
-    tab.stored(:unsent, "order").map(text => json.decode<Order>(text)) else example.example_order()
-  )
-}
-
 fn take_step(tab: BrowserTab, edit plain: Plain, step: Step, number: Int) {
   Held { current, kept } = copy plain.now
   match step {
@@ -284,15 +276,15 @@ fn take_step(tab: BrowserTab, edit plain: Plain, step: Step, number: Int) {
       list = json.decode<Order>(current).wishlist
       is_blank = list.cars.is_empty() and list.parts.is_empty()
       is_kept = plain.has_saved and not (is_blank and kept is not none)
-      plain.go_to(saved_order(tab), if is_kept { current } else { kept })
+      plain.go_to(json.encode(saved_order(tab)), if is_kept { current } else { kept })
     }
     :add_car => {
       add_car(tab)
-      plain.go_to(saved_order(tab), kept)
+      plain.go_to(json.encode(saved_order(tab)), kept)
     }
     :pack => if tab.is_visible("Pack these") {
       tab.click("Pack these")
-      plain.go_to(saved_order(tab), kept)
+      plain.go_to(json.encode(saved_order(tab)), kept)
     }
     :bring_back => if kept is some(other) {
       bring_back(tab)
@@ -328,11 +320,16 @@ test "after any steps, the last order that was replaced is offered, and comes ba
   sessions = chosen + List.filled_by(6, seed => drawn_steps(u32(seed)))
   steps = sessions[each(0..sessions.size)]
   tab = open_tab("/")
-  var plain = Plain { now: Held { current: saved_order(tab), kept: none } }
+  var plain = Plain { now: Held { current: json.encode(example.example_order()), kept: none } }
   for number, step in steps[..] + [:reload, :bring_back] {
     take_step(tab, edit plain, step, number)
-    expect saved_order(tab) == plain.now.current
-    expect offered(tab) == match plain.now.kept.map(text => json.decode<Order>(text)) {
+    if plain.has_saved {
+      expect json.encode(saved_order(tab)) == plain.now.current
+    } else {
+      expect tab.stored(:unsent, "order") is none
+    }
+
+    expect kept_in_menu(tab) == match plain.now.kept.map(text => json.decode<Order>(text)) {
       some(kept) => ["Bring back {kept.trip.club}, with {kept.wishlist.repairs.size} repairs"]
       none => []
     }
