@@ -1,6 +1,7 @@
 // The lines of a repair's form: which part each one stands for, and what they ask for together.
 import ../club
-import ../rules/wishlist { Part, PartId, Pieces, Repair, Wishlist, is_same_name }
+import ../rules/names { is_same_name }
+import ../rules/wishlist { Part, PartId, Pieces, Repair, Wishlist }
 import ./part_form { PartFigures }
 
 // A listed part is held by its id, since another tab may rename it, and even give its name to

@@ -1,6 +1,7 @@
 // Works out which of the cars, repairs and parts in a member's copy are the same as mine. Which of
 // those matches are remembered depends on the ticks, and is for merge.stet to decide.
-import ./wishlist { Car, CarId, Part, PartId, Repair, RepairId, Wishlist, member_key, name_key }
+import ./names { member_key, name_key }
+import ./wishlist { Car, CarId, Part, PartId, Repair, RepairId, Wishlist }
 
 // A copy in my terms. What we both have goes by my id, and a member whom I have, by my spelling.
 pub type Aligned {

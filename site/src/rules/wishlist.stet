@@ -1,7 +1,6 @@
 // What the club is asking for: its cars, their repairs, and the parts that those take.
 import json { Json }
-import text_search
-import unicode
+import ./names { is_same_name, member_key, name_key }
 
 pub type CarId = distinct Int
 pub type PartId = distinct Int
@@ -88,7 +87,8 @@ pub Wishlist is StandIn {
   }
 
   fn from_stand_in(take saved: SavedWishlist) -> Wishlist? {
-    var list = Wishlist { cars: Map(), parts: told_apart(saved.parts), repairs: Map() }
+    parts = told_apart(Map(), Set(), saved.parts, saved.parts.keys())
+    var list = Wishlist { cars: Map(), parts, repairs: Map() }
     if saved.aliases is some(aliases) { list.aliases = aliases }
     for id, car in saved.cars { list.put_car(id, car) }
     for id, repair in saved.repairs {
@@ -99,54 +99,44 @@ pub Wishlist is StandIn {
   }
 }
 
-// Two parts of one name may differ in price or size, so the later one is numbered and not merged.
-fn told_apart(parts: Map<PartId, Part>) -> Map<PartId, Part> {
+// Adds the queued parts to those that are `named`, whose names' keys are `in_use`. Two parts of one
+// name may differ in price or size, so the later one is numbered and not merged.
+fn told_apart(
+  take named: Map<PartId, Part>,
+  take in_use: Set<Text>,
+  parts: Map<PartId, Part>,
+  queue: [PartId],
+) -> Map<PartId, Part> {
+  proved require have_own_names(named) and every _, it in named { in_use.has(name_key(it.name)) }
+  proved require every id in queue { parts.has(id) }
   claim have_own_names(result)
+  claim every id: PartId {
+    if queue.has(id) {
+      result.has(id) and Part { ..result[id], name: parts[id].name } == parts[id]
+    } else {
+      result.get(id) == (old named).get(id)
+    }
+  }
 
-  var named = Map<PartId, Part>(), taken = Set<Text>()
-  for id, part in parts {
-    invariant have_own_names(named) and every _, it in named { taken.has(name_key(it.name)) }
+  for at, id in queue {
+    invariant have_own_names(named) and every _, it in named { in_use.has(name_key(it.name)) }
+    invariant every it: PartId {
+      if queue[..at].has(it) {
+        named.has(it) and Part { ..named[it], name: parts[it].name } == parts[it]
+      } else {
+        named.get(it) == (old named).get(it)
+      }
+    }
 
-    name = untaken(part.name, taken)
-    taken.add(name_key(name))
-    named[id] = Part { ..part, name }
+    name = names.numbered(parts[id].name, in_use)
+    in_use.add(name_key(name))
+    named[id] = Part { ..parts[id], name }
   }
 
   named
 }
 
-// The name, with a number if its key is one of those that are taken.
-fn untaken(name: Text, taken: Set<Text>) -> Text {
-  claim not taken.has(name_key(result))
-  claim taken.has(name_key(name)) or result == name
-
-  var free = copy name, number = 1
-  while taken.has(name_key(free)) {
-    number += 1
-    free = "{name} ({number})"
-  }
-
-  free
-}
-
 pub fn Wishlist.new() -> Wishlist { Wishlist { cars: Map(), parts: Map(), repairs: Map() } }
-
-// People type the same name with and without its capitals and accents, and with spaces or marks
-// that don't show.
-pub fn name_key(name: Str) -> Text { unicode.words(text_search.fold(shown(name))).join(" ") }
-
-// The same for a member's name, in which ñ is a letter of its own: Peña isn't Pena.
-pub fn member_key(name: Str) -> Text {
-  spelled = shown(name).replace("Ñ", "ñ").replace("N\u{303}", "ñ").replace("n\u{303}", "ñ")
-  folded = spelled.split_text("ñ").list().map(piece => text_search.fold(piece)).join("ñ")
-  unicode.words(folded).join(" ")
-}
-
-fn shown(name: Str) -> Text {
-  unicode.split_where(name, unicode.is_default_ignorable).join("")
-}
-
-pub fn is_same_name(a: Str, b: Str) -> Bool { name_key(a) == name_key(b) }
 
 // Each owner once, in the order that their cars were added.
 pub fn Wishlist.members(self) -> List<Text> {
@@ -318,26 +308,12 @@ pub fn Wishlist.take_parts(edit self, parts: Map<PartId, Part>) {
     }
   }
 
-  var named = @parts.filter((id, _) => not parts.has(id))
-  var taken = Set.of(named.map((_, part) => name_key(part.name)))
+  others = @parts.filter((id, _) => not parts.has(id))
+  in_use = Set.of(others.map((_, part) => name_key(part.name)))
 
   // Those that clash go last, so that a number never takes a name that another of them wants.
-  queue = parts.keys().sorted_by(id => taken.has(name_key(parts[id].name)))
-  for at, id in queue {
-    invariant have_own_names(named) and every _, it in named { taken.has(name_key(it.name)) }
-    invariant every it: PartId {
-      if queue[..at].has(it) {
-        named.has(it) and Part { ..named[it], name: parts[it].name } == parts[it]
-      } else {
-        named.get(it) == if parts.has(it) { none } else { @parts.get(it) }
-      }
-    }
-
-    name = untaken(parts[id].name, taken)
-    taken.add(name_key(name))
-    named[id] = Part { ..parts[id], name }
-  }
-
+  queue = parts.keys().sorted_by(id => in_use.has(name_key(parts[id].name)))
+  named = told_apart(others, in_use, parts, queue)
   @parts = Map.of(@parts.keys() + parts.keys(), id => (id, named[id]))
 }
 
