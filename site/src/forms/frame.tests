@@ -105,7 +105,7 @@ fn with_parts_renamed(take order: Order) -> Order {
   originals = example.example_order().wishlist.parts
   var list = copy order.wishlist
   untouched = list.parts.filter((id, part) => part.name == originals[id].name)
-  list.take_parts(Map.of_pairs(untouched.map((id, part) => {
+  list.put_parts_numbering_clashes(Map.of_pairs(untouched.map((id, part) => {
     name = if Int(id) % 2 == 0 { originals[PartId(Int(id) + 1)].name } else { "New {part.name}" }
     (id, Part { ..part, name })
   })))

@@ -46,8 +46,8 @@ fn merged_list(mine: Wishlist, theirs: Aligned, ticks: Ticks) -> Wishlist {
 
   var list = copy mine
   list.aliases = aliases_after(mine, theirs, ticks)
-  list.take_cars(cars)
-  list.take_parts(parts)
+  list.put_cars_keeping_spelling(cars)
+  list.put_parts_numbering_clashes(parts)
   put_repairs(edit list, repairs)
 
   // This goes last, so that a repair which has moved to another car doesn't go with its old one.

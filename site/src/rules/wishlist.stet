@@ -252,7 +252,7 @@ pub fn Wishlist.put_car(edit self, id: CarId, take car: Car) {
 }
 
 // Adds or replaces these cars. Unlike put_car, it never respells a member who's listed.
-pub fn Wishlist.take_cars(edit self, cars: Map<CarId, Car>) {
+pub fn Wishlist.put_cars_keeping_spelling(edit self, cars: Map<CarId, Car>) {
   claim identical(self, Wishlist { ..old self, cars: @cars })
   claim every id: CarId {
     if cars.has(id) {
@@ -296,9 +296,9 @@ pub fn Wishlist.put_part(edit self, id: PartId, take part: Part) {
   @parts[id] = part
 }
 
-// Adds or replaces these parts all at once, so that two can swap names. One whose name would clash
-// is numbered.
-pub fn Wishlist.take_parts(edit self, parts: Map<PartId, Part>) {
+// Adds or replaces these parts all at once, so that two can swap names. Where put_part would refuse
+// a name, this numbers it.
+pub fn Wishlist.put_parts_numbering_clashes(edit self, parts: Map<PartId, Part>) {
   claim identical(self, Wishlist { ..old self, parts: @parts })
   claim every id: PartId {
     if parts.get(id) is some(part) {
@@ -324,23 +324,22 @@ pub fn Wishlist.put_repair(edit self, id: RepairId, take repair: Repair) {
   @repairs[id] = repair
 }
 
-// The car's repairs go with it.
-pub fn Wishlist.remove_car(edit self, id: CarId) {
-  claim @is_cut_from(old self)
-
-  @repairs.retain((_, repair) => repair.car != id)
-  @cars.retain((other, _) => other != id)
-}
-
 pub fn Wishlist.remove_part(edit self, id: PartId) {
   if @repairs.any((_, repair) => repair.needs.has(id)) { fail Refusal.part_in_use }
   @parts.retain((other, _) => other != id)
 }
 
+// The car's repairs go with it.
+pub fn Wishlist.remove_car(edit self, id: CarId) {
+  claim @is_cut_from(old self)
+
+  @remove_all(cars: [id], repairs: [])
+}
+
 pub fn Wishlist.remove_repair(edit self, id: RepairId) {
   claim @is_cut_from(old self)
 
-  @repairs.retain((other, _) => other != id)
+  @remove_all(cars: [], repairs: [id])
 }
 
 // Removes these cars with their repairs, and these repairs besides.
