@@ -79,24 +79,27 @@ fn change_list<E>(make_change: pure fn(edit Wishlist) fails E) -> ignorable Orde
 action offer_undo(news: Text) {
   restart if running
 
-  if await toasts.show_with_button(news, "Undo") { step_back() }
+  if await toasts.show_with_button(news, "Undo") { step(:back) }
 }
 
 pub fn undo_change() {
   offer_undo.stop()
-  step_back()
+  step(:back)
 }
 
-fn step_back() {
-  @saved.read_again()
-  var restored = copy @saved.value
-  if @history.undo(edit restored) { @saved.set(restored) }
-}
+pub fn redo_change() { step(:forward) }
 
-pub fn redo_change() {
+type Direction = back | forward
+
+fn step(direction: Direction) {
   @saved.read_again()
   var restored = copy @saved.value
-  if @history.redo(edit restored) { @saved.set(restored) }
+  has_moved = match direction {
+    :back => @history.undo(edit restored)
+    :forward => @history.redo(edit restored)
+  }
+
+  if has_moved { @saved.set(restored) }
 }
 
 pub fn edit_trip(typed: Edit<Trip>) { change(it => it.trip = edits.trip(typed, it.trip)) }
@@ -108,17 +111,17 @@ pub fn pack_for(repair: RepairId) { change(it => it.pack_for([repair])) }
 pub fn take_out(repair: RepairId) { change(it => it.take_out(repair)) }
 pub fn put_first(repair: RepairId) { tell_effects(change(it => it.put_first(repair))) }
 
-// A suggestion is only good for the order that it was made for, which another tab may have changed.
-pub fn accept(suggestion: Suggestion) {
-  seen = copy @current
-  change(it => if it == seen { it = suggestion.after })
+// A suggestion or a merge is only good for the order that it was shown on. If another tab has
+// changed that, this changes nothing and returns false.
+fn change_if_as_seen(seen: Order, after: Order) -> Bool {
+  change(it => if it == seen { it = after }) == seen
 }
 
-// A merge is only good for the order that it was shown on. If another tab has changed that, this
-// merges nothing and returns false.
+pub fn accept(suggestion: Suggestion) { _ = change_if_as_seen(copy @current, suggestion.after) }
+
+// Returns whether it was merged.
 pub fn merge(seen: Order, after: Order) -> Bool {
-  before = change(it => if it == seen { it = after })
-  if before != seen { return false }
+  if not change_if_as_seen(seen, after) { return false }
 
   // If nothing changed, the toast's Undo would reverse the change before this.
   if after != seen { offer_undo("The copy was merged.") }

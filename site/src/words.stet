@@ -2,8 +2,8 @@
 import ./rules/tax { TaxRate }
 import ./rules/wishlist { RepairId, Wishlist }
 
-type Dollars = Decimal(2)
-type Kilos = Decimal(3)
+pub type Dollars = Decimal(2)
+pub type Kilos = Decimal(3)
 pub type Percent = Decimal(3)
 
 pub fn money(cents: Int) -> Text { "${Dollars.units(cents).text().with_commas()}" }

@@ -1,8 +1,8 @@
 // The dialog and the fields that every form shares.
 import router
 import widgets/dialog
+import ../words { Dollars }
 
-pub type Dollars = Decimal(2)
 pub type Price = Dollars where 0 <= it <= 100_000, "Enter from $0 to $100,000."
 
 // A click outside doesn't close it, and Escape and a reload ask first, so that a slip of the hand

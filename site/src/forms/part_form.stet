@@ -2,7 +2,8 @@
 import ../club
 import ../rules/edits { Edit }
 import ../rules/wishlist { Grams, Part, PartId, Pieces }
-import ./frame { Dollars, FormDialog, NameField, Price, PriceField }
+import ../words { Dollars }
+import ./frame { FormDialog, NameField, Price, PriceField }
 
 // All of a part but its name, as it's being typed.
 pub data PartFigures {

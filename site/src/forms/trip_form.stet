@@ -2,10 +2,9 @@
 import ../rules/edits { Edit }
 import ../rules/order { Trip }
 import ../rules/tax { TaxRate }
-import ../words { Percent }
-import ./frame { Dollars, FormDialog, NameField, Price, PriceField }
+import ../words { Dollars, Kilos, Percent }
+import ./frame { FormDialog, NameField, Price, PriceField }
 
-type Kilos = Decimal(3)
 type Weight = Kilos where 0 <= it <= 1000, "Enter from 0 to 1,000 kg."
 
 // The field is tied to text. Tied to a number, it would refuse "six" without giving the range, and
