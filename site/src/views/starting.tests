@@ -36,6 +36,57 @@ test "a club goes from an empty order to its bill" {
     == ["Ana 1 × Relay $7.50 Baggage fee for 40 g $65.00 To pay $72.50"]
 }
 
+fn fill_in(tab: BrowserTab, opener: Str, entries: [(Str, Str)]) {
+  tab.click(opener)
+  for (field, text) in entries { tab.type(field, text) }
+}
+
+test "the example in README.md runs as shown" {
+  set_time_limit(2m)
+  tab = open_tab("/")
+  fill_in(tab, "Start your own order", [
+    ("Club", "Los Clásicos"), ("Who's flying", "Eva"), ("Sales tax (%)", "6"),
+  ])
+  tab.click("Save")
+  fill_in(tab, "Add a car", [("Member", "Ana"), ("Year and model", "1957 Dodge")])
+  tab.click("Save")
+  fill_in(tab, "Add a repair to Ana's 1957 Dodge", [
+    ("What needs doing", "Tune-up"),
+    ("Part 1", "Spark plugs"),
+    ("Pieces of part 1", "6"),
+    ("Pieces in a pack", "10"),
+    ("Pack price ($)", "30"),
+    ("Pack weight (g)", "500"),
+  ])
+  tab.click("Save")
+  fill_in(tab, "Add a car", [("Member", "Raúl"), ("Year and model", "1955 Buick")])
+  tab.click("Save")
+  fill_in(tab, "Add a repair to Raúl's 1955 Buick", [("What needs doing", "Cure the misfire")])
+  tab.press_in("Part 1", "down")
+  tab.click(role(:option, "Spark plugs"))
+  tab.type("Pieces of part 1", "4")
+  fill_in(tab, "Add a part", [
+    ("Part 2", "Fuel pump"), ("Pack price ($)", "50"), ("Pack weight (g)", "1500"),
+  ])
+  tab.click("Save")
+  expect tab.texts(css(".verdict")) == ["2 more repairs fit."]
+  tab.click("Pack these")
+  expect score(tab) == "2 of 2 repairs complete"
+  expect gauges(tab) == ["5.5 kg of 23 kg", "$149.80 of $650.00"]
+  tab.click(role(:tab, "Buy and pay"))
+  tab.click("Print")
+  tab.set_printing(true)
+  expect tab.is_visible("Buying list for Eva")
+  expect tab.texts(css("tbody tr:has(.to-buy)")) == [
+    "Fuel pump for Raúl 1 1.5 kg $50.00",
+    "Spark plugs for Ana and Raúl 1 pack of 10 500 g $30.00",
+  ]
+  expect tab.texts(css(".slip")) == [
+    "Ana 6 × Spark plugs $18.00 Sales tax at 6% $1.08 Baggage fee for 300 g $9.75 To pay $28.83",
+    "Raúl 4 × Spark plugs $12.00 1 × Fuel pump $50.00 Sales tax at 6% $3.72 Baggage fee for 1.7 kg $55.25 To pay $120.97",
+  ]
+}
+
 test "emptying the suitcase keeps the repairs and drops the fee, and the keys undo it" {
   tab = open_tab("/")
   tab.click("More")
