@@ -46,6 +46,23 @@ Finding the best suggestion is only tested, and so are matching things by name a
 
 The proofs cover the calls in site/src/rules that return. Every pack, and the fee, is proved to have someone to pay it, so dividing those never panics. Other panics aren't ruled out, such as a total that's too large for an Int, which would take some seventy million lines of parts at the largest price and quantity.
 
+## Known limits
+
+- A link that differs from the tab's address before its # reloads the page, and so loses Undo. That happens if an app has added a query, or if only one of the two has index.html. Open such a link in another tab.
+- Weights and money are typed as the browser's language writes them. So an `es-CU` browser refuses "600,50", though the tax field takes a comma.
+- If the power goes within seconds of a browser's very first change, and it restarts at a link, the page may say that it opened the link and show your own order. Open the link again.
+- If the saved order can't be read, a link replaces it without asking, and it isn't kept.
+- **Add a part** erases a mistyped price or weight on another line. Its notice doesn't say what was wrong, and shows in later forms until it's dismissed.
+- On a phone, a form's refusal can be out of sight, below the foot of the screen.
+- If another tab removes a car or a repair, a half-filled form for it closes without a word.
+- Once another tab has changed the order, a toast's Undo does nothing, and doesn't say so.
+- **Take out** also removes packs of that repair's parts that someone added by hand, without a word.
+- An unused pack is charged to the members who are waiting for its part, even if someone else chose it.
+- A merge puts two people of one name on one slip. Unlike the car form, it doesn't point that out, and it hides the copy's spelling.
+- If two members each turn the same car of the made-up club into their own, a merge can only change one into the other, and can't keep both.
+- A merge with nothing ticked can't be confirmed, so its matches aren't remembered. If you then rename a repair that matched only by name, the next merge offers its old title as a new repair.
+- Lists have no limit, but long ones are slow. On a desktop, a click takes about 0.1 s with 120 repairs, 0.5 s with 240 and 2.5 s with 480. With 480, a merge takes about 0.6 s to open, and a tick 0.1 s.
+
 ## The rules
 
 A part is sold in *packs*, and a repair takes *pieces*. A packed piece that's promised to no repair is *spare*, and a pack that finishes nothing is *unused*. Money is in dollars.
